@@ -1,0 +1,20 @@
+# Notes
+
+## Open questions about the spec
+- **How does the runtime learn what an actor depends on?** The spec doesn't say, so the program
+  declares it, with `depend`. Guessing it from who sends to whom would be harmful: an overloaded
+  mailer that sends receipts to its campaign would exempt the very actor that is burying it.
+- **"An overloaded actor is never muted" and "keeping queues small" can conflict.** A sender whose
+  own mailbox is overloaded keeps running, and so can keep filling another. The first rule wins,
+  since the spec states it without exception. The same goes for an exempt actor.
+- **Who is the muter, when pressure has come through other actors?** The map names the overloaded
+  actor where the pressure began, since its recovery is what ends the muting.
+
+## Rules that must always hold
+1. No message is lost, and none is handled twice.
+2. Messages from one actor to another are handled in the order that they were sent.
+3. An actor that sends to an overloaded one is muted, and the pressure spreads upstream.
+4. An overloaded actor is never muted, and nor is an actor that it depends on.
+5. No circle of actors stays muted on each other: while mail is waiting, some actor can run.
+6. When a mailbox recovers, every actor muted solely because of it becomes runnable.
+7. A muted actor is given no turn, and never holds up a worker.
