@@ -1,0 +1,74 @@
+// Records each number, and passes it on if it has somewhere to.
+data Relay { next: ActorId? = none, seen: List<Int> = [] }
+
+fn relay(edit state: Relay, take number: Int, edit context: Context<Int>) {
+  state.seen.push(number)
+  if state.next is some(next) { context.send(next, number) }
+}
+
+test "a run returns the messages that it processed" {
+  var runtime = Runtime<Relay, Int>.new()
+  last = runtime.spawn(Relay {})
+  first = runtime.spawn(Relay { next: last })
+  for number in [7, 8] { runtime.send(first, number) }
+
+  report = runtime.run(relay)
+  expect report.processed == [
+    Envelope { sender: none, to: first, message: 7 },
+    Envelope { sender: none, to: first, message: 8 },
+    Envelope { sender: first, to: last, message: 7 },
+    Envelope { sender: first, to: last, message: 8 },
+  ]
+
+  expect report.processed_count == 4 and report.waiting == 0
+  expect runtime.state(last).seen == [7, 8]
+}
+
+test "a runtime with no actors has nothing to do" {
+  var runtime = Runtime<Relay, Int>.new()
+  expect runtime.run(relay) == Report<Int> {}
+}
+
+test "a run can count its messages without keeping them" {
+  var runtime = Runtime<Relay, Int>.new()
+  runtime.send(runtime.spawn(Relay {}), 1)
+  report = runtime.run(relay, RunOptions { keeps_messages: false })
+  expect report.processed.is_empty() and report.processed_count == 1
+}
+
+test "a run stops at exactly its limit, and the next one carries on" {
+  var runtime = Runtime<Relay, Int>.new(each(1, 3, 16))
+  last = runtime.spawn(Relay {})
+  first = runtime.spawn(Relay { next: last })
+  for number in 0..5 { runtime.send(first, number) }
+
+  limit = each(0..=10)
+  report = runtime.run(relay, RunOptions { max_messages: limit })
+  expect report.processed_count == limit
+  expect report.waiting == runtime.backlog(first) + runtime.backlog(last)
+  expect runtime.run(relay).processed_count == 10 - limit
+  expect runtime.state(last).seen == [0, 1, 2, 3, 4]
+}
+
+test "an actor that never runs out of mail doesn't starve another" {
+  var runtime = Runtime<Relay, Int>.new()
+  (busy, quiet) = (runtime.spawn(Relay {}), runtime.spawn(Relay {}))
+  runtime.state(busy).next = busy
+  runtime.send(busy, 1)
+  runtime.send(quiet, 2)
+  _ = runtime.run(relay, RunOptions { max_messages: 2 })
+  expect runtime.state(quiet).seen == [2]
+}
+
+test "a turn ends once it has sent as many messages as it may handle" {
+  var runtime = Runtime<Relay, Int>.new(4)
+  (first, last) = (runtime.spawn(Relay {}), runtime.spawn(Relay {}))
+  for number in 0..4 { runtime.send(first, number) }
+  report = runtime.run((edit _, take number, edit context) => {
+    if context.sender is none {
+      for _ in 0..3 { context.send(last, number) }
+    }
+  })
+
+  expect report.processed[..3].map(envelope => envelope.to) == [first, first, last]
+}
