@@ -12,6 +12,9 @@ import ./src/scheduler { Scheduler }
 // Names an actor. Use it only with the runtime that it came from.
 pub type ActorId = scheduler.ActorId
 
+// When an actor's mailbox is overloaded, and when it has recovered.
+pub type Limits = scheduler.Limits
+
 // The most messages that an actor handles in one turn. A turn also ends once it has sent this many.
 pub type TurnSize = Size where it >= 1
 
@@ -30,6 +33,8 @@ pub data Report<Message: Owned> {
   processed: List<Envelope<Message>> = [],
   // This counts the messages even if they aren't kept.
   processed_count: Size = 0,
+  // Who was muting whom when the run ended, as `Runtime.muting` gives it.
+  muting: Map<ActorId, List<ActorId>> = Map(),
   // The messages that are still in mailboxes, which is 0 unless the run was stopped early.
   waiting: Size = 0,
 }
@@ -52,7 +57,8 @@ pub unique type Context<Message: Owned> {
   outbox: Deque<Message> = Deque(),
 }
 
-// Sends a message, which arrives when the actor's turn ends. This never waits or refuses.
+// Sends a message, which arrives when the actor's turn ends. This never waits or refuses. If the
+// recipient is under pressure then, the sender is muted before it gets another turn.
 pub fn Context.send(edit self, to: ActorId, take message: Message) {
   require Int(to) < @actor_count
 
@@ -62,9 +68,9 @@ pub fn Context.send(edit self, to: ActorId, take message: Message) {
 
 pub fn Runtime.new(turn_size: TurnSize = 16) -> Runtime<State, Message> { Runtime { turn_size } }
 
-pub fn Runtime.spawn(edit self, take state: State) -> ActorId {
+pub fn Runtime.spawn(edit self, take state: State, limits: Limits = Limits {}) -> ActorId {
   @slots.push(Slot { state })
-  @scheduler.add_actor()
+  @scheduler.add_actor(limits)
 }
 
 // Returns the state itself, so it can be edited between runs, as when actors are joined in a ring.
@@ -83,6 +89,13 @@ pub fn Runtime.backlog(self, actor: ActorId) -> Size { @scheduler.backlog(actor)
 
 // Returns the most messages that have ever been waiting for an actor.
 pub fn Runtime.peak_backlog(self, actor: ActorId) -> Size { @scheduler.peak_backlog(actor) }
+
+pub fn Runtime.is_overloaded(self, actor: ActorId) -> Bool { @scheduler.is_overloaded(actor) }
+
+pub fn Runtime.is_muted(self, actor: ActorId) -> Bool { @scheduler.is_muted(actor) }
+
+// Maps each actor that is muting any others to those others. Both are in the order of spawning.
+pub fn Runtime.muting(self) -> Map<ActorId, List<ActorId>> { @scheduler.muting() }
 
 // Handles messages on this thread until every mailbox is empty, or `max_messages` is reached.
 pub fn Runtime.run(

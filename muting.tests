@@ -72,3 +72,17 @@ test "a turn ends once it has sent as many messages as it may handle" {
 
   expect report.processed[..3].map(envelope => envelope.to) == [first, first, last]
 }
+
+test "a report says who is muting whom" {
+  var runtime = Runtime<Relay, Int>.new(4)
+  slow = runtime.spawn(Relay {}, Limits { overloaded_at: 3, recovered_at: 0 })
+  sender = runtime.spawn(Relay { next: slow })
+  for number in 0..6 { runtime.send(sender, number) }
+
+  report = runtime.run(relay, RunOptions { max_messages: 4 })
+  expect report.muting == Map.of_pairs([(slow, [sender].list())])
+  expect runtime.is_overloaded(slow) and runtime.is_muted(sender)
+
+  expect runtime.run(relay).muting.is_empty()
+  expect runtime.state(slow).seen == [0, 1, 2, 3, 4, 5] and runtime.peak_backlog(slow) == 4
+}

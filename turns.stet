@@ -96,6 +96,7 @@ fn Runtime.report(self, take run: Run<Message>) -> Report<Message> {
   Report {
     processed_count: run.processed_count,
     processed: take run.processed,
+    muting: @scheduler.muting(),
     waiting: @scheduler.waiting,
   }
 }

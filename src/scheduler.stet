@@ -1,28 +1,56 @@
-// Decides which actor runs next. It only counts messages, and never sees one.
+// Decides which actor runs next, and which are muted. It only counts messages, and never sees one.
+//
+// An actor that sends to an overloaded one is *held* by it until it recovers. A held actor is muted
+// unless it's overloaded itself. So only overloaded actors mute and none of them is muted, which
+// leaves no circle of muted actors to look for.
+
+import sorted { SortedMap }
 
 pub type ActorId = index of Scheduler.actors
+
+// A mailbox is overloaded from when its backlog reaches the first number, until the end of a turn
+// that leaves it no more than the second. The gap saves its senders from stopping at every message.
+pub data Limits { overloaded_at: Size = 128, recovered_at: Size = 32 }
+  where recovered_at < overloaded_at
+
+// Overloads are numbered in the order that they begin.
+type OverloadNumber = Size
 
 type Status = idle | queued | running
 
 type Actor {
+  limits: Limits,
   // This includes the messages of a turn that hasn't ended.
   backlog: Size = 0,
   peak_backlog: Size = 0,
   status: Status = :idle,
+  overload: OverloadNumber? = none,
+  // The overloaded actors that hold this one.
+  holders: SortedMap<OverloadNumber, ActorId> = SortedMap.new(),
+  // The actors that this one holds.
+  held: List<ActorId> = [],
 }
 
 pub type Scheduler {
   actors: List<Actor> = [],
   ready: Deque<ActorId> = Deque(),
+  overloaded: Set<ActorId> = Set(),
+  next_overload: OverloadNumber = 0,
   // The sum of all the backlogs.
   pub readonly waiting: Size = 0,
 }
 
+fn Actor.is_overloaded(self) -> Bool { @overload is not none }
+
+fn Actor.is_muted(self) -> Bool { not @holders.is_empty() and not @is_overloaded() }
+
+fn Actor.is_runnable(self) -> Bool { @backlog > 0 and not @is_muted() }
+
 pub fn Scheduler.new() -> Scheduler { Scheduler {} }
 
-pub fn Scheduler.add_actor(edit self) -> ActorId {
+pub fn Scheduler.add_actor(edit self, limits: Limits = Limits {}) -> ActorId {
   id = ActorId(@actors.size)
-  @actors.push(Actor {})
+  @actors.push(Actor { limits })
   id
 }
 
@@ -30,12 +58,28 @@ pub fn Scheduler.backlog(self, id: ActorId) -> Size { @actors[id].backlog }
 
 pub fn Scheduler.peak_backlog(self, id: ActorId) -> Size { @actors[id].peak_backlog }
 
+pub fn Scheduler.is_overloaded(self, id: ActorId) -> Bool { @actors[id].is_overloaded() }
+
+pub fn Scheduler.is_muted(self, id: ActorId) -> Bool { @actors[id].is_muted() }
+
+// Maps each actor that is muting any others to those others. Both are in the order of their ids.
+pub fn Scheduler.muting(self) -> Map<ActorId, List<ActorId>> {
+  var muting = Map<ActorId, List<ActorId>>()
+  for muter in @overloaded.keys().sorted() {
+    muted = @actors[muter].held.filter(id => @is_muted(id))
+    if not muted.is_empty() { muting[muter] = muted.sorted() }
+  }
+
+  muting
+}
+
 // Counts a message that has been put in a mailbox.
 pub fn Scheduler.add_message(edit self, to: ActorId) {
   edit actor = @actors[to]
   actor.backlog += 1
   actor.peak_backlog = max(actor.peak_backlog, actor.backlog)
   @waiting += 1
+  if actor.backlog >= actor.limits.overloaded_at and not actor.is_overloaded() { @overload(to) }
   @queue_if_runnable(to)
 }
 
@@ -52,14 +96,46 @@ pub fn Scheduler.end_turn(edit self, id: ActorId, handled: Size, recipients: [Ac
 
   @actors[id].backlog -= handled
   @waiting -= handled
-  for to in recipients { @add_message(to) }
+  for to in recipients {
+    @add_message(to)
+    @apply_pressure(id, to)
+  }
+
+  // This comes after the sends, since those may have refilled the actor's own mailbox.
+  actor = @actors[id]
+  if actor.is_overloaded() and actor.backlog <= actor.limits.recovered_at { @recover(id) }
   @actors[id].status = :idle
   @queue_if_runnable(id)
 }
 
+fn Scheduler.apply_pressure(edit self, sender: ActorId, to: ActorId) {
+  if @actors[to].overload is some(overload) { @hold(sender, to, overload) }
+}
+
+fn Scheduler.hold(edit self, id: ActorId, holder: ActorId, overload: OverloadNumber) {
+  if id != holder and @actors[id].holders.put(overload, holder) is none {
+    @actors[holder].held.push(id)
+  }
+}
+
+fn Scheduler.overload(edit self, id: ActorId) {
+  @actors[id].overload = @next_overload
+  @next_overload += 1
+  @overloaded.add(id)
+}
+
+fn Scheduler.recover(edit self, id: ActorId) {
+  overload = @actors[id].overload.take() else panic("only an overloaded actor recovers")
+  @overloaded.swap_remove(id)
+  for released in replace(edit @actors[id].held, []) {
+    _ = @actors[released].holders.remove(overload)
+    @queue_if_runnable(released)
+  }
+}
+
 fn Scheduler.queue_if_runnable(edit self, id: ActorId) {
   edit actor = @actors[id]
-  if actor.status is :idle and actor.backlog > 0 {
+  if actor.status is :idle and actor.is_runnable() {
     actor.status = :queued
     @ready.push_back(id)
   }

@@ -24,3 +24,102 @@ test "an actor has one turn at a time" {
   expect scheduler.waiting == 3
   expect scheduler.start_turn() == actor
 }
+
+const small = Limits { overloaded_at: 4, recovered_at: 1 }
+
+// Returns a scheduler whose actors each have one message, and their ids.
+fn crowd(size: Size) -> (Scheduler, List<ActorId>) {
+  var scheduler = Scheduler.new()
+  ids = List.filled_by(size, _ => scheduler.add_actor(small))
+  for id in ids { scheduler.add_message(id) }
+  (scheduler, ids)
+}
+
+// Adds messages until the actor is overloaded.
+fn Scheduler.bury(edit self, id: ActorId) {
+  while not @is_overloaded(id) { @add_message(id) }
+}
+
+// Gives a turn to a runnable actor, and empty turns to those that are ahead of it.
+fn Scheduler.play(edit self, id: ActorId, handled: Size, recipients: [ActorId]) {
+  for _ in @actors {
+    next = @start_turn() else break
+    if next == id { return @end_turn(id, handled, recipients) }
+    @end_turn(next, 0, [])
+  }
+
+  panic("the actor wasn't given a turn")
+}
+
+// Starts every turn that can start, in a copy.
+fn Scheduler.runnable(take self) -> List<ActorId> {
+  var scheduler = take self, ids = List<ActorId>()
+  while scheduler.start_turn() is some(id) { ids.push(id) }
+  ids.sorted()
+}
+
+test "the send that overloads a mailbox mutes its sender, and the one before doesn't" {
+  var (scheduler, ids) = crowd(2)
+  (sender, slow) = (ids[0], ids[1])
+  scheduler.play(sender, 0, [slow, slow])
+  expect not scheduler.is_overloaded(slow) and scheduler.muting().is_empty()
+
+  scheduler.play(sender, 0, [slow])
+  expect scheduler.muting() == Map.of_pairs([(slow, [sender].list())])
+  expect scheduler.runnable() == [slow]
+}
+
+test "a sender is runnable again when the mailbox recovers, and not before" {
+  var (scheduler, ids) = crowd(2)
+  (sender, slow) = (ids[0], ids[1])
+  scheduler.play(sender, 0, [slow, slow, slow])
+  scheduler.play(slow, 2, [])
+  expect scheduler.backlog(slow) == 2 and scheduler.runnable() == [slow]
+
+  scheduler.play(slow, 1, [])
+  expect scheduler.runnable() == [sender, slow] and scheduler.muting().is_empty()
+}
+
+test "an actor that two mailboxes have muted waits for both" {
+  var (scheduler, ids) = crowd(4)
+  (both, one, left, right) = (ids[0], ids[1], ids[2], ids[3])
+  for id in [left, right] { scheduler.bury(id) }
+  scheduler.play(both, 0, [left, right])
+  scheduler.play(one, 0, [left])
+  expect scheduler.muting() == Map.of_pairs([(left, [both, one].list()), (right, [both].list())])
+
+  scheduler.play(left, 6, [])
+  expect scheduler.runnable() == [one, right]
+  scheduler.play(right, 5, [])
+  expect scheduler.runnable() == [both, one]
+}
+
+test "a muted actor runs while its own mailbox is overloaded, and is muted again after" {
+  var (scheduler, ids) = crowd(2)
+  (sender, slow) = (ids[0], ids[1])
+  scheduler.play(sender, 0, [slow, slow, slow])
+  scheduler.bury(sender)
+  expect scheduler.runnable() == [sender, slow] and scheduler.muting().is_empty()
+
+  scheduler.play(sender, 3, [])
+  expect scheduler.runnable() == [slow] and scheduler.is_muted(sender)
+}
+
+test "two actors that overload each other both run" {
+  var (scheduler, ids) = crowd(2)
+  (left, right) = (ids[0], ids[1])
+  scheduler.play(left, 0, [right, right, right])
+  scheduler.play(right, 0, [left, left, left])
+  expect scheduler.runnable() == [left, right] and scheduler.muting().is_empty()
+}
+
+test "an actor that overloads itself isn't muted" {
+  var (scheduler, ids) = crowd(1)
+  actor = ids[0]
+  scheduler.play(actor, 0, [actor, actor, actor])
+  scheduler.play(actor, 4, [actor, actor])
+  expect scheduler.is_overloaded(actor)
+
+  scheduler.play(actor, 1, [])
+  expect not scheduler.is_overloaded(actor) and scheduler.runnable() == [actor]
+}
