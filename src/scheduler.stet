@@ -1,8 +1,9 @@
 // Decides which actor runs next, and which are muted. It only counts messages, and never sees one.
 //
-// An actor that sends to an overloaded one is *held* by it until it recovers. A held actor is muted
-// unless it's overloaded itself. So only overloaded actors mute and none of them is muted, which
-// leaves no circle of muted actors to look for.
+// An actor that sends to an overloaded one is *held* by it until it recovers. So is one that sends
+// to an actor that it holds, and that's how pressure spreads upstream. A held actor is muted unless
+// it's overloaded itself. So only overloaded actors mute and none of them is muted, which leaves no
+// circle of muted actors to look for.
 
 import sorted { SortedMap }
 
@@ -110,6 +111,13 @@ pub fn Scheduler.end_turn(edit self, id: ActorId, handled: Size, recipients: [Ac
 
 fn Scheduler.apply_pressure(edit self, sender: ActorId, to: ActorId) {
   if @actors[to].overload is some(overload) { @hold(sender, to, overload) }
+
+  // Pressure passes through a held actor even if it isn't muted. Otherwise a stage of a pipeline
+  // could keep overloading and recovering, and pour all its senders' mail into the next.
+  //
+  // Passing on every holder would make a send cost as much as there are overloads. The oldest is
+  // enough, since an overload that lasts becomes the oldest.
+  if @actors[to].holders.first() is some(oldest) { @hold(sender, oldest.value, oldest.key) }
 }
 
 fn Scheduler.hold(edit self, id: ActorId, holder: ActorId, overload: OverloadNumber) {

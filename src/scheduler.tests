@@ -123,3 +123,50 @@ test "an actor that overloads itself isn't muted" {
   scheduler.play(actor, 1, [])
   expect not scheduler.is_overloaded(actor) and scheduler.runnable() == [actor]
 }
+
+test "pressure spreads upstream, and one recovery releases the whole chain" {
+  var (scheduler, ids) = crowd(4)
+  for at in reverse 0..3 { scheduler.play(ids[at], 0, [ids[at + 1]]) }
+  expect scheduler.muting().is_empty()
+
+  scheduler.bury(ids[3])
+  for at in reverse 0..3 { scheduler.play(ids[at], 0, [ids[at + 1]]) }
+  expect scheduler.muting() == Map.of_pairs([(ids[3], copy ids[..3])])
+  expect scheduler.runnable() == [ids[3]]
+
+  scheduler.play(ids[3], 4, [])
+  expect scheduler.runnable() == ids
+}
+
+test "pressure goes round a cycle, and the overloaded actor still runs" {
+  var (scheduler, ids) = crowd(3)
+  (first, second, slow) = (ids[0], ids[1], ids[2])
+  scheduler.play(second, 0, [slow, slow, slow])
+  scheduler.play(first, 0, [second])
+  scheduler.play(slow, 1, [first])
+  expect scheduler.runnable() == [slow]
+
+  scheduler.play(slow, 2, [first])
+  expect scheduler.runnable() == ids
+}
+
+test "pressure passes through an overloaded actor" {
+  var (scheduler, ids) = crowd(3)
+  (source, stage, slow) = (ids[0], ids[1], ids[2])
+  scheduler.play(stage, 0, [slow, slow, slow])
+  scheduler.play(source, 0, [stage, stage, stage])
+  expect scheduler.muting() == Map.of_pairs([(stage, [source].list()), (slow, [source].list())])
+
+  scheduler.play(stage, 3, [slow])
+  expect scheduler.muting() == Map.of_pairs([(slow, [source, stage].list())])
+}
+
+test "an actor passes on the pressure of its oldest overload" {
+  var (scheduler, ids) = crowd(4)
+  (source, stage, newer, older) = (ids[0], ids[1], ids[2], ids[3])
+  for id in [older, newer] { scheduler.bury(id) }
+  scheduler.play(stage, 0, [newer, older])
+  scheduler.play(source, 0, [stage])
+  expect scheduler.muting()
+    == Map.of_pairs([(newer, [stage].list()), (older, [source, stage].list())])
+}
