@@ -78,6 +78,11 @@ pub fn Runtime.state(self, actor: ActorId) -> edit State {
   @slots[Int(actor)].state else panic("every turn ends before its run does")
 }
 
+// Declares that `actor` needs another to get its work done. While `actor` is overloaded, that one
+// is exempt from muting, and so is every actor that it depends on in turn. Don't name an actor that
+// makes work for `actor`, since nothing would then slow it down.
+pub fn Runtime.depend(edit self, actor: ActorId, on: ActorId) { @scheduler.depend(actor, on) }
+
 // Sends a message from outside the runtime.
 pub fn Runtime.send(edit self, to: ActorId, take message: Message) {
   @slots[Int(to)].mailbox.push_back(Mail { sender: none, message })
@@ -91,6 +96,9 @@ pub fn Runtime.backlog(self, actor: ActorId) -> Size { @scheduler.backlog(actor)
 pub fn Runtime.peak_backlog(self, actor: ActorId) -> Size { @scheduler.peak_backlog(actor) }
 
 pub fn Runtime.is_overloaded(self, actor: ActorId) -> Bool { @scheduler.is_overloaded(actor) }
+
+// Returns whether an overloaded actor depends on this one, directly or through others.
+pub fn Runtime.is_exempt(self, actor: ActorId) -> Bool { @scheduler.is_exempt(actor) }
 
 pub fn Runtime.is_muted(self, actor: ActorId) -> Bool { @scheduler.is_muted(actor) }
 

@@ -86,3 +86,18 @@ test "a report says who is muting whom" {
   expect runtime.run(relay).muting.is_empty()
   expect runtime.state(slow).seen == [0, 1, 2, 3, 4, 5] and runtime.peak_backlog(slow) == 4
 }
+
+test "a helper keeps answering an overloaded actor only if it was declared" {
+  is_declared = each(false, true)
+  var runtime = Runtime<Relay, Int>.new(1)
+  busy = runtime.spawn(Relay {}, Limits { overloaded_at: 5, recovered_at: 0 })
+  helper = runtime.spawn(Relay { next: busy })
+  if is_declared { runtime.depend(busy, on: helper) }
+  for number in 0..5 {
+    for to in [busy, helper] { runtime.send(to, number) }
+  }
+
+  _ = runtime.run(relay, RunOptions { max_messages: 4 })
+  expect runtime.is_exempt(helper) == is_declared and runtime.is_muted(helper) != is_declared
+  expect runtime.state(helper).seen.size == if is_declared { 2 } else { 1 }
+}

@@ -2,8 +2,8 @@
 //
 // An actor that sends to an overloaded one is *held* by it until it recovers. So is one that sends
 // to an actor that it holds, and that's how pressure spreads upstream. A held actor is muted unless
-// it's overloaded itself. So only overloaded actors mute and none of them is muted, which leaves no
-// circle of muted actors to look for.
+// it's overloaded itself, or an overloaded one depends on it. So only overloaded actors mute and
+// none of them is muted, which leaves no circle of muted actors to look for.
 
 import sorted { SortedMap }
 
@@ -17,6 +17,7 @@ pub data Limits { overloaded_at: Size = 128, recovered_at: Size = 32 }
 // Overloads are numbered in the order that they begin.
 type OverloadNumber = Size
 
+// A queued actor may have been muted since it was queued. It's skipped when its place comes up.
 type Status = idle | queued | running
 
 type Actor {
@@ -30,6 +31,10 @@ type Actor {
   holders: SortedMap<OverloadNumber, ActorId> = SortedMap.new(),
   // The actors that this one holds.
   held: List<ActorId> = [],
+  // The actors that this one was declared to depend on.
+  helpers: Set<ActorId> = Set(),
+  // The overloaded actors that depend on this one, directly or through others.
+  needed_by: Set<ActorId> = Set(),
 }
 
 pub type Scheduler {
@@ -43,7 +48,11 @@ pub type Scheduler {
 
 fn Actor.is_overloaded(self) -> Bool { @overload is not none }
 
-fn Actor.is_muted(self) -> Bool { not @holders.is_empty() and not @is_overloaded() }
+fn Actor.is_exempt(self) -> Bool { not @needed_by.is_empty() }
+
+fn Actor.is_muted(self) -> Bool {
+  not @holders.is_empty() and not @is_overloaded() and not @is_exempt()
+}
 
 fn Actor.is_runnable(self) -> Bool { @backlog > 0 and not @is_muted() }
 
@@ -61,6 +70,8 @@ pub fn Scheduler.peak_backlog(self, id: ActorId) -> Size { @actors[id].peak_back
 
 pub fn Scheduler.is_overloaded(self, id: ActorId) -> Bool { @actors[id].is_overloaded() }
 
+pub fn Scheduler.is_exempt(self, id: ActorId) -> Bool { @actors[id].is_exempt() }
+
 pub fn Scheduler.is_muted(self, id: ActorId) -> Bool { @actors[id].is_muted() }
 
 // Maps each actor that is muting any others to those others. Both are in the order of their ids.
@@ -72,6 +83,15 @@ pub fn Scheduler.muting(self) -> Map<ActorId, List<ActorId>> {
   }
 
   muting
+}
+
+// Exempts `helper`, and all that it depends on, whenever `id` is overloaded or exempt.
+pub fn Scheduler.depend(edit self, id: ActorId, helper: ActorId) {
+  require Int(helper) < @actors.size
+
+  if not @actors[id].helpers.add(helper) { return }
+  if @is_overloaded(id) { @exempt([helper], id) }
+  for overloaded in @actors[id].needed_by.keys() { @exempt([helper], overloaded) }
 }
 
 // Counts a message that has been put in a mailbox.
@@ -86,9 +106,17 @@ pub fn Scheduler.add_message(edit self, to: ActorId) {
 
 // Returns the actor that has been runnable longest. It isn't returned again until its turn ends.
 pub fn Scheduler.start_turn(edit self) -> ActorId? {
-  id = try @ready.pop_front()
-  @actors[id].status = :running
-  id
+  while @ready.pop_front() is some(id) {
+    edit actor = @actors[id]
+    if not actor.is_muted() {
+      actor.status = :running
+      return id
+    }
+
+    actor.status = :idle
+  }
+
+  none
 }
 
 // Ends a turn in which the actor handled some messages, and sent one to each of `recipients`.
@@ -130,14 +158,34 @@ fn Scheduler.overload(edit self, id: ActorId) {
   @actors[id].overload = @next_overload
   @next_overload += 1
   @overloaded.add(id)
+  @exempt(@actors[id].helpers.keys(), id)
 }
 
 fn Scheduler.recover(edit self, id: ActorId) {
   overload = @actors[id].overload.take() else panic("only an overloaded actor recovers")
   @overloaded.swap_remove(id)
+  @end_exemptions(id)
   for released in replace(edit @actors[id].held, []) {
     _ = @actors[released].holders.remove(overload)
     @queue_if_runnable(released)
+  }
+}
+
+// Marks these helpers, and all that they depend on, as needed by an overloaded actor.
+fn Scheduler.exempt(edit self, take helpers: List<ActorId>, overloaded: ActorId) {
+  var to_visit = take helpers
+  while to_visit.pop() is some(id) {
+    if not @actors[id].needed_by.add(overloaded) { continue }
+    for helper in @actors[id].helpers { to_visit.push(helper) }
+    @queue_if_runnable(id)
+  }
+}
+
+fn Scheduler.end_exemptions(edit self, recovered: ActorId) {
+  var to_visit = @actors[recovered].helpers.keys()
+  while to_visit.pop() is some(id) {
+    if not @actors[id].needed_by.swap_remove(recovered) { continue }
+    for helper in @actors[id].helpers { to_visit.push(helper) }
   }
 }
 

@@ -170,3 +170,46 @@ test "an actor passes on the pressure of its oldest overload" {
   expect scheduler.muting()
     == Map.of_pairs([(newer, [stage].list()), (older, [source, stage].list())])
 }
+
+test "a helper is exempt for as long as the actor that needs it is overloaded" {
+  var (scheduler, ids) = crowd(3)
+  (busy, helper, other) = (ids[0], ids[1], ids[2])
+  scheduler.depend(busy, helper)
+  scheduler.play(helper, 0, [other, other, other])
+  expect scheduler.is_muted(helper)
+
+  scheduler.bury(busy)
+  expect scheduler.is_exempt(helper) and scheduler.runnable() == ids
+
+  // The helper is still queued here, but mustn't get that turn.
+  scheduler.play(busy, 3, [])
+  expect scheduler.is_muted(helper) and scheduler.runnable() == [busy, other]
+}
+
+test "exemption follows a circle of helpers, even one that is declared during the overload" {
+  var (scheduler, ids) = crowd(3)
+  (busy, near, far) = (ids[0], ids[1], ids[2])
+  scheduler.bury(busy)
+  for id in [near, far] { scheduler.play(id, 0, [busy]) }
+  expect scheduler.runnable() == [busy]
+
+  for (id, helper) in [(busy, near), (near, far), (far, near)] { scheduler.depend(id, helper) }
+  expect scheduler.runnable() == ids
+
+  scheduler.play(busy, 6, [])
+  expect not ids.any(id => scheduler.is_exempt(id))
+}
+
+test "a helper that two overloaded actors need is exempt until both recover" {
+  var (scheduler, ids) = crowd(3)
+  (left, right, helper) = (ids[0], ids[1], ids[2])
+  for id in [left, right] {
+    scheduler.depend(id, helper)
+    scheduler.bury(id)
+  }
+
+  scheduler.play(left, 4, [])
+  expect scheduler.is_exempt(helper)
+  scheduler.play(right, 4, [])
+  expect not scheduler.is_exempt(helper)
+}
