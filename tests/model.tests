@@ -1,0 +1,150 @@
+// Compares the scheduler with a slow, plain version of the rules, which works each answer out
+// afresh. Several turns can be open at once, as they are with several workers.
+
+import random
+import ../src/scheduler { ActorId, Limits, Scheduler }
+
+const actor_count = 5
+
+type Who = Int where 0 <= it < actor_count
+type Few = Int where 0 <= it <= 4
+
+type Step = post(Who) | depend(Who, Who) | start_turn | end_turn(Who, Few, List<Who>)
+
+type Model {
+  backlogs: List<Int> = List.filled(actor_count, 0),
+  // These are oldest first.
+  overloaded: List<Int> = [],
+  // Each pair is a holder and the actor that it holds.
+  holds: List<(Int, Int)> = [],
+  // Each pair is an actor and its helper.
+  needs: List<(Int, Int)> = [],
+  running: List<Int> = [],
+}
+
+fn limits_of(actor: Int) -> Limits { Limits { overloaded_at: actor + 1, recovered_at: actor / 2 } }
+
+fn Model.post(edit self, to: Int) {
+  @backlogs[to] += 1
+  if @backlogs[to] >= limits_of(to).overloaded_at { _ = @overloaded.push_unique(to) }
+}
+
+fn Model.end_turn(edit self, actor: Int, handled: Int, recipients: [Who]) {
+  @backlogs[actor] -= handled
+  for to in recipients {
+    @post(to)
+    if @overloaded.has(to) and to != actor { _ = @holds.push_unique((to, actor)) }
+    if @overloaded.filter(holder => @holds.has((holder, to))) is [oldest, ..] and oldest != actor {
+      _ = @holds.push_unique((oldest, actor))
+    }
+  }
+
+  if @backlogs[actor] <= limits_of(actor).recovered_at {
+    @overloaded.retain(other => other != actor)
+    @holds.retain(((holder, _)) => holder != actor)
+  }
+
+  @running.retain(other => other != actor)
+}
+
+fn Model.is_exempt(self, actor: Int) -> Bool {
+  var needed = List<Int>()
+  for _ in 0..actor_count {
+    for (needer, helper) in @needs {
+      if @overloaded.has(needer) or needed.has(needer) { _ = needed.push_unique(helper) }
+    }
+  }
+
+  needed.has(actor)
+}
+
+fn Model.is_muted(self, actor: Int) -> Bool {
+  @holds.any(((_, held)) => held == actor) and not @overloaded.has(actor) and not @is_exempt(actor)
+}
+
+fn Model.can_start(self, actor: Int) -> Bool {
+  @backlogs[actor] > 0 and not @running.has(actor) and not @is_muted(actor)
+}
+
+fn Model.muting(self) -> Map<ActorId, List<ActorId>> {
+  var muting = Map<ActorId, List<ActorId>>()
+  for (holder, held) in @holds.sorted() {
+    if @is_muted(held) {
+      muting.get_or_insert(ActorId(holder), []).push(ActorId(held))
+    }
+  }
+
+  muting
+}
+
+fn take_step(edit real: Scheduler, edit model: Model, step: Step) {
+  match step {
+    :post(to) => {
+      real.add_message(ActorId(to))
+      model.post(to)
+    }
+    :depend(actor, helper) => {
+      real.depend(ActorId(actor), ActorId(helper))
+      model.needs.push((actor, helper))
+    }
+    :start_turn => if real.start_turn() is some(actor) {
+      expect model.can_start(Int(actor))
+      model.running.push(Int(actor))
+    }
+    :end_turn(pick, most, recipients) => if not model.running.is_empty() {
+      actor = model.running[pick % model.running.size]
+      handled = min(most, model.backlogs[actor])
+      real.end_turn(ActorId(actor), handled, recipients.map(to => ActorId(to)))
+      model.end_turn(actor, handled, recipients)
+    }
+  }
+}
+
+fn expect_agreement(real: Scheduler, model: Model) {
+  var trial = copy real, started = List<Int>()
+  while trial.start_turn() is some(actor) { started.push(Int(actor)) }
+  expect started.sorted() == List.filled_by(actor_count, at => at).filter(at => model.can_start(at))
+
+  expect real.muting() == model.muting() and real.waiting == model.backlogs.sum()
+  for actor in 0..actor_count {
+    id = ActorId(actor)
+    expect real.backlog(id) == model.backlogs[actor]
+    expect real.is_overloaded(id) == model.overloaded.has(actor)
+    expect real.is_exempt(id) == model.is_exempt(actor)
+    expect real.is_muted(id) == model.is_muted(actor)
+  }
+
+  // Whatever the rules are, mail must never be left with nobody who can run.
+  expect real.waiting == 0 or not started.is_empty() or not model.running.is_empty()
+}
+
+fn compare(steps: [Step]) {
+  var real = Scheduler.new(), model = Model {}
+  for actor in 0..actor_count { _ = real.add_actor(limits_of(actor)) }
+  for step in steps {
+    take_step(edit real, edit model, step)
+    expect_agreement(real, model)
+  }
+}
+
+test "the scheduler agrees with the plain rules" (steps: List<Step>) { compare(steps) }
+
+fn anyone(edit rng: random.Rng) -> Who { rng.below(actor_count) }
+
+// Generated lists are short, and declare so many helpers that few actors stay muted.
+test "it agrees over a long run, in which mailboxes overload and recover many times" (seed: u32) {
+  var rng = random.new(seed), steps = List<Step>()
+  for _ in 0..300 {
+    steps.push(match rng.below(100) {
+      0 => :depend(anyone(edit rng), anyone(edit rng))
+      1..=15 => :post(anyone(edit rng))
+      16..=60 => :start_turn
+      else => {
+        recipients: List<Who> = List.filled_by(rng.below(4), _ => anyone(edit rng))
+        :end_turn(anyone(edit rng), rng.below(5), recipients)
+      }
+    })
+  }
+
+  compare(steps)
+}
