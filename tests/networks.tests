@@ -1,0 +1,162 @@
+// Runs whole networks of actors, and looks only for harm: mail that is lost, repeated or out of
+// order, actors that are stuck, and queues that grow with the size of a campaign.
+
+import muting { ActorId, Context, Limits, RunOptions, Runtime, TurnSize }
+import random
+
+// A sender numbers its messages to each recipient, from 0.
+data Note { number: Int, hops_left: Int }
+
+// Passes each note on to some of the actors, which may include itself.
+type Gossip {
+  rng: random.Rng,
+  everyone: List<ActorId> = [],
+  sent: Map<ActorId, Int> = Map(),
+  received: Map<ActorId, Int> = Map(),
+  misordered: Int = 0,
+}
+
+fn gossip(edit state: Gossip, take note: Note, edit context: Context<Note>) {
+  if context.sender is some(sender) {
+    if note.number != (state.received.get(sender) else 0) { state.misordered += 1 }
+    state.received.increment(sender)
+  }
+
+  if note.hops_left == 0 { return }
+  for _ in 0..1 + state.rng.below(2) {
+    to = state.everyone[state.rng.below(state.everyone.size)]
+    context.send(to, Note { number: state.sent.get(to) else 0, hops_left: note.hops_left - 1 })
+    state.sent.increment(to)
+  }
+}
+
+fn gossips(seed: u32, hops: Int) -> (Runtime<Gossip, Note>, List<ActorId>) {
+  var rng = random.new(seed), runtime = Runtime<Gossip, Note>.new(1 + rng.below(4))
+  everyone = List.filled_by(2 + rng.below(6), _ => {
+    overloaded_at = 1 + rng.below(6)
+    limits = Limits { overloaded_at, recovered_at: rng.below(overloaded_at) }
+    runtime.spawn(Gossip { rng: random.new(rng.below(1 << 30)) }, limits)
+  })
+
+  for actor in everyone {
+    runtime.state(actor).everyone = everyone
+    runtime.send(actor, Note { number: 0, hops_left: hops })
+    if rng.below(4) == 0 {
+      runtime.depend(actor, on: everyone[rng.below(everyone.size)])
+    }
+  }
+
+  (runtime, everyone)
+}
+
+fn expect_all_delivered(runtime: Runtime<Gossip, Note>, everyone: [ActorId], processed: Int) {
+  var sent = everyone.size
+  for to in everyone {
+    expect runtime.backlog(to) == 0 and runtime.state(to).misordered == 0
+    for sender in everyone {
+      count = runtime.state(sender).sent.get(to)
+      expect runtime.state(to).received.get(sender) == count
+      sent += count else 0
+    }
+  }
+
+  expect processed == sent and runtime.muting().is_empty()
+}
+
+test "every message is handled once and in order, and no muter is muted" (seed: u32, pause: u8) {
+  var (runtime, everyone) = gossips(seed, 6)
+  var processed = 0
+  loop {
+    limit = 1 + Int(pause) % 8
+    report = runtime.run(gossip, RunOptions { max_messages: limit })
+    processed += report.processed.size
+    for muter, muted in report.muting {
+      expect runtime.is_overloaded(muter) and not runtime.is_muted(muter)
+      expect muted.all(actor => not runtime.is_overloaded(actor))
+    }
+
+    if report.waiting == 0 { break }
+    expect report.processed_count == limit
+  }
+
+  expect_all_delivered(runtime, everyone, processed)
+}
+
+type Job = write | letter(ActorId) | chore | receipt
+
+type Role = campaign(Campaign) | stage(ActorId) | mailer(Mailer)
+
+data Campaign { letters_left: Int, first_stage: ActorId }
+data Mailer { sends_receipts: Bool, mailed: Int = 0 }
+
+// The mailer is the slowest, since it sends itself three chores for each letter.
+fn work(edit role: Role, take job: Job, edit context: Context<Job>) {
+  match edit role {
+    :campaign(campaign) => if job is :write and campaign.letters_left > 0 {
+      campaign.letters_left -= 1
+      context.send(campaign.first_stage, :letter(context.me))
+      context.send(context.me, :write)
+    }
+    :stage(next) => context.send(next, job)
+    :mailer(mailer) => if job is :letter(campaign) {
+      mailer.mailed += 1
+      for _ in 0..3 { context.send(context.me, :chore) }
+      if mailer.sends_receipts { context.send(campaign, :receipt) }
+    }
+  }
+}
+
+// Runs 20 campaigns through two stages to one mailer, and returns the longest that any queue got.
+fn longest_queue(
+  letters_each: Int,
+  limits: Limits,
+  turn_size: TurnSize,
+  sends_receipts: Bool,
+) -> Int {
+  var runtime = Runtime<Role, Job>.new(turn_size)
+  mailer = runtime.spawn(:mailer(Mailer { sends_receipts }), limits)
+  checker = runtime.spawn(:stage(mailer), limits)
+  drafter = runtime.spawn(:stage(checker), limits)
+  campaign = Campaign { letters_left: letters_each, first_stage: drafter }
+  campaigns = List.filled_by(20, _ => runtime.spawn(:campaign(campaign), limits))
+  for actor in campaigns { runtime.send(actor, :write) }
+
+  expect runtime.run(work, RunOptions { keeps_messages: false }).waiting == 0
+  expect runtime.state(mailer) is :mailer(done) and done.mailed == 20 * letters_each
+  everyone = campaigns + [drafter, checker, mailer]
+  everyone.map(actor => runtime.peak_backlog(actor)).max() else panic("there are actors")
+}
+
+// There are more campaigns than a mailbox has room for, so each release overloads the first stage.
+test "queues stay small however many letters there are, even if receipts make a cycle" {
+  (turn_size, sends_receipts) = (each(1, 4), each(false, true))
+  small = Limits { overloaded_at: 8, recovered_at: 2 }
+  longest = longest_queue(500, small, turn_size, sends_receipts)
+  expect longest == longest_queue(50, small, turn_size, sends_receipts) and longest < 200
+}
+
+test "without muting, the same campaigns bury the pipeline" {
+  expect longest_queue(500, Limits { overloaded_at: 1_000_000 }, 4, false) > 5000
+}
+
+// Posts 200 orders to a source, which makes 20 letters of each. Returns the mailer's longest queue.
+fn mailer_peak_after_bulk_order(source_limits: Limits) -> Int {
+  var runtime = Runtime<ActorId?, Bool>.new()
+  mailer = runtime.spawn(none)
+  source = runtime.spawn(mailer, source_limits)
+  for _ in 0..200 { runtime.send(source, true) }
+  _ = runtime.run((edit next, take is_order, edit context) => {
+    if is_order and next is some(to) {
+      for _ in 0..20 { context.send(to, false) }
+    }
+
+    if not is_order and context.sender != context.me { context.send(context.me, false) }
+  })
+
+  runtime.peak_backlog(mailer)
+}
+
+test "an overloaded source can't be slowed, but one with room for its orders can" {
+  expect mailer_peak_after_bulk_order(Limits {}) > 1000
+  expect mailer_peak_after_bulk_order(Limits { overloaded_at: 1000 }) < 128 + 20
+}
