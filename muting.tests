@@ -1,3 +1,5 @@
+import sim
+
 // Records each number, and passes it on if it has somewhere to.
 data Relay { next: ActorId? = none, seen: List<Int> = [] }
 
@@ -100,4 +102,51 @@ test "a helper keeps answering an overloaded actor only if it was declared" {
   _ = runtime.run(relay, RunOptions { max_messages: 4 })
   expect runtime.is_exempt(helper) == is_declared and runtime.is_muted(helper) != is_declared
   expect runtime.state(helper).seen.size == if is_declared { 2 } else { 1 }
+}
+
+// An actor with nowhere to pass a number on to takes a second over it.
+fn slow_relay(edit state: Relay, take number: Int, edit context: Context<Int>) {
+  if state.next is none { _ = tasks.sleep(1s) }
+  relay(edit state, number, edit context)
+}
+
+test "workers with nothing to do leave at once" {
+  var runtime = Runtime<Relay, Int>.new()
+  expect runtime.run_on_threads(each(1, 4), slow_relay) == Report<Int> {}
+}
+
+test "resting workers are woken when there is work for them" {
+  sim.set_max_delay(0ms)
+  var runtime = Runtime<Relay, Int>.new()
+  first = runtime.spawn(Relay {})
+  others = List.filled_by(4, _ => runtime.spawn(Relay {}))
+  runtime.send(first, 1)
+
+  start = Clock.monotonic()
+  _ = runtime.run_on_threads(4, (edit state, take number, edit context) => {
+    slow_relay(edit state, number, edit context)
+    if context.me == first {
+      for to in others { context.send(to, number) }
+    }
+  })
+
+  expect Clock.monotonic() - start == 2s
+}
+
+test "muted actors leave their workers free for others" {
+  sim.set_max_delay(0ms)
+  var runtime = Runtime<Relay, Int>.new(1)
+  slow = runtime.spawn(Relay {}, Limits { overloaded_at: 1, recovered_at: 0 })
+  senders = List.filled_by(3, _ => runtime.spawn(Relay { next: slow }))
+  bystander = runtime.spawn(Relay {})
+  for actor in senders + [bystander] {
+    for number in 0..3 { runtime.send(actor, number) }
+  }
+
+  // Each sender gets one turn. Then one worker serves the slow actor, and the other the bystander.
+  start = Clock.monotonic()
+  report = runtime.run_on_threads(2, slow_relay, RunOptions { max_messages: 7 })
+  expect Clock.monotonic() - start == 2s
+  expect runtime.state(slow).seen.size == 2 and runtime.state(bystander).seen.size == 2
+  expect report.muting == Map.of_pairs([(slow, senders)])
 }

@@ -104,6 +104,9 @@ pub fn Scheduler.add_message(edit self, to: ActorId) {
   @queue_if_runnable(to)
 }
 
+// If this is false, `start_turn` would return none.
+pub fn Scheduler.has_queued(self) -> Bool { not @ready.is_empty() }
+
 // Returns the actor that has been runnable longest. It isn't returned again until its turn ends.
 pub fn Scheduler.start_turn(edit self) -> ActorId? {
   while @ready.pop_front() is some(id) {

@@ -3,6 +3,7 @@
 
 import muting { ActorId, Context, Limits, RunOptions, Runtime, TurnSize }
 import random
+import tasks
 
 // A sender numbers its messages to each recipient, from 0.
 data Note { number: Int, hops_left: Int }
@@ -80,6 +81,41 @@ test "every message is handled once and in order, and no muter is muted" (seed: 
   }
 
   expect_all_delivered(runtime, everyone, processed)
+}
+
+// The sleep lets other workers start and end turns in the middle of this one.
+fn slow_gossip(edit state: Gossip, take note: Note, edit context: Context<Note>) {
+  _ = tasks.sleep(1ms * state.rng.below(3))
+  gossip(edit state, note, edit context)
+}
+
+test "every message is handled once and in order, however the workers interleave" {
+  var (runtime, everyone) = gossips(each(1, 2, 3), 2)
+  report = simulate(only: [], () => runtime.run_on_threads(3, slow_gossip))
+  expect_all_delivered(runtime, everyone, report.processed.size)
+}
+
+test "several workers stop at exactly the limit, and lose nothing" (seed: u32, pause: u8) {
+  var (runtime, everyone) = gossips(seed, 4)
+  var processed = 0
+  loop {
+    limit = 1 + Int(pause) % 32
+    report = runtime.run_on_threads(3, slow_gossip, RunOptions { max_messages: limit })
+    processed += report.processed.size
+    if report.waiting == 0 { break }
+    expect report.processed_count == limit
+  }
+
+  expect_all_delivered(runtime, everyone, processed)
+}
+
+test "a deadline ends a run early, and loses nothing" {
+  var (runtime, everyone) = gossips(1, 8)
+  first = tasks.limit_waits(1ms * each(0, 1, 5, 12), () => runtime.run_on_threads(3, slow_gossip))
+  expect first.waiting > 0
+
+  rest = runtime.run_on_threads(3, slow_gossip)
+  expect_all_delivered(runtime, everyone, first.processed_count + rest.processed_count)
 }
 
 type Job = write | letter(ActorId) | chore | receipt
