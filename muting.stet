@@ -5,9 +5,8 @@
 
 pub module
 
-part threads, turns
+part crew, turns
 
-import cores
 import tasks
 import ./src/scheduler { Scheduler }
 
@@ -19,9 +18,6 @@ pub type Limits = scheduler.Limits
 
 // The most messages that an actor handles in one turn. A turn also ends once it has sent this many.
 pub type TurnSize = Size where it >= 1
-
-// The upper limit is the most threads that Stet starts at once.
-pub type WorkerCount = Int where 1 <= it <= 256
 
 // A message that came from `Runtime.send` has no sender.
 pub data Envelope<Message: Owned> { sender: ActorId?, to: ActorId, message: Message }
@@ -123,26 +119,4 @@ pub fn Runtime.run(
   }
 
   @report(run)
-}
-
-// Does what `run` does, on `workers` threads. An actor is only ever on one of them at a time. Call
-// it from main's own task. A cancel or a deadline ends the run once the open turns have ended.
-pub fn Runtime.run_on_threads(
-  edit self,
-  workers: WorkerCount,
-  handle: concurrent fn(edit State, take Message, edit Context<Message>),
-  options: RunOptions = RunOptions {},
-) -> Report<Message> uses tasks {
-  bells = List.filled_by(workers, _ => tasks.Notify.new())
-  var dispatcher = Dispatcher {
-    runtime: replace(edit self, Runtime.new()),
-    run: Run<Message>.new(options),
-  }
-
-  with Dispatch = edit dispatcher {
-    cores.each(workers, worker => work<State, Message>(worker, bells, handle))
-  }
-
-  self = take dispatcher.runtime
-  @report(take dispatcher.run)
 }

@@ -1,3 +1,4 @@
+import cores
 import sim
 
 // Records each number, and passes it on if it has somewhere to.
@@ -104,6 +105,22 @@ test "a helper keeps answering an overloaded actor only if it was declared" {
   expect runtime.state(helper).seen.size == if is_declared { 2 } else { 1 }
 }
 
+locked port Workers = Crew<Relay, Int>
+
+fn run_on_threads(
+  edit runtime: Runtime<Relay, Int>,
+  workers: Int,
+  handle: concurrent fn(edit Relay, take Int, edit Context<Int>),
+  options: RunOptions = RunOptions {},
+) -> Report<Int> {
+  with Workers = Crew.new(runtime, options) {
+    cores.each(workers, _ => work(Workers, handle))
+    (finished, report) = Workers.finish()
+    runtime = finished
+    report
+  }
+}
+
 // An actor with nowhere to pass a number on to takes a second over it.
 fn slow_relay(edit state: Relay, take number: Int, edit context: Context<Int>) {
   if state.next is none { _ = tasks.sleep(1s) }
@@ -112,7 +129,7 @@ fn slow_relay(edit state: Relay, take number: Int, edit context: Context<Int>) {
 
 test "workers with nothing to do leave at once" {
   var runtime = Runtime<Relay, Int>.new()
-  expect runtime.run_on_threads(each(1, 4), slow_relay) == Report<Int> {}
+  expect run_on_threads(edit runtime, each(1, 4), slow_relay) == Report<Int> {}
 }
 
 test "resting workers are woken when there is work for them" {
@@ -123,7 +140,7 @@ test "resting workers are woken when there is work for them" {
   runtime.send(first, 1)
 
   start = Clock.monotonic()
-  _ = runtime.run_on_threads(4, (edit state, take number, edit context) => {
+  _ = run_on_threads(edit runtime, 4, (edit state, take number, edit context) => {
     slow_relay(edit state, number, edit context)
     if context.me == first {
       for to in others { context.send(to, number) }
@@ -145,8 +162,28 @@ test "muted actors leave their workers free for others" {
 
   // Each sender gets one turn. Then one worker serves the slow actor, and the other the bystander.
   start = Clock.monotonic()
-  report = runtime.run_on_threads(2, slow_relay, RunOptions { max_messages: 7 })
+  report = run_on_threads(edit runtime, 2, slow_relay, RunOptions { max_messages: 7 })
   expect Clock.monotonic() - start == 2s
   expect runtime.state(slow).seen.size == 2 and runtime.state(bystander).seen.size == 2
   expect report.muting == Map.of_pairs([(slow, senders)])
+}
+
+test "another task can see who is muting whom while the workers run" {
+  sim.set_max_delay(0ms)
+  var runtime = Runtime<Relay, Int>.new()
+  slow = runtime.spawn(Relay {}, Limits { overloaded_at: 1, recovered_at: 0 })
+  sender = runtime.spawn(Relay { next: slow })
+  runtime.send(sender, 1)
+
+  with Workers = Crew.new(runtime) {
+    (_, seen) = tasks.all(
+      () => cores.each(2, _ => work(Workers, slow_relay)),
+      () => {
+        _ = tasks.sleep(500ms)
+        Workers.muting()
+      },
+    )
+
+    expect seen == Map.of_pairs([(slow, [sender].list())]) and Workers.muting().is_empty()
+  }
 }

@@ -1,6 +1,7 @@
 // Runs whole networks of actors, and looks only for harm: mail that is lost, repeated or out of
 // order, actors that are stuck, and queues that grow with the size of a campaign.
 
+import cores
 import muting { ActorId, Context, Limits, RunOptions, Runtime, TurnSize }
 import random
 import tasks
@@ -83,6 +84,22 @@ test "every message is handled once and in order, and no muter is muted" (seed: 
   expect_all_delivered(runtime, everyone, processed)
 }
 
+locked port Workers = muting.Crew<Gossip, Note>
+
+fn run_on_threads(
+  edit runtime: Runtime<Gossip, Note>,
+  workers: Int,
+  handle: concurrent fn(edit Gossip, take Note, edit Context<Note>),
+  options: RunOptions = RunOptions {},
+) -> muting.Report<Note> {
+  with Workers = muting.Crew.new(runtime, options) {
+    cores.each(workers, _ => muting.work(Workers, handle))
+    (finished, report) = Workers.finish()
+    runtime = finished
+    report
+  }
+}
+
 // The sleep lets other workers start and end turns in the middle of this one.
 fn slow_gossip(edit state: Gossip, take note: Note, edit context: Context<Note>) {
   _ = tasks.sleep(1ms * state.rng.below(3))
@@ -91,7 +108,7 @@ fn slow_gossip(edit state: Gossip, take note: Note, edit context: Context<Note>)
 
 test "every message is handled once and in order, however the workers interleave" {
   var (runtime, everyone) = gossips(each(1, 2, 3), 2)
-  report = simulate(only: [], () => runtime.run_on_threads(3, slow_gossip))
+  report = simulate(only: [], () => run_on_threads(edit runtime, 3, slow_gossip))
   expect_all_delivered(runtime, everyone, report.processed.size)
 }
 
@@ -100,7 +117,7 @@ test "several workers stop at exactly the limit, and lose nothing" (seed: u32, p
   var processed = 0
   loop {
     limit = 1 + Int(pause) % 32
-    report = runtime.run_on_threads(3, slow_gossip, RunOptions { max_messages: limit })
+    report = run_on_threads(edit runtime, 3, slow_gossip, RunOptions { max_messages: limit })
     processed += report.processed.size
     if report.waiting == 0 { break }
     expect report.processed_count == limit
@@ -111,10 +128,11 @@ test "several workers stop at exactly the limit, and lose nothing" (seed: u32, p
 
 test "a deadline ends a run early, and loses nothing" {
   var (runtime, everyone) = gossips(1, 8)
-  first = tasks.limit_waits(1ms * each(0, 1, 5, 12), () => runtime.run_on_threads(3, slow_gossip))
+  first =
+    tasks.limit_waits(1ms * each(0, 1, 5, 12), () => run_on_threads(edit runtime, 3, slow_gossip))
   expect first.waiting > 0
 
-  rest = runtime.run_on_threads(3, slow_gossip)
+  rest = run_on_threads(edit runtime, 3, slow_gossip)
   expect_all_delivered(runtime, everyone, first.processed_count + rest.processed_count)
 }
 

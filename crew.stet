@@ -1,0 +1,100 @@
+// Lets several workers run one runtime. They share it behind one lock, which a worker takes once
+// between turns and never holds while a handler runs.
+//
+// The program starts the threads, since a package may only do that if it's trusted with everything.
+
+part of muting
+
+// One run of a runtime by any number of workers. Make a port from it, and have each call `work`:
+//
+//     locked port Office = muting.Crew<Role, Message>
+//
+//     with Office = muting.Crew.new(runtime) {
+//       cores.each(4, _ => muting.work(Office, handle))
+//       (runtime, report) = Office.finish()
+//     }
+pub port type Crew<State: Copy + Owned, Message: Copy + Owned> {
+  runtime: Runtime<State, Message>,
+  run: Run<Message>,
+  open_turns: Size = 0,
+  // The bells of the workers that found nothing to do, and haven't been woken.
+  resting: List<tasks.Notify> = [],
+  is_over: Bool = false,
+}
+
+// What a worker is to do next. With a turn may come the job of waking another worker.
+internal type Order = play(tasks.Notify?) | rest | leave
+
+pub fn Crew.new(
+  take runtime: Runtime<State, Message>,
+  options: RunOptions = RunOptions {},
+) -> Crew<State, Message> {
+  Crew { runtime, run: Run<Message>.new(options) }
+}
+
+// Returns who is muting whom at this moment, as `Runtime.muting` does.
+pub fn Crew.muting(self) -> Map<ActorId, List<ActorId>> { @runtime.muting() }
+
+// Gives back the runtime, with the run's report. Call it once, when every `work` has returned.
+pub fn Crew.finish(edit self) -> (Runtime<State, Message>, Report<Message>) {
+  require @open_turns == 0
+
+  report = @runtime.report(replace(edit @run, Run<Message>.new(RunOptions {})))
+  (replace(edit @runtime, Runtime.new()), report)
+}
+
+// Takes back the worker's turn, if it has one, and gives it the next.
+internal fn Crew.trade(
+  edit self,
+  edit turn: Turn<State, Message>,
+  bell: tasks.Notify,
+  is_canceled: Bool,
+) -> Order uses tasks {
+  if turn.state is not none {
+    @runtime.end_turn(edit @run, edit turn)
+    @open_turns -= 1
+  }
+
+  if is_canceled { @is_over = true }
+  if not @is_over and @runtime.start_turn(edit @run, edit turn) {
+    @open_turns += 1
+
+    // Each worker that's woken wakes the next in the same way, for as long as there is work.
+    return :play(if @runtime.scheduler.has_queued() { @resting.pop() } else { none })
+  }
+
+  // Only the end of a turn can make more work.
+  if @open_turns == 0 { @is_over = true }
+  if @is_over {
+    while @resting.pop() is some(other) { other.wake_all() }
+    return :leave
+  }
+
+  @resting.push(bell)
+  :rest
+}
+
+internal fn Crew.is_resting(self, bell: tasks.Notify) -> Bool { @resting.has(bell) }
+
+// Works as one of a crew until every mailbox is empty, or `max_messages` is reached. An actor is
+// only ever with one worker at a time. If any worker is canceled or reaches its deadline, they all
+// end their turns and return.
+pub fn work<State: Copy + Owned, Message: Copy + Owned>(
+  crew: port Crew<State, Message>,
+  handle: fn(edit State, take Message, edit Context<Message>),
+) uses tasks {
+  bell = tasks.Notify.new()
+  var turn = Turn<State, Message> {}
+  loop {
+    is_canceled = not tasks.yield_now()
+    match crew.trade(edit turn, bell, is_canceled) {
+      :play(to_wake) => {
+        if to_wake is some(other) { other.wake_all() }
+        turn.play(handle)
+      }
+      // If a cancel ends this wait, the next pass sees it.
+      :rest => _ = bell.wait_until(() => not crew.is_resting(bell))
+      :leave => return
+    }
+  }
+}
