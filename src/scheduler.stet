@@ -5,6 +5,8 @@
 // it's overloaded itself, or an overloaded one depends on it. So only overloaded actors mute and
 // none of them is muted, which leaves no circle of muted actors to look for.
 
+part soundness
+
 import sorted { SortedMap }
 
 pub type ActorId = index of Scheduler.actors
@@ -45,6 +47,9 @@ pub type Scheduler {
   // The sum of all the backlogs.
   pub readonly waiting: Size = 0,
 }
+  claim every pub method {
+    if (old self).is_sound() { @is_sound() }
+  }
 
 fn Actor.is_overloaded(self) -> Bool { @overload is not none }
 
@@ -56,7 +61,11 @@ fn Actor.is_muted(self) -> Bool {
 
 fn Actor.is_runnable(self) -> Bool { @backlog > 0 and not @is_muted() }
 
-pub fn Scheduler.new() -> Scheduler { Scheduler {} }
+pub fn Scheduler.new() -> Scheduler {
+  claim result.is_sound()
+
+  Scheduler {}
+}
 
 pub fn Scheduler.add_actor(edit self, limits: Limits = Limits {}) -> ActorId {
   id = ActorId(@actors.size)
@@ -91,17 +100,24 @@ pub fn Scheduler.depend(edit self, id: ActorId, helper: ActorId) {
 
   if not @actors[id].helpers.add(helper) { return }
   if @is_overloaded(id) { @exempt([helper], id) }
-  for overloaded in @actors[id].needed_by.keys() { @exempt([helper], overloaded) }
+  for overloaded in @actors[id].needed_by.keys() {
+    invariant if (old self).is_sound() { @is_sound() }
+
+    @exempt([helper], overloaded)
+  }
 }
 
 // Counts a message that has been put in a mailbox.
 pub fn Scheduler.add_message(edit self, to: ActorId) {
+  claim if (old self).is_sound() { @has_same_turns(old self) }
+
   edit actor = @actors[to]
   actor.backlog += 1
   actor.peak_backlog = max(actor.peak_backlog, actor.backlog)
   @waiting += 1
-  if actor.backlog >= actor.limits.overloaded_at and not actor.is_overloaded() { @overload(to) }
+  is_newly_overloaded = actor.backlog >= actor.limits.overloaded_at and not actor.is_overloaded()
   @queue_if_runnable(to)
+  if is_newly_overloaded { @overload(to) }
 }
 
 // If this is false, `start_turn` would return none.
@@ -109,7 +125,27 @@ pub fn Scheduler.has_queued(self) -> Bool { not @ready.is_empty() }
 
 // Returns the actor that has been runnable longest. It isn't returned again until its turn ends.
 pub fn Scheduler.start_turn(edit self) -> ActorId? {
+  claim if result is some(id) { not @is_muted(id) }
+
+  // No actor has two turns at once.
+  claim if (old self).is_sound() and result is some(id) {
+    (old self).actors[id].status is not :running and @actors[id].status is :running
+  }
+
+  // A worker is only sent away if every actor with mail is muted, or is with another worker.
+  claim if (old self).is_sound() and result is none {
+    every actor in @actors { actor.status is :running or not actor.is_runnable() }
+  }
+
+  // Mail is never left with nobody who can run.
+  claim if (old self).is_sound() and result is none {
+    (any actor in @actors { actor.status is :running })
+      or every actor in @actors { actor.backlog == 0 }
+  }
+
   while @ready.pop_front() is some(id) {
+    invariant if (old self).is_sound() { @is_sound() and @has_same_turns(old self) }
+
     edit actor = @actors[id]
     if not actor.is_muted() {
       actor.status = :running
@@ -129,6 +165,8 @@ pub fn Scheduler.end_turn(edit self, id: ActorId, handled: Size, recipients: [Ac
   @actors[id].backlog -= handled
   @waiting -= handled
   for to in recipients {
+    invariant if (old self).is_sound() { @is_sound() and @has_same_turns(old self) }
+
     @add_message(to)
     @apply_pressure(id, to)
   }
@@ -141,6 +179,8 @@ pub fn Scheduler.end_turn(edit self, id: ActorId, handled: Size, recipients: [Ac
 }
 
 fn Scheduler.apply_pressure(edit self, sender: ActorId, to: ActorId) {
+  claim if (old self).is_sound() { @is_sound() and @has_same_turns(old self) }
+
   if @actors[to].overload is some(overload) { @hold(sender, to, overload) }
 
   // Pressure passes through a held actor even if it isn't muted. Otherwise a stage of a pipeline
@@ -152,23 +192,40 @@ fn Scheduler.apply_pressure(edit self, sender: ActorId, to: ActorId) {
 }
 
 fn Scheduler.hold(edit self, id: ActorId, holder: ActorId, overload: OverloadNumber) {
-  if id != holder and @actors[id].holders.put(overload, holder) is none {
+  claim if (old self).is_sound() and (old self).is_overload(holder, overload) {
+    @is_sound() and @has_same_turns(old self)
+  }
+
+  if id != holder and @actors[id].holders.put(overload, holder) != holder {
     @actors[holder].held.push(id)
   }
 }
 
 fn Scheduler.overload(edit self, id: ActorId) {
+  proved require Int(id) < @actors.size and @actors[id].overload is none and @actors[id].backlog > 0
+  claim if (old self).is_sound() { @is_sound() and @has_same_turns(old self) }
+
   @actors[id].overload = @next_overload
   @next_overload += 1
   @overloaded.add(id)
+  @queue_if_runnable(id)
   @exempt(@actors[id].helpers.keys(), id)
 }
 
 fn Scheduler.recover(edit self, id: ActorId) {
+  claim if (old self).is_sound() { @is_sound() and @has_same_turns(old self) }
+  claim not @is_overloaded(id)
+
+  @end_exemptions(id)
   overload = @actors[id].overload.take() else panic("only an overloaded actor recovers")
   @overloaded.swap_remove(id)
-  @end_exemptions(id)
-  for released in replace(edit @actors[id].held, []) {
+  held = replace(edit @actors[id].held, [])
+  for at, released in held {
+    invariant Int(id) < @actors.size and @actors[id].overload is none
+    invariant if (old self).is_sound() {
+      @is_releasing(overload, held[at..]) and @is_queue_sound() and @has_same_turns(old self)
+    }
+
     _ = @actors[released].holders.remove(overload)
     @queue_if_runnable(released)
   }
@@ -176,8 +233,12 @@ fn Scheduler.recover(edit self, id: ActorId) {
 
 // Marks these helpers, and all that they depend on, as needed by an overloaded actor.
 fn Scheduler.exempt(edit self, take helpers: List<ActorId>, overloaded: ActorId) {
+  claim if (old self).is_sound() { @is_sound() and @has_same_turns(old self) }
+
   var to_visit = take helpers
   while to_visit.pop() is some(id) {
+    invariant if (old self).is_sound() { @is_sound() and @has_same_turns(old self) }
+
     if not @actors[id].needed_by.add(overloaded) { continue }
     for helper in @actors[id].helpers { to_visit.push(helper) }
     @queue_if_runnable(id)
@@ -185,14 +246,24 @@ fn Scheduler.exempt(edit self, take helpers: List<ActorId>, overloaded: ActorId)
 }
 
 fn Scheduler.end_exemptions(edit self, recovered: ActorId) {
+  claim if (old self).is_sound() { @is_sound() and @has_same_turns(old self) }
+
   var to_visit = @actors[recovered].helpers.keys()
   while to_visit.pop() is some(id) {
+    invariant if (old self).is_sound() { @is_sound() and @has_same_turns(old self) }
+
     if not @actors[id].needed_by.swap_remove(recovered) { continue }
     for helper in @actors[id].helpers { to_visit.push(helper) }
   }
 }
 
 fn Scheduler.queue_if_runnable(edit self, id: ActorId) {
+  claim if (old self).is_queue_sound_but(Int(id)) { @is_queue_sound() }
+  claim @has_same_turns(old self)
+  claim every at, actor in old @actors {
+    identical(@actors[at], Actor { ..actor, status: @actors[at].status })
+  }
+
   edit actor = @actors[id]
   if actor.status is :idle and actor.is_runnable() {
     actor.status = :queued

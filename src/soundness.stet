@@ -1,0 +1,73 @@
+// What the scheduler keeps true between calls, and the laws that follow. None of this is compiled.
+
+part of scheduler
+
+pub spec fn Scheduler.is_sound(self) -> Bool { @is_releasing(-1, []) and @is_queue_sound() }
+
+spec fn Scheduler.is_overload(self, id: ActorId, overload: Int) -> Bool {
+  Int(id) < @actors.size and @actors[id].overload is some(number) and number == overload
+}
+
+// Every hold is for an overload that's still going on, whose actor knows to release it. The one
+// exception is an overload that has just ended, whose holds are on the actors in `to_release`.
+spec fn Scheduler.is_releasing(self, ended: Int, to_release: [ActorId]) -> Bool {
+  every at, actor in @actors {
+    actor.holders.is_valid() and every hold in actor.holders.entries() {
+      (@is_overload(hold.value, hold.key) and lists(@actors[hold.value].held, at))
+        or (hold.key == ended and lists(to_release, at))
+    }
+  }
+}
+
+spec fn lists(ids: [ActorId], at: Int) -> Bool {
+  any id in ids { Int(id) == at }
+}
+
+spec fn Scheduler.is_queue_sound(self) -> Bool { @is_queue_sound_but(-1) }
+
+// The queue has each queued actor once, and nobody else. No runnable actor is left out of it, apart
+// from the one that is about to be put in.
+spec fn Scheduler.is_queue_sound_but(self, pending: Int) -> Bool {
+  queue = @ready.items()
+  (every id in queue { Int(id) < @actors.size and @actors[id].status is :queued })
+    and (every j in 0..queue.size {
+      every i in 0..j { queue[i] != queue[j] }
+    })
+    and every at, actor in @actors {
+      (actor.status is not :queued or lists(queue, at))
+        and (actor.status is not :idle or at == pending or not actor.is_runnable())
+        and (actor.status is :running or actor.overload is none or actor.backlog > 0)
+    }
+}
+
+spec fn Scheduler.has_same_turns(self, before: Scheduler) -> Bool {
+  @actors.size == before.actors.size and every at, actor in before.actors {
+    (@actors[at].status is :running) == (actor.status is :running)
+  }
+}
+
+pub proof fn overloaded_and_exempt_actors_are_never_muted(scheduler: Scheduler, id: ActorId) {
+  require Int(id) < scheduler.actors.size
+  claim if scheduler.is_overloaded(id) or scheduler.is_exempt(id) { not scheduler.is_muted(id) }
+}
+
+// Every muter is overloaded and isn't muted itself, so there is no circle, and no muting outlasts
+// the overloads that caused it.
+pub proof fn muting_needs_an_overload(scheduler: Scheduler, id: ActorId) {
+  require scheduler.is_sound(), Int(id) < scheduler.actors.size
+
+  spec holds = scheduler.actors[id].holders.entries()
+
+  claim if scheduler.is_muted(id) { holds.size > 0 }
+  claim every hold in holds {
+    scheduler.is_overloaded(hold.value) and not scheduler.is_muted(hold.value)
+  }
+}
+
+// No release is missed: an actor that has mail and isn't muted is in the queue, or is running.
+pub proof fn unmuted_actors_are_runnable(scheduler: Scheduler, id: ActorId) {
+  require scheduler.is_sound(), Int(id) < scheduler.actors.size
+  claim if scheduler.backlog(id) > 0 and not scheduler.is_muted(id) {
+    scheduler.actors[id].status is :running or lists(scheduler.ready.items(), Int(id))
+  }
+}
