@@ -40,7 +40,8 @@ pub data Report<Message: Owned> {
   waiting: Size = 0,
 }
 
-pub type Runtime<State: Copy + Owned, Message: Copy + Owned> {
+// It's unique because a copy would have the same mail, which could then be handled twice.
+pub unique type Runtime<State: Copy + Owned, Message: Copy + Owned> {
   scheduler: Scheduler = Scheduler.new(),
   slots: List<Slot<State, Message>> = [],
   turn_size: TurnSize,

@@ -113,7 +113,7 @@ fn run_on_threads(
   handle: concurrent fn(edit Relay, take Int, edit Context<Int>),
   options: RunOptions = RunOptions {},
 ) -> Report<Int> {
-  with Workers = Crew.new(runtime, options) {
+  with Workers = Crew.new(replace(edit runtime, Runtime.new()), options) {
     cores.each(workers, _ => work(Workers, handle))
     (finished, report) = Workers.finish()
     runtime = finished

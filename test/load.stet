@@ -83,10 +83,11 @@ fn mesh(size: Size, hops: Int, spins: Int) -> Network {
   Network { runtime, watched: everyone, max_queue: 2000, messages: size * 32 * (hops + 1) }
 }
 
-fn time(name: Str, network: Network) {
+fn time(name: Str, build: fn() -> Network) {
   options = RunOptions { keeps_messages: false }
   for workers in [1, 4] {
-    var runtime = copy network.runtime
+    var network = build()
+    var runtime = take network.runtime
     start = Clock.monotonic()
     report = if workers == 1 {
       runtime.run(handle, options)
@@ -111,10 +112,10 @@ fn time(name: Str, network: Network) {
 }
 
 fn main() {
-  time("pipeline of 3", funnel(32, 3, 100_000))
-  time("chain of 10,000", funnel(32, 10_000, 30))
-  time("1,000,000 senders", funnel(1_000_000, 1, 2))
-  time("broadcast to 100,000", broadcast(100_000, 10))
-  time("overloaded mesh of 10,000", mesh(10_000, 10, 0))
-  time("mesh of 1,000 with work to do", mesh(1000, 20, 1000))
+  time("pipeline of 3", () => funnel(32, 3, 100_000))
+  time("chain of 10,000", () => funnel(32, 10_000, 30))
+  time("1,000,000 senders", () => funnel(1_000_000, 1, 2))
+  time("broadcast to 100,000", () => broadcast(100_000, 10))
+  time("overloaded mesh of 10,000", () => mesh(10_000, 10, 0))
+  time("mesh of 1,000 with work to do", () => mesh(1000, 20, 1000))
 }

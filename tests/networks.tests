@@ -92,7 +92,7 @@ fn run_on_threads(
   handle: concurrent fn(edit Gossip, take Note, edit Context<Note>),
   options: RunOptions = RunOptions {},
 ) -> muting.Report<Note> {
-  with Workers = muting.Crew.new(runtime, options) {
+  with Workers = muting.Crew.new(replace(edit runtime, Runtime.new()), options) {
     cores.each(workers, _ => muting.work(Workers, handle))
     (finished, report) = Workers.finish()
     runtime = finished
