@@ -50,6 +50,10 @@ pub type Scheduler {
   claim every pub method {
     if (old self).is_sound() { @is_sound() }
   }
+  // Nothing else starts or ends a turn.
+  claim every pub method except [start_turn, end_turn] {
+    if (old self).is_sound() { @has_same_turns(old self) }
+  }
 
 fn Actor.is_overloaded(self) -> Bool { @overload is not none }
 
@@ -101,7 +105,7 @@ pub fn Scheduler.depend(edit self, id: ActorId, helper: ActorId) {
   if not @actors[id].helpers.add(helper) { return }
   if @is_overloaded(id) { @exempt([helper], id) }
   for overloaded in @actors[id].needed_by.keys() {
-    invariant if (old self).is_sound() { @is_sound() }
+    invariant if (old self).is_sound() { @is_sound() and @has_same_turns(old self) }
 
     @exempt([helper], overloaded)
   }
@@ -109,8 +113,6 @@ pub fn Scheduler.depend(edit self, id: ActorId, helper: ActorId) {
 
 // Counts a message that has been put in a mailbox.
 pub fn Scheduler.add_message(edit self, to: ActorId) {
-  claim if (old self).is_sound() { @has_same_turns(old self) }
-
   edit actor = @actors[to]
   actor.backlog += 1
   actor.peak_backlog = max(actor.peak_backlog, actor.backlog)
@@ -128,6 +130,10 @@ pub fn Scheduler.start_turn(edit self) -> ActorId? {
   claim if result is some(id) { not @is_muted(id) }
 
   // No actor has two turns at once.
+  claim if (old self).is_sound() {
+    @has_same_turns_but(old self, if result is some(id) { Int(id) } else { -1 })
+  }
+
   claim if (old self).is_sound() and result is some(id) {
     (old self).actors[id].status is not :running and @actors[id].status is :running
   }
@@ -161,6 +167,8 @@ pub fn Scheduler.start_turn(edit self) -> ActorId? {
 // Ends a turn in which the actor handled some messages, and sent one to each of `recipients`.
 pub fn Scheduler.end_turn(edit self, id: ActorId, handled: Size, recipients: [ActorId]) {
   require @actors[id].status is :running, handled <= @actors[id].backlog
+  claim @actors[id].status is not :running
+  claim if (old self).is_sound() { @has_same_turns_but(old self, Int(id)) }
 
   @actors[id].backlog -= handled
   @waiting -= handled

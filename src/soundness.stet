@@ -41,8 +41,14 @@ spec fn Scheduler.is_queue_sound_but(self, pending: Int) -> Bool {
 }
 
 spec fn Scheduler.has_same_turns(self, before: Scheduler) -> Bool {
-  @actors.size == before.actors.size and every at, actor in before.actors {
-    (@actors[at].status is :running) == (actor.status is :running)
+  @has_same_turns_but(before, -1)
+}
+
+spec fn Scheduler.has_same_turns_but(self, before: Scheduler, changed: Int) -> Bool {
+  @actors.size >= before.actors.size and every at, actor in @actors {
+    at == changed
+      or (actor.status is :running)
+        == (at < before.actors.size and before.actors[at].status is :running)
   }
 }
 
