@@ -18,3 +18,14 @@
 5. No circle of actors stays muted on each other: while mail is waiting, some actor can run.
 6. When a mailbox recovers, every actor muted solely because of it becomes runnable.
 7. A muted actor is given no turn, and never holds up a worker.
+
+## Other rules
+- If a recipient is under pressure from several overloaded actors, its sender takes on only the
+  overload that began first, as well as the recipient's own.
+- An actor that recovers, or stops being exempt, is muted at once if it has sent toward a mailbox
+  that is still overloaded. A turn that it already has is played to its end.
+- Mail from outside the runtime can overload an actor, but mutes nobody.
+- An actor isn't muted by its own mailbox.
+- Runnable actors take turns in the order that they became runnable.
+- A message counts toward a backlog until the turn that handles it has ended.
+- A dependency can't be withdrawn.
