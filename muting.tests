@@ -76,6 +76,28 @@ test "a turn ends once it has sent as many messages as it may handle" {
   expect report.processed[..3].map(envelope => envelope.to) == [first, first, last]
 }
 
+test "by default, a turn handles 16 messages" {
+  var runtime = Runtime<Relay, Int>.new()
+  (first, second) = (runtime.spawn(Relay {}), runtime.spawn(Relay {}))
+  for number in 0..20 { runtime.send(first, number) }
+  runtime.send(second, 0)
+  expect runtime.run(relay).processed.find_where(envelope => envelope.to == second) == 16
+}
+
+test "by default, a mailbox overloads at 128 messages and recovers at 32" {
+  var runtime = Runtime<Relay, Int>.new()
+  actor = runtime.spawn(Relay {})
+  for number in 0..127 { runtime.send(actor, number) }
+  expect not runtime.is_overloaded(actor)
+  runtime.send(actor, 127)
+  expect runtime.is_overloaded(actor)
+
+  _ = runtime.run(relay, RunOptions { max_messages: 95 })
+  expect runtime.backlog(actor) == 33 and runtime.is_overloaded(actor)
+  _ = runtime.run(relay, RunOptions { max_messages: 1 })
+  expect runtime.backlog(actor) == 32 and not runtime.is_overloaded(actor)
+}
+
 test "a report says who is muting whom" {
   var runtime = Runtime<Relay, Int>.new(4)
   slow = runtime.spawn(Relay {}, Limits { overloaded_at: 3, recovered_at: 0 })
