@@ -1,0 +1,53 @@
+// A caller's mistake has to panic in the call that makes it, before any mail is lost.
+
+import muting { ActorId, Context, Runtime }
+import runtime { last_stop }
+import sim
+import tasks
+
+// Returns the kind of panic that ends `mistake`, which tells a `require` from a call of `panic`.
+fn panic_of(mistake: concurrent fn()) -> Text? {
+  sim.allow_panics(1)
+  tasks.isolated(mistake) catch _ { return last_stop()?.kind }
+  none
+}
+
+// If the send were accepted, the panic would come later, while a worker holds the crew's lock.
+test "a handler can't send to an actor that its runtime doesn't have" {
+  kind = panic_of(() => {
+    var runtime = Runtime<Int, Int>.new()
+    runtime.send(runtime.spawn(0), 0)
+    _ = runtime.run((edit _, take _, edit context) => {
+      context.send(ActorId(1), 0)
+      panic("the send was accepted")
+    })
+  })
+
+  expect kind == "Requires"
+}
+
+locked port Workers = muting.Crew<Int, Int>
+
+fn take_a_second(edit _state: Int, take _message: Int, edit _context: Context<Int>) {
+  _ = tasks.sleep(1s)
+}
+
+// The runtime that it gave back would lack the actor's state and mail.
+test "a crew can't finish while a worker has a turn" {
+  kind = panic_of(() => {
+    var runtime = Runtime<Int, Int>.new()
+    runtime.send(runtime.spawn(0), 0)
+    with Workers = muting.Crew.new(runtime) {
+      _ = tasks.all(
+        () => muting.work(Workers, take_a_second),
+        () => {
+          _ = tasks.sleep(500ms)
+          _ = Workers.finish()
+          panic("the crew finished")
+        },
+      )
+    }
+  })
+
+  expect kind == "Requires"
+}
