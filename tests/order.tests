@@ -1,0 +1,83 @@
+// Checks the order of mail where small random networks don't reach: in long queues, and for mail
+// that is posted from outside to an actor that is muted, overloaded or exempt.
+
+import cores
+import muting { ActorId, Context, Limits, RunOptions, Runtime }
+import random
+import tasks
+
+// Passes each number on, and keeps those that it has had from each sender.
+type Stage { next: ActorId? = none, heard: Map<ActorId?, List<Int>> = Map() }
+
+fn pass_on(edit stage: Stage, take number: Int, edit context: Context<Int>) {
+  stage.heard.get_or_insert(context.sender, []).push(number)
+  if stage.next is some(next) { context.send(next, number) }
+}
+
+fn numbers_below(count: Size) -> List<Int> { List.filled_by(count, number => number) }
+
+locked port Workers = muting.Crew<Stage, Int>
+
+// The last stage is slow, so mail piles up behind it while it has a turn.
+fn pass_on_slowly(edit stage: Stage, take number: Int, edit context: Context<Int>) {
+  _ = tasks.sleep(if stage.next is none { 100ms } else { 1ms })
+  pass_on(edit stage, number, edit context)
+}
+
+test "mail keeps its order in a queue of thousands" {
+  (workers, turn_size) = (each(1, 2), each(16, 1000))
+  var runtime = Runtime<Stage, Int>.new(turn_size)
+  last = runtime.spawn(Stage {})
+  senders = List.filled_by(2, _ => runtime.spawn(Stage { next: last }))
+  for number in 0..3000 {
+    for sender in senders { runtime.send(sender, number) }
+  }
+
+  with Workers = muting.Crew.new(runtime) {
+    cores.each(workers, _ => muting.work(Workers, pass_on_slowly))
+    (finished, report) = Workers.finish()
+    expect finished.peak_backlog(last) > 2000
+    for sender in senders {
+      expect finished.state(last).heard.get(sender) == numbers_below(3000)
+      reported = report.processed.filter(envelope => envelope.sender == sender)
+      expect reported.map(envelope => envelope.message) == numbers_below(3000)
+    }
+  }
+}
+
+test "mail that is posted to a muted actor goes behind what it has" {
+  var runtime = Runtime<Stage, Int>.new(1)
+  slow = runtime.spawn(Stage {}, Limits { overloaded_at: 1, recovered_at: 0 })
+  sender = runtime.spawn(Stage { next: slow })
+  for number in 0..3 { runtime.send(sender, number) }
+  _ = runtime.run(pass_on, RunOptions { max_messages: 1 })
+  expect runtime.is_muted(sender)
+
+  runtime.send(sender, 3)
+  _ = runtime.run(pass_on)
+  expect runtime.state(slow).heard.get(sender) == [0, 1, 2, 3]
+}
+
+test "mail keeps its order, whenever it's posted" (seed: u32) {
+  var rng = random.new(seed), runtime = Runtime<Stage, Int>.new(1 + rng.below(4))
+  var stages = List<ActorId>()
+  for _ in 0..4 {
+    limits = Limits { overloaded_at: 3 + rng.below(20), recovered_at: rng.below(3) }
+    stages.push(runtime.spawn(Stage { next: stages.last() }, limits))
+  }
+
+  runtime.depend(stages[rng.below(4)], on: stages[rng.below(4)])
+
+  var posted = List.filled(4, 0)
+  for _ in 0..200 {
+    at = rng.below(4)
+    runtime.send(stages[at], posted[at])
+    posted[at] += 1
+    _ = runtime.run(pass_on, RunOptions { max_messages: rng.below(5) })
+  }
+
+  _ = runtime.run(pass_on)
+  for at, stage in stages {
+    expect runtime.state(stage).heard.get(none) == numbers_below(posted[at])
+  }
+}
