@@ -26,6 +26,8 @@
   that is still overloaded. A turn that it already has is played to its end.
 - Mail from outside the runtime can overload an actor, but mutes nobody.
 - An actor isn't muted by its own mailbox.
-- Runnable actors take turns in the order that they became runnable.
+- Runnable actors take turns in the order that they became runnable. One that is muted while it waits
+  loses its place. When a turn ends, its recipients are queued first, then the actors that it
+  released, and then its own actor.
 - A message counts toward a backlog until the turn that handles it has ended.
 - A dependency can't be withdrawn.

@@ -19,8 +19,10 @@ pub data Limits { overloaded_at: Size = 128, recovered_at: Size = 32 }
 // Overloads are numbered in the order that they begin.
 type OverloadNumber = Size
 
-// A queued actor may have been muted since it was queued. It's skipped when its place comes up.
-type Status = idle | queued | running
+// Places in the queue are numbered in the order that they're taken.
+type Place = Size
+
+type Status = idle | queued(Place) | running
 
 type Actor {
   limits: Limits,
@@ -41,7 +43,10 @@ type Actor {
 
 pub type Scheduler {
   actors: List<Actor> = [],
+  // Who took each place, from `first_place` on. One that has been given up is skipped when it comes
+  // up, since finding and removing it would take too long.
   ready: Deque<ActorId> = Deque(),
+  first_place: Place = 0,
   overloaded: Set<ActorId> = Set(),
   next_overload: OverloadNumber = 0,
   // The sum of all the backlogs.
@@ -127,7 +132,7 @@ pub fn Scheduler.has_queued(self) -> Bool { not @ready.is_empty() }
 
 // Returns the actor that has been runnable longest. It isn't returned again until its turn ends.
 pub fn Scheduler.start_turn(edit self) -> ActorId? {
-  claim if result is some(id) { not @is_muted(id) }
+  claim if (old self).is_sound() and result is some(id) { not @is_muted(id) }
 
   // No actor has two turns at once.
   claim if (old self).is_sound() {
@@ -152,13 +157,12 @@ pub fn Scheduler.start_turn(edit self) -> ActorId? {
   while @ready.pop_front() is some(id) {
     invariant if (old self).is_sound() { @is_sound() and @has_same_turns(old self) }
 
-    edit actor = @actors[id]
-    if not actor.is_muted() {
-      actor.status = :running
+    place = @first_place
+    @first_place += 1
+    if @actors[id].status == :queued(place) {
+      @actors[id].status = :running
       return id
     }
-
-    actor.status = :idle
   }
 
   none
@@ -173,6 +177,7 @@ pub fn Scheduler.end_turn(edit self, id: ActorId, handled: Size, recipients: [Ac
   @actors[id].backlog -= handled
   @waiting -= handled
   for to in recipients {
+    invariant Int(id) < @actors.size and @actors[id].status is :running
     invariant if (old self).is_sound() { @is_sound() and @has_same_turns(old self) }
 
     @add_message(to)
@@ -187,6 +192,7 @@ pub fn Scheduler.end_turn(edit self, id: ActorId, handled: Size, recipients: [Ac
 }
 
 fn Scheduler.apply_pressure(edit self, sender: ActorId, to: ActorId) {
+  proved require Int(sender) < @actors.size and @actors[sender].status is :running
   claim if (old self).is_sound() { @is_sound() and @has_same_turns(old self) }
 
   if @actors[to].overload is some(overload) { @hold(sender, to, overload) }
@@ -200,6 +206,7 @@ fn Scheduler.apply_pressure(edit self, sender: ActorId, to: ActorId) {
 }
 
 fn Scheduler.hold(edit self, id: ActorId, holder: ActorId, overload: OverloadNumber) {
+  proved require Int(id) < @actors.size and @actors[id].status is :running
   claim if (old self).is_sound() and (old self).is_overload(holder, overload) {
     @is_sound() and @has_same_turns(old self)
   }
@@ -221,10 +228,10 @@ fn Scheduler.overload(edit self, id: ActorId) {
 }
 
 fn Scheduler.recover(edit self, id: ActorId) {
+  proved require Int(id) < @actors.size and @actors[id].status is :running
   claim if (old self).is_sound() { @is_sound() and @has_same_turns(old self) }
   claim not @is_overloaded(id)
 
-  @end_exemptions(id)
   overload = @actors[id].overload.take() else panic("only an overloaded actor recovers")
   @overloaded.swap_remove(id)
   held = replace(edit @actors[id].held, [])
@@ -237,6 +244,9 @@ fn Scheduler.recover(edit self, id: ActorId) {
     _ = @actors[released].holders.remove(overload)
     @queue_if_runnable(released)
   }
+
+  // This comes last, so that a helper that only this actor held doesn't lose its place.
+  @end_exemptions(id)
 }
 
 // Marks these helpers, and all that they depend on, as needed by an overloaded actor.
@@ -262,6 +272,9 @@ fn Scheduler.end_exemptions(edit self, recovered: ActorId) {
 
     if not @actors[id].needed_by.swap_remove(recovered) { continue }
     for helper in @actors[id].helpers { to_visit.push(helper) }
+
+    // This is the only way for an actor to be muted while it's queued.
+    if @actors[id].status is :queued(_) and @is_muted(id) { @actors[id].status = :idle }
   }
 }
 
@@ -274,7 +287,7 @@ fn Scheduler.queue_if_runnable(edit self, id: ActorId) {
 
   edit actor = @actors[id]
   if actor.status is :idle and actor.is_runnable() {
-    actor.status = :queued
+    actor.status = :queued(@first_place + @ready.size)
     @ready.push_back(id)
   }
 }

@@ -51,11 +51,17 @@ fn Scheduler.play(edit self, id: ActorId, handled: Size, recipients: [ActorId]) 
   panic("the actor wasn't given a turn")
 }
 
+// Starts every turn that can start, and returns the actors in that order.
+fn Scheduler.start_all(edit self) -> List<ActorId> {
+  var ids = List<ActorId>()
+  while @start_turn() is some(id) { ids.push(id) }
+  ids
+}
+
 // Starts every turn that can start, in a copy.
 fn Scheduler.runnable(take self) -> List<ActorId> {
-  var scheduler = take self, ids = List<ActorId>()
-  while scheduler.start_turn() is some(id) { ids.push(id) }
-  ids.sorted()
+  var scheduler = take self
+  scheduler.start_all().sorted()
 }
 
 test "the send that overloads a mailbox mutes its sender, and the one before doesn't" {
@@ -212,4 +218,45 @@ test "a helper that two overloaded actors need is exempt until both recover" {
   expect scheduler.is_exempt(helper)
   scheduler.play(right, 4, [])
   expect not scheduler.is_exempt(helper)
+}
+
+test "an actor that is muted while it waits for a turn loses its place" {
+  var (scheduler, ids) = crowd(4)
+  (helper, busy, slow, other) = (ids[0], ids[1], ids[2], ids[3])
+  scheduler.depend(busy, helper)
+  for id in [busy, slow] { scheduler.bury(id) }
+  expect scheduler.start_all() == ids
+
+  scheduler.end_turn(helper, 0, [slow])
+  scheduler.end_turn(busy, 4, [])
+  expect scheduler.is_muted(helper)
+
+  scheduler.end_turn(other, 0, [])
+  scheduler.end_turn(slow, 5, [])
+  expect scheduler.start_all() == [other, helper]
+}
+
+test "a helper keeps its place if its exemption and its hold end together" {
+  var (scheduler, ids) = crowd(3)
+  (helper, busy, other) = (ids[0], ids[1], ids[2])
+  scheduler.depend(busy, helper)
+  scheduler.bury(busy)
+  expect scheduler.start_all() == ids
+
+  scheduler.end_turn(helper, 0, [busy])
+  scheduler.end_turn(other, 0, [])
+  scheduler.end_turn(busy, 5, [])
+  expect scheduler.start_all() == [helper, other]
+}
+
+test "a turn's recipients go next, then those that it released, and then its own actor" {
+  var (scheduler, ids) = crowd(5)
+  (busy, held_last, held_first, sent_last, sent_first) = (ids[0], ids[1], ids[2], ids[3], ids[4])
+  scheduler.bury(busy)
+  expect scheduler.start_all() == ids
+
+  for id in [held_first, held_last] { scheduler.end_turn(id, 0, [busy]) }
+  for id in [sent_last, sent_first] { scheduler.end_turn(id, 1, []) }
+  scheduler.end_turn(busy, 5, [sent_first, sent_last])
+  expect scheduler.start_all() == [sent_first, sent_last, held_first, held_last, busy]
 }

@@ -25,19 +25,22 @@ spec fn lists(ids: [ActorId], at: Int) -> Bool {
 
 spec fn Scheduler.is_queue_sound(self) -> Bool { @is_queue_sound_but(-1) }
 
-// The queue has each queued actor once, and nobody else. No runnable actor is left out of it, apart
-// from the one that is about to be put in.
+// An actor that isn't running has a place in the queue just when it's runnable, apart from the one
+// that is about to be given its place.
 spec fn Scheduler.is_queue_sound_but(self, pending: Int) -> Bool {
+  every at, actor in @actors {
+    (actor.status is :running or actor.overload is none or actor.backlog > 0)
+      and match actor.status {
+        :idle => at == pending or not actor.is_runnable()
+        :queued(place) => actor.is_runnable() and @has_place(at, place)
+        :running => true
+      }
+  }
+}
+
+spec fn Scheduler.has_place(self, at: Int, place: Int) -> Bool {
   queue = @ready.items()
-  (every id in queue { Int(id) < @actors.size and @actors[id].status is :queued })
-    and (every j in 0..queue.size {
-      every i in 0..j { queue[i] != queue[j] }
-    })
-    and every at, actor in @actors {
-      (actor.status is not :queued or lists(queue, at))
-        and (actor.status is not :idle or at == pending or not actor.is_runnable())
-        and (actor.status is :running or actor.overload is none or actor.backlog > 0)
-    }
+  0 <= place - @first_place < queue.size and Int(queue[place - @first_place]) == at
 }
 
 spec fn Scheduler.has_same_turns(self, before: Scheduler) -> Bool {

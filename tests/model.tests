@@ -20,6 +20,8 @@ type Model {
   // Each pair is an actor and its helper.
   needs: List<(Int, Int)> = [],
   running: List<Int> = [],
+  // For each actor that can start, the step since which that has been so.
+  waiting_since: Map<Int, Int> = Map(),
 }
 
 fn limits_of(actor: Int) -> Limits { Limits { overloaded_at: actor + 1, recovered_at: actor / 2 } }
@@ -66,6 +68,16 @@ fn Model.can_start(self, actor: Int) -> Bool {
   @backlogs[actor] > 0 and not @running.has(actor) and not @is_muted(actor)
 }
 
+fn Model.note_who_waits(edit self, step_number: Int) {
+  for actor in 0..actor_count {
+    if @can_start(actor) {
+      _ = @waiting_since.get_or_insert(actor, step_number)
+    } else {
+      _ = @waiting_since.swap_remove(actor)
+    }
+  }
+}
+
 fn Model.muting(self) -> Map<ActorId, List<ActorId>> {
   var muting = Map<ActorId, List<ActorId>>()
   for (holder, held) in @holds.sorted() {
@@ -104,6 +116,7 @@ fn expect_agreement(real: Scheduler, model: Model) {
   var trial = copy real, started = List<Int>()
   while trial.start_turn() is some(actor) { started.push(Int(actor)) }
   expect started.sorted() == List.filled_by(actor_count, at => at).filter(at => model.can_start(at))
+  expect started.map(actor => model.waiting_since[actor]).is_sorted()
 
   expect real.muting() == model.muting() and real.waiting == model.backlogs.sum()
   for actor in 0..actor_count {
@@ -121,8 +134,9 @@ fn expect_agreement(real: Scheduler, model: Model) {
 fn compare(steps: [Step]) {
   var real = Scheduler.new(), model = Model {}
   for actor in 0..actor_count { _ = real.add_actor(limits_of(actor)) }
-  for step in steps {
+  for step_number, step in steps {
     take_step(edit real, edit model, step)
+    model.note_who_waits(step_number)
     expect_agreement(real, model)
   }
 }
