@@ -6,7 +6,8 @@
   mailer that sends receipts to its campaign would exempt the very actor that is burying it.
 - **"An overloaded actor is never muted" and "keeping queues small" can conflict.** A sender whose
   own mailbox is overloaded keeps running, and so can keep filling another. The first rule wins,
-  since the spec states it without exception. The same goes for an exempt actor.
+  since the spec states it without exception. The same goes for an exempt actor. So a campaign that
+  its own receipts overload makes queues grow with its size. README.md has the numbers and the remedy.
 - **Who is the muter, when pressure has come through other actors?** The map names the overloaded
   actor where the pressure began, since its recovery is what ends the muting.
 

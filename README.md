@@ -50,9 +50,26 @@ helper. Build it with `stet build demo/main.stet -o tmp/demo`, and run `tmp/demo
 - Actors run in **turns** of up to `turn_size` messages (16), and a turn ends early once it has sent
   that many. Its messages arrive when it ends, and that's when the sender is muted.
 
-So a queue can pass `overloaded_at`, since each sender gets a turn in before it's muted, and an
-overloaded sender drains into it. And an overloaded source can't be slowed at all. If you post a
-large batch to an actor, or it gets many replies, give it an `overloaded_at` with room for them.
+## When queues stay small
+Muting can't slow an actor that is overloaded or exempt, what an actor sends to itself, or mail from
+outside. So **queues stay small only while the actors that make the work can be muted.**
+- If a mailbox gets mail only from other actors that aren't overloaded or exempt, it passes
+  `overloaded_at` by at most one turn's sends from each of them.
+- An overloaded stage of a pipeline drains into the next, which may get its whole backlog. That's
+  limited too, if the sources at the top can be muted.
+- A source that is overloaded or exempt runs unchecked, and then there is no limit.
+
+Replies can overload a source. Take the default limits, and three campaigns that each write 200
+letters for a message to themselves, through a drafter and a checker to a mailer. The longest queue is:
+
+| Letters in each campaign | 2,000 | 20,000 | 100,000 |
+|-|-:|-:|-:|
+| With no receipts | 632 | 632 | 632 |
+| With a receipt for each letter | 2,144 | 12,736 | 54,968 |
+| With receipts, and `overloaded_at: 1000` for the campaigns | 624 | 624 | 624 |
+
+So give a source an `overloaded_at` with room for its replies and for what you post to it, and don't
+name it in `depend`. It had room if its `peak_backlog` is below that limit.
 
 ## Calls
 | Call | What it does |
@@ -116,6 +133,6 @@ These hold for the scheduler, which decides who runs, after any series of calls:
 - That no message is lost, repeated or reordered, and that the scheduler's counts match the
   mailboxes. These are tried on random networks, with one worker and with several.
 - That workers are woken, stop at a limit or a deadline, and aren't held up by muted actors.
-- That queues don't grow with the size of a campaign.
+- The sizes of queues, under the conditions in "When queues stay small".
 
 Ids and arithmetic are checked at run time.

@@ -182,7 +182,7 @@ fn longest_queue(
 }
 
 // There are more campaigns than a mailbox has room for, so each release overloads the first stage.
-test "queues stay small however many letters there are, even if receipts make a cycle" {
+test "queues stay small for campaigns that write one letter at a time, even with receipts" {
   (turn_size, sends_receipts) = (each(1, 4), each(false, true))
   small = Limits { overloaded_at: 8, recovered_at: 2 }
   longest = longest_queue(500, small, turn_size, sends_receipts)

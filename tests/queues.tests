@@ -1,0 +1,94 @@
+// Shows when queues stay small, and when they don't. README.md quotes these limits and numbers.
+
+import muting { ActorId, Context, Limits, RunOptions, Runtime }
+
+type Few = Int where 1 <= it <= 6
+
+test "senders that can be muted pass a mailbox's limit by at most a turn each" (
+  senders: Few,
+  turn_size: Few,
+  batch: Few,
+  overloaded_at: Few,
+) {
+  var runtime = Runtime<ActorId?, ()>.new(turn_size)
+  sink = runtime.spawn(none, Limits { overloaded_at, recovered_at: overloaded_at - 1 })
+  for _ in 0..senders {
+    sender = runtime.spawn(sink)
+    for _ in 0..100 { runtime.send(sender, ()) }
+  }
+
+  _ = runtime.run((edit next, take _, edit context) => if next is some(to) {
+    for _ in 0..batch { context.send(to, ()) }
+  })
+
+  longest_turn = turn_size - 1 + batch
+  expect runtime.peak_backlog(sink) <= overloaded_at - 1 + senders * longest_turn
+}
+
+type Job = write | letter(ActorId) | receipt
+
+type Role = campaign(Campaign) | stage(ActorId) | mailer(Bool)
+
+data Campaign { letters_left: Int, drafter: ActorId }
+
+const batch_size = 200
+
+fn work(edit role: Role, take job: Job, edit context: Context<Job>) {
+  match edit role {
+    :campaign(campaign) => if job is :write {
+      for _ in 0..batch_size { context.send(campaign.drafter, :letter(context.me)) }
+      campaign.letters_left -= batch_size
+      if campaign.letters_left > 0 { context.send(context.me, :write) }
+    }
+    :stage(next) => context.send(next, job)
+    :mailer(sends_receipts) => if sends_receipts and job is :letter(campaign) {
+      context.send(campaign, :receipt)
+    }
+  }
+}
+
+data Firm {
+  sends_receipts: Bool = false,
+  campaign_limits: Limits = Limits {},
+  drafter_needs_campaigns: Bool = false,
+}
+
+// Runs three campaigns through a drafter and a checker to a mailer. Returns the longest that any
+// queue got.
+fn Firm.longest_queue(self, letters_each: Int) -> Int {
+  var runtime = Runtime<Role, Job>.new()
+  mailer = runtime.spawn(:mailer(@sends_receipts))
+  checker = runtime.spawn(:stage(mailer))
+  drafter = runtime.spawn(:stage(checker))
+  campaign = Campaign { letters_left: letters_each, drafter }
+  campaigns = List.filled_by(3, _ => runtime.spawn(:campaign(campaign), @campaign_limits))
+  for actor in campaigns {
+    runtime.send(actor, :write)
+    if @drafter_needs_campaigns { runtime.depend(drafter, on: actor) }
+  }
+
+  expect runtime.run(work, RunOptions { keeps_messages: false }).waiting == 0
+  everyone = campaigns + [drafter, checker, mailer]
+  everyone.map(actor => runtime.peak_backlog(actor)).max() else panic("there are actors")
+}
+
+fn Firm.longest_queues(self) -> List<Int> {
+  [2000, 20_000, 100_000].map(letters_each => @longest_queue(letters_each))
+}
+
+test "queues don't grow with campaigns that can be muted" {
+  expect Firm {}.longest_queues() == [632, 632, 632]
+}
+
+test "they do grow if receipts overload the campaigns" {
+  expect Firm { sends_receipts: true }.longest_queues() == [2144, 12_736, 54_968]
+}
+
+test "they stay small if the campaigns have room for their receipts" {
+  roomy = Firm { sends_receipts: true, campaign_limits: Limits { overloaded_at: 1000 } }
+  expect roomy.longest_queues() == [624, 624, 624]
+}
+
+test "they grow if the campaigns are exempt" {
+  expect Firm { drafter_needs_campaigns: true }.longest_queue(20_000) > 50_000
+}
