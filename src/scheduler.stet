@@ -59,6 +59,10 @@ pub type Scheduler {
   claim every pub method except [start_turn, end_turn] {
     if (old self).is_sound() { @has_same_turns(old self) }
   }
+  // A mailbox overloads as soon as it reaches its limit, and only `end_turn` lets one recover.
+  claim every pub method except [end_turn] {
+    if (old self).is_sound() { @follows_limits(old self, -1) }
+  }
 
 fn Actor.is_overloaded(self) -> Bool { @overload is not none }
 
@@ -77,6 +81,10 @@ pub fn Scheduler.new() -> Scheduler {
 }
 
 pub fn Scheduler.add_actor(edit self, limits: Limits = Limits {}) -> ActorId {
+  claim Int(result) == old @actors.size and @actors.size == old @actors.size + 1
+  claim @actors[result].limits == limits and @actors[result].backlog == 0
+  claim every at, actor in old @actors { identical(@actors[at], actor) }
+
   id = ActorId(@actors.size)
   @actors.push(Actor { limits })
   id
@@ -106,11 +114,13 @@ pub fn Scheduler.muting(self) -> Map<ActorId, List<ActorId>> {
 // Exempts `helper`, and all that it depends on, whenever `id` is overloaded or exempt.
 pub fn Scheduler.depend(edit self, id: ActorId, helper: ActorId) {
   require Int(helper) < @actors.size
+  claim @has_same_mail(old self)
 
   if not @actors[id].helpers.add(helper) { return }
   if @is_overloaded(id) { @exempt([helper], id) }
   for overloaded in @actors[id].needed_by.keys() {
-    invariant if (old self).is_sound() { @is_sound() and @has_same_turns(old self) }
+    invariant @has_same_mail(old self) and @has_same_turns(old self)
+    invariant if (old self).is_consistent() { @is_consistent() }
 
     @exempt([helper], overloaded)
   }
@@ -118,6 +128,8 @@ pub fn Scheduler.depend(edit self, id: ActorId, helper: ActorId) {
 
 // Counts a message that has been put in a mailbox.
 pub fn Scheduler.add_message(edit self, to: ActorId) {
+  claim @has_counted(old self, -1, 0, [to])
+
   edit actor = @actors[to]
   actor.backlog += 1
   actor.peak_backlog = max(actor.peak_backlog, actor.backlog)
@@ -132,6 +144,7 @@ pub fn Scheduler.has_queued(self) -> Bool { not @ready.is_empty() }
 
 // Returns the actor that has been runnable longest. It isn't returned again until its turn ends.
 pub fn Scheduler.start_turn(edit self) -> ActorId? {
+  claim @has_same_mail(old self)
   claim if (old self).is_sound() and result is some(id) { not @is_muted(id) }
 
   // No actor has two turns at once.
@@ -155,7 +168,8 @@ pub fn Scheduler.start_turn(edit self) -> ActorId? {
   }
 
   while @ready.pop_front() is some(id) {
-    invariant if (old self).is_sound() { @is_sound() and @has_same_turns(old self) }
+    invariant @has_same_mail(old self) and @has_same_turns(old self)
+    invariant if (old self).is_consistent() { @is_consistent() }
 
     place = @first_place
     @first_place += 1
@@ -173,12 +187,17 @@ pub fn Scheduler.end_turn(edit self, id: ActorId, handled: Size, recipients: [Ac
   require @actors[id].status is :running, handled <= @actors[id].backlog
   claim @actors[id].status is not :running
   claim if (old self).is_sound() { @has_same_turns_but(old self, Int(id)) }
+  claim @has_counted(old self, Int(id), handled, recipients)
+  claim if (old self).is_sound() { @follows_limits(old self, Int(id)) }
 
   @actors[id].backlog -= handled
   @waiting -= handled
-  for to in recipients {
+  for done, to in recipients {
     invariant Int(id) < @actors.size and @actors[id].status is :running
-    invariant if (old self).is_sound() { @is_sound() and @has_same_turns(old self) }
+    invariant @has_counted(old self, Int(id), handled, recipients[..done])
+    invariant if (old self).is_sound() {
+      @is_sound() and @has_same_turns(old self) and @follows_limits(old self, -1)
+    }
 
     @add_message(to)
     @apply_pressure(id, to)
@@ -193,7 +212,8 @@ pub fn Scheduler.end_turn(edit self, id: ActorId, handled: Size, recipients: [Ac
 
 fn Scheduler.apply_pressure(edit self, sender: ActorId, to: ActorId) {
   proved require Int(sender) < @actors.size and @actors[sender].status is :running
-  claim if (old self).is_sound() { @is_sound() and @has_same_turns(old self) }
+  claim @has_same_mail(old self) and @has_same_turns(old self)
+  claim if (old self).is_consistent() { @is_consistent() }
 
   if @actors[to].overload is some(overload) { @hold(sender, to, overload) }
 
@@ -207,8 +227,9 @@ fn Scheduler.apply_pressure(edit self, sender: ActorId, to: ActorId) {
 
 fn Scheduler.hold(edit self, id: ActorId, holder: ActorId, overload: OverloadNumber) {
   proved require Int(id) < @actors.size and @actors[id].status is :running
-  claim if (old self).is_sound() and (old self).is_overload(holder, overload) {
-    @is_sound() and @has_same_turns(old self)
+  claim @has_same_mail(old self) and @has_same_turns(old self)
+  claim if (old self).is_consistent() and (old self).is_overload(holder, overload) {
+    @is_consistent()
   }
 
   if id != holder and @actors[id].holders.put(overload, holder) != holder {
@@ -217,8 +238,10 @@ fn Scheduler.hold(edit self, id: ActorId, holder: ActorId, overload: OverloadNum
 }
 
 fn Scheduler.overload(edit self, id: ActorId) {
-  proved require Int(id) < @actors.size and @actors[id].overload is none and @actors[id].backlog > 0
-  claim if (old self).is_sound() { @is_sound() and @has_same_turns(old self) }
+  proved require Int(id) < @actors.size and @actors[id].overload is none
+  proved require @actors[id].backlog >= @actors[id].limits.overloaded_at
+  claim @has_same_mail_but(old self, Int(id)) and @has_same_turns(old self) and @is_overloaded(id)
+  claim if (old self).is_consistent() { @is_consistent() }
 
   @actors[id].overload = @next_overload
   @next_overload += 1
@@ -229,16 +252,18 @@ fn Scheduler.overload(edit self, id: ActorId) {
 
 fn Scheduler.recover(edit self, id: ActorId) {
   proved require Int(id) < @actors.size and @actors[id].status is :running
-  claim if (old self).is_sound() { @is_sound() and @has_same_turns(old self) }
+  claim @has_same_mail_but(old self, Int(id)) and @has_same_turns(old self)
   claim not @is_overloaded(id)
+  claim if (old self).is_consistent() { @is_consistent() }
 
   overload = @actors[id].overload.take() else panic("only an overloaded actor recovers")
   @overloaded.swap_remove(id)
   held = replace(edit @actors[id].held, [])
   for at, released in held {
     invariant Int(id) < @actors.size and @actors[id].overload is none
-    invariant if (old self).is_sound() {
-      @is_releasing(overload, held[at..]) and @is_queue_sound() and @has_same_turns(old self)
+    invariant @has_same_mail_but(old self, Int(id)) and @has_same_turns(old self)
+    invariant if (old self).is_consistent() {
+      @is_releasing(overload, held[at..]) and @is_queue_sound()
     }
 
     _ = @actors[released].holders.remove(overload)
@@ -251,11 +276,13 @@ fn Scheduler.recover(edit self, id: ActorId) {
 
 // Marks these helpers, and all that they depend on, as needed by an overloaded actor.
 fn Scheduler.exempt(edit self, take helpers: List<ActorId>, overloaded: ActorId) {
-  claim if (old self).is_sound() { @is_sound() and @has_same_turns(old self) }
+  claim @has_same_mail(old self) and @has_same_turns(old self)
+  claim if (old self).is_consistent() { @is_consistent() }
 
   var to_visit = take helpers
   while to_visit.pop() is some(id) {
-    invariant if (old self).is_sound() { @is_sound() and @has_same_turns(old self) }
+    invariant @has_same_mail(old self) and @has_same_turns(old self)
+    invariant if (old self).is_consistent() { @is_consistent() }
 
     if not @actors[id].needed_by.add(overloaded) { continue }
     for helper in @actors[id].helpers { to_visit.push(helper) }
@@ -264,11 +291,13 @@ fn Scheduler.exempt(edit self, take helpers: List<ActorId>, overloaded: ActorId)
 }
 
 fn Scheduler.end_exemptions(edit self, recovered: ActorId) {
-  claim if (old self).is_sound() { @is_sound() and @has_same_turns(old self) }
+  claim @has_same_mail(old self) and @has_same_turns(old self)
+  claim if (old self).is_consistent() { @is_consistent() }
 
   var to_visit = @actors[recovered].helpers.keys()
   while to_visit.pop() is some(id) {
-    invariant if (old self).is_sound() { @is_sound() and @has_same_turns(old self) }
+    invariant @has_same_mail(old self) and @has_same_turns(old self)
+    invariant if (old self).is_consistent() { @is_consistent() }
 
     if not @actors[id].needed_by.swap_remove(recovered) { continue }
     for helper in @actors[id].helpers { to_visit.push(helper) }

@@ -2,7 +2,55 @@
 
 part of scheduler
 
-pub spec fn Scheduler.is_sound(self) -> Bool { @is_releasing(-1, []) and @is_queue_sound() }
+pub spec fn Scheduler.is_sound(self) -> Bool { @are_counts_sound() and @is_consistent() }
+
+spec fn Scheduler.is_consistent(self) -> Bool { @is_releasing(-1, []) and @is_queue_sound() }
+
+spec fn Scheduler.are_counts_sound(self) -> Bool {
+  @waiting == @actors.sum(actor => actor.backlog) and every actor in @actors {
+    actor.overload is not none or actor.backlog < actor.limits.overloaded_at
+  }
+}
+
+// Each backlog has gained what was sent to it, and that of `handler` has lost what it handled.
+pub spec fn Scheduler.has_counted(
+  self,
+  before: Scheduler,
+  handler: Int,
+  handled: Int,
+  recipients: [ActorId],
+) -> Bool {
+  @actors.size == before.actors.size and every at, actor in before.actors {
+    @actors[at].limits == actor.limits
+      and @actors[at].backlog + (if at == handler { handled } else { 0 })
+        == actor.backlog + recipients.count(to => Int(to) == at)
+  }
+}
+
+// A mailbox is overloaded if it's at its limit, or if it was overloaded and hasn't recovered. Only
+// the actor whose turn has `ended` can recover.
+spec fn Scheduler.follows_limits(self, before: Scheduler, ended: Int) -> Bool {
+  @actors.size >= before.actors.size and every at, earlier in before.actors {
+    actor = @actors[at]
+    has_recovered = at == ended and actor.backlog <= earlier.limits.recovered_at
+    actor.is_overloaded()
+      == (actor.backlog >= earlier.limits.overloaded_at
+        or (earlier.is_overloaded() and not has_recovered))
+  }
+}
+
+spec fn Scheduler.has_same_mail(self, before: Scheduler) -> Bool { @has_same_mail_but(before, -1) }
+
+// The backlogs and limits are the same, and so are the overloads, apart from that of `changed`.
+spec fn Scheduler.has_same_mail_but(self, before: Scheduler, changed: Int) -> Bool {
+  @actors.size == before.actors.size
+    and @waiting == before.waiting
+    and every at, actor in before.actors {
+      @actors[at].backlog == actor.backlog
+        and @actors[at].limits == actor.limits
+        and (at == changed or @actors[at].overload == actor.overload)
+    }
+}
 
 spec fn Scheduler.is_overload(self, id: ActorId, overload: Int) -> Bool {
   Int(id) < @actors.size and @actors[id].overload is some(number) and number == overload
@@ -29,7 +77,9 @@ spec fn Scheduler.is_queue_sound(self) -> Bool { @is_queue_sound_but(-1) }
 // that is about to be given its place.
 spec fn Scheduler.is_queue_sound_but(self, pending: Int) -> Bool {
   every at, actor in @actors {
-    (actor.status is :running or actor.overload is none or actor.backlog > 0)
+    (actor.status is :running
+        or actor.overload is none
+        or actor.backlog > actor.limits.recovered_at)
       and match actor.status {
         :idle => at == pending or not actor.is_runnable()
         :queued(place) => actor.is_runnable() and @has_place(at, place)
