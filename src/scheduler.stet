@@ -63,6 +63,10 @@ pub type Scheduler {
   claim every pub method except [end_turn] {
     if (old self).is_sound() { @follows_limits(old self, -1) }
   }
+  // Nothing else begins or ends a hold.
+  claim every pub method except [end_turn] {
+    @has_same_holders(old self) and if (old self).is_sound() { @keeps_holds_but(old self, -1) }
+  }
 
 fn Actor.is_overloaded(self) -> Bool { @overload is not none }
 
@@ -119,6 +123,7 @@ pub fn Scheduler.depend(edit self, id: ActorId, helper: ActorId) {
   if not @actors[id].helpers.add(helper) { return }
   if @is_overloaded(id) { @exempt([helper], id) }
   for overloaded in @actors[id].needed_by.keys() {
+    invariant @has_same_holders(old self)
     invariant @has_same_mail(old self) and @has_same_turns(old self)
     invariant if (old self).is_consistent() { @is_consistent() }
 
@@ -168,6 +173,7 @@ pub fn Scheduler.start_turn(edit self) -> ActorId? {
   }
 
   while @ready.pop_front() is some(id) {
+    invariant @has_same_holders(old self)
     invariant @has_same_mail(old self) and @has_same_turns(old self)
     invariant if (old self).is_consistent() { @is_consistent() }
 
@@ -190,9 +196,24 @@ pub fn Scheduler.end_turn(edit self, id: ActorId, handled: Size, recipients: [Ac
   claim @has_counted(old self, Int(id), handled, recipients)
   claim if (old self).is_sound() { @follows_limits(old self, Int(id)) }
 
+  // The turn's actor takes on the pressure of its recipients, and a recovery ends just its own
+  // holds.
+  claim if (old self).is_sound() { @has_applied_pressure(old self, id, recipients) }
+
+  // A sender can't go on burying an overloaded actor, or one that is muted, unless it's let off.
+  claim if (old self).is_sound() and not @is_overloaded(id) and not @is_exempt(id) {
+    every to in recipients {
+      if @is_overloaded(to) or ((old self).is_muted(to) and not (old self).is_overloaded(id)) {
+        @is_muted(id)
+      }
+    }
+  }
+
   @actors[id].backlog -= handled
   @waiting -= handled
   for done, to in recipients {
+    invariant if (old self).is_sound() { @has_applied_pressure(old self, id, recipients[..done]) }
+    invariant @has_same_holders_but(old self, Int(id))
     invariant Int(id) < @actors.size and @actors[id].status is :running
     invariant @has_counted(old self, Int(id), handled, recipients[..done])
     invariant if (old self).is_sound() {
@@ -208,12 +229,28 @@ pub fn Scheduler.end_turn(edit self, id: ActorId, handled: Size, recipients: [Ac
   if actor.is_overloaded() and actor.backlog <= actor.limits.recovered_at { @recover(id) }
   @actors[id].status = :idle
   @queue_if_runnable(id)
+
+  prove if (old self).is_sound() and not (old self).is_overloaded(id) {
+    every to in recipients {
+      if (old self).actors[to].holders.entries().first() is some(oldest) {
+        @holds(Int(oldest.value), Int(id))
+      }
+    }
+  }
 }
 
 fn Scheduler.apply_pressure(edit self, sender: ActorId, to: ActorId) {
   proved require Int(sender) < @actors.size and @actors[sender].status is :running
   claim @has_same_mail(old self) and @has_same_turns(old self)
   claim if (old self).is_consistent() { @is_consistent() }
+  claim @has_same_holders_but(old self, Int(sender))
+  claim if (old self).is_consistent() {
+    every holder in 0..@actors.size {
+      @holds(holder, Int(sender))
+        == ((old self).holds(holder, Int(sender))
+          or (holder != Int(sender) and (old self).presses(holder, to)))
+    }
+  }
 
   if @actors[to].overload is some(overload) { @hold(sender, to, overload) }
 
@@ -232,6 +269,14 @@ fn Scheduler.hold(edit self, id: ActorId, holder: ActorId, overload: OverloadNum
     @is_consistent()
   }
 
+  claim @has_same_holders_but(old self, Int(id))
+  claim if (old self).is_consistent() and (old self).is_overload(holder, overload) {
+    every other in 0..@actors.size {
+      @holds(other, Int(id))
+        == ((old self).holds(other, Int(id)) or (other == Int(holder) and holder != id))
+    }
+  }
+
   if id != holder and @actors[id].holders.put(overload, holder) != holder {
     @actors[holder].held.push(id)
   }
@@ -242,6 +287,7 @@ fn Scheduler.overload(edit self, id: ActorId) {
   proved require @actors[id].backlog >= @actors[id].limits.overloaded_at
   claim @has_same_mail_but(old self, Int(id)) and @has_same_turns(old self) and @is_overloaded(id)
   claim if (old self).is_consistent() { @is_consistent() }
+  claim @has_same_holders(old self)
 
   @actors[id].overload = @next_overload
   @next_overload += 1
@@ -255,15 +301,24 @@ fn Scheduler.recover(edit self, id: ActorId) {
   claim @has_same_mail_but(old self, Int(id)) and @has_same_turns(old self)
   claim not @is_overloaded(id)
   claim if (old self).is_consistent() { @is_consistent() }
+  claim if (old self).is_consistent() { @keeps_holds_but(old self, Int(id)) }
 
   overload = @actors[id].overload.take() else panic("only an overloaded actor recovers")
   @overloaded.swap_remove(id)
   held = replace(edit @actors[id].held, [])
   for at, released in held {
+    invariant if (old self).is_consistent() {
+      every at_held, actor in old @actors {
+        every number: OverloadNumber {
+          number == overload or @actors[at_held].holders.has(number) == actor.holders.has(number)
+        }
+      }
+    }
+
     invariant Int(id) < @actors.size and @actors[id].overload is none
     invariant @has_same_mail_but(old self, Int(id)) and @has_same_turns(old self)
     invariant if (old self).is_consistent() {
-      @is_releasing(overload, held[at..]) and @is_queue_sound()
+      @is_releasing(overload, held[at..]) and @are_overloads_distinct() and @is_queue_sound()
     }
 
     _ = @actors[released].holders.remove(overload)
@@ -278,9 +333,11 @@ fn Scheduler.recover(edit self, id: ActorId) {
 fn Scheduler.exempt(edit self, take helpers: List<ActorId>, overloaded: ActorId) {
   claim @has_same_mail(old self) and @has_same_turns(old self)
   claim if (old self).is_consistent() { @is_consistent() }
+  claim @has_same_holders(old self)
 
   var to_visit = take helpers
   while to_visit.pop() is some(id) {
+    invariant @has_same_holders(old self)
     invariant @has_same_mail(old self) and @has_same_turns(old self)
     invariant if (old self).is_consistent() { @is_consistent() }
 
@@ -293,9 +350,11 @@ fn Scheduler.exempt(edit self, take helpers: List<ActorId>, overloaded: ActorId)
 fn Scheduler.end_exemptions(edit self, recovered: ActorId) {
   claim @has_same_mail(old self) and @has_same_turns(old self)
   claim if (old self).is_consistent() { @is_consistent() }
+  claim @has_same_holders(old self)
 
   var to_visit = @actors[recovered].helpers.keys()
   while to_visit.pop() is some(id) {
+    invariant @has_same_holders(old self)
     invariant @has_same_mail(old self) and @has_same_turns(old self)
     invariant if (old self).is_consistent() { @is_consistent() }
 

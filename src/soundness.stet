@@ -4,7 +4,9 @@ part of scheduler
 
 pub spec fn Scheduler.is_sound(self) -> Bool { @are_counts_sound() and @is_consistent() }
 
-spec fn Scheduler.is_consistent(self) -> Bool { @is_releasing(-1, []) and @is_queue_sound() }
+spec fn Scheduler.is_consistent(self) -> Bool {
+  @are_overloads_distinct() and @is_releasing(-1, []) and @is_queue_sound()
+}
 
 spec fn Scheduler.are_counts_sound(self) -> Bool {
   @waiting == @actors.sum(actor => actor.backlog) and every actor in @actors {
@@ -20,11 +22,13 @@ pub spec fn Scheduler.has_counted(
   handled: Int,
   recipients: [ActorId],
 ) -> Bool {
-  @actors.size == before.actors.size and every at, actor in before.actors {
-    @actors[at].limits == actor.limits
-      and @actors[at].backlog + (if at == handler { handled } else { 0 })
-        == actor.backlog + recipients.count(to => Int(to) == at)
-  }
+  @actors.size == before.actors.size
+    and (every to in recipients { Int(to) < @actors.size })
+    and every at, actor in before.actors {
+      @actors[at].limits == actor.limits
+        and @actors[at].backlog + (if at == handler { handled } else { 0 })
+          == actor.backlog + recipients.count(to => Int(to) == at)
+    }
 }
 
 // A mailbox is overloaded if it's at its limit, or if it was overloaded and hasn't recovered. Only
@@ -54,6 +58,68 @@ spec fn Scheduler.has_same_mail_but(self, before: Scheduler, changed: Int) -> Bo
 
 spec fn Scheduler.is_overload(self, id: ActorId, overload: Int) -> Bool {
   Int(id) < @actors.size and @actors[id].overload is some(number) and number == overload
+}
+
+spec fn Scheduler.are_overloads_distinct(self) -> Bool {
+  every at, actor in @actors {
+    if actor.overload is some(number) {
+      number < @next_overload
+        and every other_at, other in @actors { other_at == at or other.overload != number }
+    }
+  }
+}
+
+spec fn Scheduler.holds(self, holder: Int, held: Int) -> Bool {
+  0 <= holder < @actors.size
+    and 0 <= held < @actors.size
+    and @actors[holder].overload is some(number)
+    and @actors[held].holders.has(number)
+}
+
+// Says whether a send to `to` meets the pressure of `holder`.
+spec fn Scheduler.presses(self, holder: Int, to: ActorId) -> Bool {
+  Int(to) < @actors.size
+    and ((holder == Int(to) and @actors[to].is_overloaded()) or @is_oldest_holder(holder, to))
+}
+
+spec fn Scheduler.is_oldest_holder(self, holder: Int, held: ActorId) -> Bool {
+  Int(held) < @actors.size
+    and @actors[held].holders.entries().first() is some(hold)
+    and Int(hold.value) == holder
+}
+
+// Says just who holds whom after a turn.
+spec fn Scheduler.has_applied_pressure(
+  self,
+  before: Scheduler,
+  sender: ActorId,
+  recipients: [ActorId],
+) -> Bool {
+  every holder, actor in @actors {
+    is_reached = any to in recipients { Int(to) == holder or before.is_oldest_holder(holder, to) }
+    every held in 0..@actors.size {
+      is_new = held == Int(sender) and held != holder and is_reached
+      @holds(holder, held) == (actor.is_overloaded() and (before.holds(holder, held) or is_new))
+    }
+  }
+}
+
+spec fn Scheduler.keeps_holds_but(self, before: Scheduler, recovered: Int) -> Bool {
+  every holder in 0..@actors.size {
+    every held in 0..@actors.size {
+      holder == recovered or @holds(holder, held) == before.holds(holder, held)
+    }
+  }
+}
+
+spec fn Scheduler.has_same_holders(self, before: Scheduler) -> Bool {
+  @has_same_holders_but(before, -1)
+}
+
+spec fn Scheduler.has_same_holders_but(self, before: Scheduler, changed: Int) -> Bool {
+  @actors.size >= before.actors.size and every at, actor in before.actors {
+    at == changed or identical(@actors[at].holders, actor.holders)
+  }
 }
 
 // Every hold is for an overload that's still going on, whose actor knows to release it. The one
