@@ -5,7 +5,7 @@
 // it's overloaded itself, or an overloaded one depends on it. So only overloaded actors mute and
 // none of them is muted, which leaves no circle of muted actors to look for.
 
-part soundness
+part exemptions, soundness
 
 import sorted { SortedMap }
 
@@ -39,6 +39,8 @@ type Actor {
   helpers: Set<ActorId> = Set(),
   // The overloaded actors that depend on this one, directly or through others.
   needed_by: Set<ActorId> = Set(),
+  // The actors that have this one in their `needed_by`.
+  needed: List<ActorId> = [],
 }
 
 pub type Scheduler {
@@ -67,6 +69,8 @@ pub type Scheduler {
   claim every pub method except [end_turn] {
     @has_same_holders(old self) and if (old self).is_sound() { @keeps_holds_but(old self, -1) }
   }
+  // Nothing else changes what an actor depends on.
+  claim every pub method except [depend] { @has_same_helpers(old self) }
 
 fn Actor.is_overloaded(self) -> Bool { @overload is not none }
 
@@ -88,6 +92,7 @@ pub fn Scheduler.add_actor(edit self, limits: Limits = Limits {}) -> ActorId {
   claim Int(result) == old @actors.size and @actors.size == old @actors.size + 1
   claim @actors[result].limits == limits and @actors[result].backlog == 0
   claim every at, actor in old @actors { identical(@actors[at], actor) }
+  claim @actors[result].helpers.is_empty()
 
   id = ActorId(@actors.size)
   @actors.push(Actor { limits })
@@ -119,10 +124,28 @@ pub fn Scheduler.muting(self) -> Map<ActorId, List<ActorId>> {
 pub fn Scheduler.depend(edit self, id: ActorId, helper: ActorId) {
   require Int(helper) < @actors.size
   claim @has_same_mail(old self)
+  claim every actor: ActorId {
+    every other: ActorId {
+      @has_helper(actor, other)
+        == ((old self).has_helper(actor, other) or (actor == id and other == helper))
+    }
+  }
 
   if not @actors[id].helpers.add(helper) { return }
+  spec declared = self
+  proof if (old self).is_sound() { declaring_leaves_one_helper(self, old self, id, helper) }
   if @is_overloaded(id) { @exempt([helper], id) }
-  for overloaded in @actors[id].needed_by.keys() {
+  needed_by = @actors[id].needed_by.keys()
+  for done, overloaded in needed_by {
+    invariant @has_same_helpers(declared)
+    invariant if (old self).is_sound() {
+      (every other in needed_by { @needs(other, id) }) and every other: ActorId {
+        @exempts_no_others(other)
+          and @exempts_all(other, [helper])
+          and (needed_by[done..].has(other) or @exempts_all(other, []))
+      }
+    }
+
     invariant @has_same_holders(old self)
     invariant @has_same_mail(old self) and @has_same_turns(old self)
     invariant if (old self).is_consistent() { @is_consistent() }
@@ -173,6 +196,7 @@ pub fn Scheduler.start_turn(edit self) -> ActorId? {
   }
 
   while @ready.pop_front() is some(id) {
+    invariant @has_same_needs(old self)
     invariant @has_same_holders(old self)
     invariant @has_same_mail(old self) and @has_same_turns(old self)
     invariant if (old self).is_consistent() { @is_consistent() }
@@ -211,7 +235,9 @@ pub fn Scheduler.end_turn(edit self, id: ActorId, handled: Size, recipients: [Ac
 
   @actors[id].backlog -= handled
   @waiting -= handled
+  proof exemptions_are_kept(self, old self)
   for done, to in recipients {
+    invariant @has_same_helpers(old self)
     invariant if (old self).is_sound() { @has_applied_pressure(old self, id, recipients[..done]) }
     invariant @has_same_holders_but(old self, Int(id))
     invariant Int(id) < @actors.size and @actors[id].status is :running
@@ -227,8 +253,10 @@ pub fn Scheduler.end_turn(edit self, id: ActorId, handled: Size, recipients: [Ac
   // This comes after the sends, since those may have refilled the actor's own mailbox.
   actor = @actors[id]
   if actor.is_overloaded() and actor.backlog <= actor.limits.recovered_at { @recover(id) }
+  spec before = self
   @actors[id].status = :idle
   @queue_if_runnable(id)
+  proof exemptions_are_kept(self, before)
 
   prove if (old self).is_sound() and not (old self).is_overloaded(id) {
     every to in recipients {
@@ -252,6 +280,8 @@ fn Scheduler.apply_pressure(edit self, sender: ActorId, to: ActorId) {
     }
   }
 
+  claim @has_same_needs(old self)
+
   if @actors[to].overload is some(overload) { @hold(sender, to, overload) }
 
   // Pressure passes through a held actor even if it isn't muted. Otherwise a stage of a pipeline
@@ -268,6 +298,8 @@ fn Scheduler.hold(edit self, id: ActorId, holder: ActorId, overload: OverloadNum
   claim if (old self).is_consistent() and (old self).is_overload(holder, overload) {
     @is_consistent()
   }
+
+  claim @has_same_needs(old self)
 
   claim @has_same_holders_but(old self, Int(id))
   claim if (old self).is_consistent() and (old self).is_overload(holder, overload) {
@@ -288,6 +320,8 @@ fn Scheduler.overload(edit self, id: ActorId) {
   claim @has_same_mail_but(old self, Int(id)) and @has_same_turns(old self) and @is_overloaded(id)
   claim if (old self).is_consistent() { @is_consistent() }
   claim @has_same_holders(old self)
+  claim @has_same_helpers(old self)
+  claim if (old self).are_exemptions_sound() { @are_exemptions_sound() }
 
   @actors[id].overload = @next_overload
   @next_overload += 1
@@ -302,11 +336,14 @@ fn Scheduler.recover(edit self, id: ActorId) {
   claim not @is_overloaded(id)
   claim if (old self).is_consistent() { @is_consistent() }
   claim if (old self).is_consistent() { @keeps_holds_but(old self, Int(id)) }
+  claim @has_same_helpers(old self)
+  claim if (old self).are_exemptions_sound() { @are_exemptions_sound() }
 
   overload = @actors[id].overload.take() else panic("only an overloaded actor recovers")
   @overloaded.swap_remove(id)
   held = replace(edit @actors[id].held, [])
   for at, released in held {
+    invariant @has_same_needs(old self)
     invariant if (old self).is_consistent() {
       every at_held, actor in old @actors {
         every number: OverloadNumber {
@@ -334,16 +371,50 @@ fn Scheduler.exempt(edit self, take helpers: List<ActorId>, overloaded: ActorId)
   claim @has_same_mail(old self) and @has_same_turns(old self)
   claim if (old self).is_consistent() { @is_consistent() }
   claim @has_same_holders(old self)
+  claim @has_same_needs_but(old self, overloaded)
+  claim if (old self).can_exempt(overloaded, old helpers) {
+    @exempts_no_others(overloaded) and @exempts_all(overloaded, [])
+  }
+
+  claim every other: ActorId { other == overloaded or @keeps_exemptions(old self, other) }
+
+  claim every id: ActorId {
+    if (old self).needs(overloaded, id) { @needs(overloaded, id) }
+  }
 
   var to_visit = take helpers
   while to_visit.pop() is some(id) {
+    invariant @has_same_needs_but(old self, overloaded)
+    invariant if (old self).can_exempt(overloaded, old helpers) {
+      @can_exempt(overloaded, to_visit)
+    }
+
+    invariant every other: ActorId {
+      if (old self).needs(overloaded, other) { @needs(overloaded, other) }
+    }
+
     invariant @has_same_holders(old self)
     invariant @has_same_mail(old self) and @has_same_turns(old self)
     invariant if (old self).is_consistent() { @is_consistent() }
 
+    spec before = self
     if not @actors[id].needed_by.add(overloaded) { continue }
-    for helper in @actors[id].helpers { to_visit.push(helper) }
+    @actors[overloaded].needed.push(id)
+    spec others = to_visit
+    its_helpers = @actors[id].helpers
+    for helper in its_helpers {
+      invariant every other: ActorId {
+        to_visit.has(other)
+          == (others.has(other) or (@has_helper(id, other) and not _rest.has(other)))
+      }
+
+      to_visit.push(helper)
+    }
+
     @queue_if_runnable(id)
+    proof if (old self).can_exempt(overloaded, old helpers) {
+      marking_leaves_its_helpers(self, before, overloaded, id, others, to_visit)
+    }
   }
 }
 
@@ -351,15 +422,26 @@ fn Scheduler.end_exemptions(edit self, recovered: ActorId) {
   claim @has_same_mail(old self) and @has_same_turns(old self)
   claim if (old self).is_consistent() { @is_consistent() }
   claim @has_same_holders(old self)
+  claim @has_same_needs_but(old self, recovered)
+  claim @actors[recovered].needed.is_empty()
+  claim every id: ActorId {
+    @needs(recovered, id)
+      == ((old self).needs(recovered, id) and not (old self).actors[recovered].needed.has(id))
+  }
 
-  var to_visit = @actors[recovered].helpers.keys()
-  while to_visit.pop() is some(id) {
+  needed = replace(edit @actors[recovered].needed, [])
+  for done, id in needed {
+    invariant @has_same_needs_but(old self, recovered) and @actors[recovered].needed.is_empty()
+    invariant every other: ActorId {
+      @needs(recovered, other)
+        == ((old self).needs(recovered, other) and not needed[..done].has(other))
+    }
+
     invariant @has_same_holders(old self)
     invariant @has_same_mail(old self) and @has_same_turns(old self)
     invariant if (old self).is_consistent() { @is_consistent() }
 
-    if not @actors[id].needed_by.swap_remove(recovered) { continue }
-    for helper in @actors[id].helpers { to_visit.push(helper) }
+    @actors[id].needed_by.swap_remove(recovered)
 
     // This is the only way for an actor to be muted while it's queued.
     if @actors[id].status is :queued(_) and @is_muted(id) { @actors[id].status = :idle }

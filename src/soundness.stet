@@ -2,7 +2,9 @@
 
 part of scheduler
 
-pub spec fn Scheduler.is_sound(self) -> Bool { @are_counts_sound() and @is_consistent() }
+pub spec fn Scheduler.is_sound(self) -> Bool {
+  @are_counts_sound() and @is_consistent() and @are_exemptions_sound()
+}
 
 spec fn Scheduler.is_consistent(self) -> Bool {
   @are_overloads_distinct() and @is_releasing(-1, []) and @is_queue_sound()
