@@ -69,6 +69,8 @@ pub type Scheduler {
   claim every pub method except [end_turn] {
     @has_same_holders(old self) and if (old self).is_sound() { @keeps_holds_but(old self, -1) }
   }
+  // An actor that waits for a turn keeps its place, and others join behind it.
+  claim every pub method { @keeps_order(old self) }
   // Nothing else changes what an actor depends on.
   claim every pub method except [depend] { @has_same_helpers(old self) }
 
@@ -146,9 +148,7 @@ pub fn Scheduler.depend(edit self, id: ActorId, helper: ActorId) {
       }
     }
 
-    invariant @has_same_holders(old self)
-    invariant @has_same_mail(old self) and @has_same_turns(old self)
-    invariant if (old self).is_consistent() { @is_consistent() }
+    invariant @keeps_mail_and_holds(old self) and @keeps_places(old self)
 
     @exempt([helper], overloaded)
   }
@@ -156,7 +156,7 @@ pub fn Scheduler.depend(edit self, id: ActorId, helper: ActorId) {
 
 // Counts a message that has been put in a mailbox.
 pub fn Scheduler.add_message(edit self, to: ActorId) {
-  claim @has_counted(old self, -1, 0, [to])
+  claim @has_counted(old self, -1, 0, [to]) and @keeps_places(old self)
 
   edit actor = @actors[to]
   actor.backlog += 1
@@ -174,6 +174,13 @@ pub fn Scheduler.has_queued(self) -> Bool { not @ready.is_empty() }
 pub fn Scheduler.start_turn(edit self) -> ActorId? {
   claim @has_same_mail(old self)
   claim if (old self).is_sound() and result is some(id) { not @is_muted(id) }
+
+  // Nobody who waits is ahead of the actor that's chosen.
+  claim if (old self).is_sound() and result is some(id) {
+    (old self).actors[id].status is :queued(chosen) and every actor in old @actors {
+      if actor.status is :queued(place) { chosen <= place }
+    }
+  }
 
   // No actor has two turns at once.
   claim if (old self).is_sound() {
@@ -197,9 +204,7 @@ pub fn Scheduler.start_turn(edit self) -> ActorId? {
 
   while @ready.pop_front() is some(id) {
     invariant @has_same_needs(old self)
-    invariant @has_same_holders(old self)
-    invariant @has_same_mail(old self) and @has_same_turns(old self)
-    invariant if (old self).is_consistent() { @is_consistent() }
+    invariant @keeps_mail_and_holds(old self) and @keeps_places(old self)
 
     place = @first_place
     @first_place += 1
@@ -237,7 +242,7 @@ pub fn Scheduler.end_turn(edit self, id: ActorId, handled: Size, recipients: [Ac
   @waiting -= handled
   proof exemptions_are_kept(self, old self)
   for done, to in recipients {
-    invariant @has_same_helpers(old self)
+    invariant @has_same_helpers(old self) and @keeps_places(old self)
     invariant if (old self).is_sound() { @has_applied_pressure(old self, id, recipients[..done]) }
     invariant @has_same_holders_but(old self, Int(id))
     invariant Int(id) < @actors.size and @actors[id].status is :running
@@ -269,7 +274,7 @@ pub fn Scheduler.end_turn(edit self, id: ActorId, handled: Size, recipients: [Ac
 
 fn Scheduler.apply_pressure(edit self, sender: ActorId, to: ActorId) {
   proved require Int(sender) < @actors.size and @actors[sender].status is :running
-  claim @has_same_mail(old self) and @has_same_turns(old self)
+  claim @has_same_mail(old self) and @has_same_turns(old self) and @keeps_places(old self)
   claim if (old self).is_consistent() { @is_consistent() }
   claim @has_same_holders_but(old self, Int(sender))
   claim if (old self).is_consistent() {
@@ -294,7 +299,7 @@ fn Scheduler.apply_pressure(edit self, sender: ActorId, to: ActorId) {
 
 fn Scheduler.hold(edit self, id: ActorId, holder: ActorId, overload: OverloadNumber) {
   proved require Int(id) < @actors.size and @actors[id].status is :running
-  claim @has_same_mail(old self) and @has_same_turns(old self)
+  claim @has_same_mail(old self) and @has_same_turns(old self) and @keeps_places(old self)
   claim if (old self).is_consistent() and (old self).is_overload(holder, overload) {
     @is_consistent()
   }
@@ -319,8 +324,7 @@ fn Scheduler.overload(edit self, id: ActorId) {
   proved require @actors[id].backlog >= @actors[id].limits.overloaded_at
   claim @has_same_mail_but(old self, Int(id)) and @has_same_turns(old self) and @is_overloaded(id)
   claim if (old self).is_consistent() { @is_consistent() }
-  claim @has_same_holders(old self)
-  claim @has_same_helpers(old self)
+  claim @has_same_holders(old self) and @has_same_helpers(old self) and @keeps_places(old self)
   claim if (old self).are_exemptions_sound() { @are_exemptions_sound() }
 
   @actors[id].overload = @next_overload
@@ -336,14 +340,14 @@ fn Scheduler.recover(edit self, id: ActorId) {
   claim not @is_overloaded(id)
   claim if (old self).is_consistent() { @is_consistent() }
   claim if (old self).is_consistent() { @keeps_holds_but(old self, Int(id)) }
-  claim @has_same_helpers(old self)
+  claim @has_same_helpers(old self) and @keeps_order(old self)
   claim if (old self).are_exemptions_sound() { @are_exemptions_sound() }
 
   overload = @actors[id].overload.take() else panic("only an overloaded actor recovers")
   @overloaded.swap_remove(id)
   held = replace(edit @actors[id].held, [])
   for at, released in held {
-    invariant @has_same_needs(old self)
+    invariant @has_same_needs(old self) and @keeps_places(old self)
     invariant if (old self).is_consistent() {
       every at_held, actor in old @actors {
         every number: OverloadNumber {
@@ -368,9 +372,7 @@ fn Scheduler.recover(edit self, id: ActorId) {
 
 // Marks these helpers, and all that they depend on, as needed by an overloaded actor.
 fn Scheduler.exempt(edit self, take helpers: List<ActorId>, overloaded: ActorId) {
-  claim @has_same_mail(old self) and @has_same_turns(old self)
-  claim if (old self).is_consistent() { @is_consistent() }
-  claim @has_same_holders(old self)
+  claim @keeps_mail_and_holds(old self) and @keeps_places(old self)
   claim @has_same_needs_but(old self, overloaded)
   claim if (old self).can_exempt(overloaded, old helpers) {
     @exempts_no_others(overloaded) and @exempts_all(overloaded, [])
@@ -393,9 +395,7 @@ fn Scheduler.exempt(edit self, take helpers: List<ActorId>, overloaded: ActorId)
       if (old self).needs(overloaded, other) { @needs(overloaded, other) }
     }
 
-    invariant @has_same_holders(old self)
-    invariant @has_same_mail(old self) and @has_same_turns(old self)
-    invariant if (old self).is_consistent() { @is_consistent() }
+    invariant @keeps_mail_and_holds(old self) and @keeps_places(old self)
 
     spec before = self
     if not @actors[id].needed_by.add(overloaded) { continue }
@@ -419,9 +419,7 @@ fn Scheduler.exempt(edit self, take helpers: List<ActorId>, overloaded: ActorId)
 }
 
 fn Scheduler.end_exemptions(edit self, recovered: ActorId) {
-  claim @has_same_mail(old self) and @has_same_turns(old self)
-  claim if (old self).is_consistent() { @is_consistent() }
-  claim @has_same_holders(old self)
+  claim @keeps_mail_and_holds(old self) and @keeps_order(old self)
   claim @has_same_needs_but(old self, recovered)
   claim @actors[recovered].needed.is_empty()
   claim every id: ActorId {
@@ -437,9 +435,7 @@ fn Scheduler.end_exemptions(edit self, recovered: ActorId) {
         == ((old self).needs(recovered, other) and not needed[..done].has(other))
     }
 
-    invariant @has_same_holders(old self)
-    invariant @has_same_mail(old self) and @has_same_turns(old self)
-    invariant if (old self).is_consistent() { @is_consistent() }
+    invariant @keeps_mail_and_holds(old self) and @keeps_order(old self)
 
     @actors[id].needed_by.swap_remove(recovered)
 
@@ -450,7 +446,7 @@ fn Scheduler.end_exemptions(edit self, recovered: ActorId) {
 
 fn Scheduler.queue_if_runnable(edit self, id: ActorId) {
   claim if (old self).is_queue_sound_but(Int(id)) { @is_queue_sound() }
-  claim @has_same_turns(old self)
+  claim @has_same_turns(old self) and @keeps_places(old self)
   claim every at, actor in old @actors {
     identical(@actors[at], Actor { ..actor, status: @actors[at].status })
   }

@@ -161,6 +161,34 @@ spec fn Scheduler.has_place(self, at: Int, place: Int) -> Bool {
   0 <= place - @first_place < queue.size and Int(queue[place - @first_place]) == at
 }
 
+// An actor that's still queued has the place that it had, and any other is behind all of those.
+spec fn Scheduler.keeps_order(self, before: Scheduler) -> Bool {
+  end = before.first_place + before.ready.size
+  @first_place + @ready.size >= end and every at, actor in @actors {
+    if actor.status is :queued(place) {
+      if before.actors.get(at) is some(earlier) and earlier.status is :queued(earlier_place) {
+        place == earlier_place
+      } else {
+        place >= end
+      }
+    }
+  }
+}
+
+// The same, and nobody has left the queue.
+spec fn Scheduler.keeps_places(self, before: Scheduler) -> Bool {
+  @keeps_order(before) and @actors.size == before.actors.size and every at, actor in before.actors {
+    actor.status is not :queued(_) or @actors[at].status is :queued(_)
+  }
+}
+
+spec fn Scheduler.keeps_mail_and_holds(self, before: Scheduler) -> Bool {
+  @has_same_mail(before)
+    and @has_same_turns(before)
+    and @has_same_holders(before)
+    and if before.is_consistent() { @is_consistent() }
+}
+
 spec fn Scheduler.has_same_turns(self, before: Scheduler) -> Bool {
   @has_same_turns_but(before, -1)
 }
@@ -197,4 +225,15 @@ pub proof fn unmuted_actors_are_runnable(scheduler: Scheduler, id: ActorId) {
   claim if scheduler.backlog(id) > 0 and not scheduler.is_muted(id) {
     scheduler.actors[id].status is :running or lists(scheduler.ready.items(), Int(id))
   }
+}
+
+// An actor has a place in the queue just while it could be given a turn.
+pub proof fn only_runnable_actors_have_places(scheduler: Scheduler, id: ActorId) {
+  require scheduler.is_sound(), Int(id) < scheduler.actors.size
+
+  spec status = scheduler.actors[id].status
+
+  claim (status is :queued(_))
+    == (scheduler.backlog(id) > 0 and not scheduler.is_muted(id) and status is not :running)
+  claim if status is :queued(place) { place < scheduler.first_place + scheduler.ready.size }
 }
