@@ -5,7 +5,7 @@
 
 pub module
 
-part crew, turns
+part crew, delivery, turns
 
 import tasks
 import ./src/scheduler { Scheduler }
@@ -58,11 +58,14 @@ pub unique type Context<Message: Owned> {
   recipients: List<ActorId> = [],
   outbox: Deque<Message> = Deque(),
 }
+  claim @recipients.size == @outbox.size
 
 // Sends a message, which arrives when the actor's turn ends. This never waits or refuses. If the
 // recipient is under pressure then, the sender is muted before it gets another turn.
 pub fn Context.send(edit self, to: ActorId, take message: Message) {
   require Int(to) < @actor_count
+  claim @recipients == old @recipients + [to]
+  claim identical(@outbox.items(), (old @outbox).items() + [old message])
 
   @recipients.push(to)
   @outbox.push_back(message)

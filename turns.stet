@@ -6,7 +6,13 @@ part of muting
 type Mail<Message: Owned> { sender: ActorId?, message: Message }
 
 // During a turn, the state is none and the mailbox has only what has arrived since the turn began.
-type Slot<State: Owned, Message: Owned> { state: State?, mailbox: Deque<Mail<Message>> = Deque() }
+type Slot<State: Owned, Message: Owned> {
+  state: State?,
+  mailbox: Deque<Mail<Message>> = Deque(),
+  // For proofs, the mail of the turns that have ended, and the mail that an open turn took.
+  handled: ProofOnly<List<Mail<Message>>> = proof_only([]),
+  lent: ProofOnly<List<Mail<Message>>> = proof_only([]),
+}
 
 // What one call of `run` may still do, and what it has done.
 type Run<Message: Owned> {
@@ -19,6 +25,8 @@ type Run<Message: Owned> {
 
 // A worker reuses one of these for all its turns, so that a turn seldom allocates.
 type Turn<State: Copy + Owned, Message: Copy + Owned> {
+  // The context has this too, but is in the handler's hands.
+  actor: ActorId = ActorId(0),
   state: State? = none,
   inbox: Deque<Mail<Message>> = Deque(),
   context: Context<Message> = Context {},
@@ -35,11 +43,30 @@ fn Run.new(options: RunOptions) -> Run<Message> {
 
 // Moves the next runnable actor into `turn`. Returns false if the run has no turn to give.
 fn Runtime.start_turn(edit self, edit run: Run<Message>, edit turn: Turn<State, Message>) -> Bool {
+  spec was_sound = (old self).is_sound() and (old turn).is_spare()
+
+  claim if was_sound { @is_sound() and @has_same_mail(old self) }
+  claim if was_sound {
+    @keeps_turns_but(old self, if result { Int(turn.actor) } else { -1 })
+  }
+
+  claim if was_sound and result {
+    @is_lent_to(turn) and not (old self).has_turn(Int(turn.actor))
+  }
+
+  claim if result {
+    turn.handled == 0 and turn.context.recipients == old turn.context.recipients
+  } else {
+    identical(turn, old turn)
+  }
+
   if run.allowance == 0 { return false }
   actor = @scheduler.start_turn() else return false
 
   edit slot = @slots[Int(actor)]
+  turn.actor = actor
   turn.state = slot.state.take()
+  slot.lent = proof_only(slot.mailbox.items())
   swap(edit turn.inbox, edit slot.mailbox)
   turn.context.me = actor
   turn.context.actor_count = @slots.size
@@ -56,12 +83,14 @@ fn Runtime.start_turn(edit self, edit run: Run<Message>, edit turn: Turn<State, 
 }
 
 fn Turn.play(edit self, handle: fn(edit State, take Message, edit Context<Message>)) {
+  claim @has_played(old self)
+
   edit state = @state else panic("a turn that has started has its actor's state")
   while @handled < @max_handled and @context.recipients.size < @max_sent {
+    invariant @has_played(old self)
+
     Mail { sender, message } = @inbox.pop_front() else panic("max_handled fits the inbox")
-    if @keeps_messages {
-      @processed.push(Envelope { sender, to: @context.me, message })
-    }
+    if @keeps_messages { @processed.push(Envelope { sender, to: @actor, message }) }
 
     @context.sender = sender
     @handled += 1
@@ -71,15 +100,45 @@ fn Turn.play(edit self, handle: fn(edit State, take Message, edit Context<Messag
 
 // Moves the actor back, and delivers what it sent.
 fn Runtime.end_turn(edit self, edit run: Run<Message>, edit turn: Turn<State, Message>) {
-  actor = turn.context.me
+  spec was_sound = (old self).is_sound() and (old self).is_lent_to(old turn)
+
+  claim if was_sound { @is_sound() and @has_taken_back(old self, old turn) }
+  claim if was_sound {
+    @keeps_turns_but(old self, Int(turn.actor)) and not @has_turn(Int(turn.actor))
+  }
+
+  claim if was_sound { turn.is_spare() }
+  claim turn.actor == old turn.actor
+
+  actor = turn.actor
   edit slot = @slots[Int(actor)]
   slot.state = turn.state.take()
+  slot.handled = proof_only(slot.handled + slot.lent[..min(turn.handled, slot.lent.size)])
+  slot.lent = proof_only([])
 
   // What arrived during the turn goes behind what the turn didn't reach.
-  while slot.mailbox.pop_front() is some(mail) { turn.inbox.push_back(mail) }
+  while slot.mailbox.pop_front() is some(mail) {
+    invariant identical(
+      turn.inbox.items() + slot.mailbox.items(),
+      (old turn).inbox.items() + (old @slots)[Int(actor)].mailbox.items(),
+    )
+
+    turn.inbox.push_back(mail)
+  }
+
   swap(edit turn.inbox, edit slot.mailbox)
 
-  for to in turn.context.recipients {
+  spec returned = @slots
+  for done, to in turn.context.recipients {
+    invariant identical(turn.context.outbox.items(), (old turn).context.outbox.items()[done..])
+    invariant @slots.size == returned.size and every at, before in returned {
+      identical(@slots[at], Slot { ..before, mailbox: @slots[at].mailbox })
+        and identical(
+          @slots[at].mailbox.items(),
+          before.mailbox.items() + (old turn).mail_for(at, done),
+        )
+    }
+
     message = turn.context.outbox.pop_front() else panic("each recipient has a message")
     @slots[Int(to)].mailbox.push_back(Mail { sender: actor, message })
   }

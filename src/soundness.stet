@@ -6,6 +6,14 @@ pub spec fn Scheduler.is_sound(self) -> Bool {
   @are_counts_sound() and @is_consistent() and @are_exemptions_sound()
 }
 
+pub spec fn Scheduler.actor_count(self) -> Int { @actors.size }
+
+pub spec fn Scheduler.backlog_at(self, at: Int) -> Int { @actors.get(at)?.backlog else 0 }
+
+pub spec fn Scheduler.has_turn(self, at: Int) -> Bool {
+  0 <= at < @actors.size and @actors[at].status is :running
+}
+
 spec fn Scheduler.is_consistent(self) -> Bool {
   @are_overloads_distinct() and @is_releasing(-1, []) and @is_queue_sound()
 }

@@ -1,0 +1,85 @@
+// What the runtime keeps true of its mail. None of this is compiled.
+
+part of muting
+
+// All the mail that has ever arrived for the actor, in order. It's handled from the front.
+spec fn Slot.arrived(self) -> List<Mail<Message>> { @handled + @lent + @mailbox.items() }
+
+// The scheduler's counts and turns are those of the real mailboxes.
+spec fn Runtime.is_sound(self) -> Bool {
+  @scheduler.is_sound() and @scheduler.actor_count() == @slots.size and every at, slot in @slots {
+    @scheduler.backlog_at(at) == slot.lent.size + slot.mailbox.size
+      and @scheduler.has_turn(at) == (slot.state is none)
+      and (slot.state is none or slot.lent.size == 0)
+  }
+}
+
+spec fn Runtime.has_turn(self, at: Int) -> Bool {
+  0 <= at < @slots.size and @slots[at].state is none
+}
+
+spec fn Runtime.has_same_mail(self, before: Runtime<State, Message>) -> Bool {
+  @slots.size == before.slots.size and every at, slot in before.slots {
+    identical(@slots[at].arrived(), slot.arrived()) and identical(@slots[at].handled, slot.handled)
+  }
+}
+
+spec fn Runtime.keeps_turns_but(self, before: Runtime<State, Message>, changed: Int) -> Bool {
+  @slots.size == before.slots.size and every at, slot in before.slots {
+    at == changed
+      or (identical(@slots[at].state, slot.state) and identical(@slots[at].lent, slot.lent))
+  }
+}
+
+spec fn Turn.is_spare(self) -> Bool {
+  @state is none and @inbox.size == 0 and @context.recipients.size == 0 and @processed.size == 0
+}
+
+// The turn has the mail that it was lent, less what it has handled from the front.
+spec fn Runtime.is_lent_to(self, turn: Turn<State, Message>) -> Bool {
+  if not @has_turn(Int(turn.actor)) { return false }
+
+  lent = @slots[Int(turn.actor)].lent
+  turn.state is not none
+    and turn.handled <= lent.size
+    and identical(turn.inbox.items(), lent[turn.handled..])
+    and (turn.keeps_messages or turn.processed.size == 0)
+}
+
+spec fn Turn.has_played(self, before: Turn<State, Message>) -> Bool {
+  count = @handled - before.handled
+  @actor == before.actor
+    and @state is not none
+    and 0 <= count <= before.inbox.size
+    and identical(@inbox.items(), before.inbox.items()[count..])
+    and (@keeps_messages or @processed.size == before.processed.size)
+}
+
+// What the turn's first `count` sends have for one actor, in the order that they were sent.
+spec fn Turn.mail_for(self, at: Int, count: Int) -> List<Mail<Message>> {
+  claim if 0 <= count <= @context.recipients.size {
+    result.size == @context.recipients[..count].count(to => Int(to) == at)
+  }
+
+  if count <= 0 or count > @context.recipients.size { return [] }
+
+  earlier = @mail_for(at, count - 1)
+  if Int(@context.recipients[count - 1]) != at { return earlier }
+  earlier + [Mail { sender: @actor, message: @context.outbox.items()[count - 1] }]
+}
+
+spec fn Runtime.has_taken_back(
+  self,
+  before: Runtime<State, Message>,
+  turn: Turn<State, Message>,
+) -> Bool {
+  @slots.size == before.slots.size and every at, slot in before.slots {
+    count = if at == Int(turn.actor) { turn.handled } else { 0 }
+    count <= slot.lent.size
+      and identical(@slots[at].handled, slot.handled + slot.lent[..count])
+      and identical(
+        @slots[at].arrived(),
+        slot.arrived() + turn.mail_for(at, turn.context.recipients.size),
+      )
+  }
+}
