@@ -14,6 +14,21 @@ spec fn Runtime.is_sound(self) -> Bool {
   }
 }
 
+spec fn Runtime.is_at_rest(self) -> Bool {
+  @is_sound() and every slot in @slots { slot.state is not none }
+}
+
+spec fn Runtime.keeps_mail(self, before: Runtime<State, Message>) -> Bool {
+  @slots.size >= before.slots.size and every at, slot in before.slots {
+    begins_with(@slots[at].arrived(), slot.arrived())
+      and begins_with(@slots[at].handled, slot.handled)
+  }
+}
+
+spec fn begins_with<T: Exact>(items: [T], start: [T]) -> Bool {
+  start.size <= items.size and identical(items[..start.size], start)
+}
+
 spec fn Runtime.has_turn(self, at: Int) -> Bool {
   0 <= at < @slots.size and @slots[at].state is none
 }
@@ -43,7 +58,7 @@ spec fn Runtime.is_lent_to(self, turn: Turn<State, Message>) -> Bool {
   turn.state is not none
     and turn.handled <= lent.size
     and identical(turn.inbox.items(), lent[turn.handled..])
-    and (turn.keeps_messages or turn.processed.size == 0)
+    and turn.lists(turn.processed, lent[..turn.handled])
 }
 
 spec fn Turn.has_played(self, before: Turn<State, Message>) -> Bool {
@@ -52,7 +67,61 @@ spec fn Turn.has_played(self, before: Turn<State, Message>) -> Bool {
     and @state is not none
     and 0 <= count <= before.inbox.size
     and identical(@inbox.items(), before.inbox.items()[count..])
-    and (@keeps_messages or @processed.size == before.processed.size)
+    and @keeps_messages == before.keeps_messages
+    and @processed.size >= before.processed.size
+    and identical(@processed[..before.processed.size], before.processed)
+    and @lists(@processed[before.processed.size..], before.inbox.items()[..count])
+}
+
+// Says whether the envelopes are those of this mail, or there are none if they aren't being kept.
+spec fn Turn.lists(self, envelopes: [Envelope<Message>], mail: [Mail<Message>]) -> Bool {
+  if not @keeps_messages { return envelopes.size == 0 }
+
+  envelopes.size == mail.size and every at, envelope in envelopes {
+    envelope.to == @actor
+      and envelope.sender == mail[at].sender
+      and identical(envelope.message, mail[at].message)
+  }
+}
+
+spec fn mail_to<Message: Copy + Owned>(
+  at: Int,
+  envelopes: [Envelope<Message>],
+) -> List<Mail<Message>> {
+  last = envelopes.last() else return []
+  earlier = mail_to(at, envelopes[..envelopes.size - 1])
+  if Int(last.to) != at { return earlier }
+  earlier + [Mail { sender: last.sender, message: last.message }]
+}
+
+spec fn Runtime.has_handled(
+  self,
+  before: Runtime<State, Message>,
+  envelopes: [Envelope<Message>],
+) -> Bool {
+  @slots.size == before.slots.size and every at, slot in before.slots {
+    identical(@slots[at].handled, slot.handled + mail_to(at, envelopes))
+  }
+}
+
+proof fn report_gains_a_turn<State: Copy + Owned, Message: Copy + Owned>(
+  earlier: [Envelope<Message>],
+  turn: Turn<State, Message>,
+  envelopes: [Envelope<Message>],
+  mail: [Mail<Message>],
+) {
+  require turn.keeps_messages, turn.lists(envelopes, mail)
+  decreases envelopes.size
+  claim every at: Int {
+    identical(
+      mail_to(at, earlier + envelopes),
+      mail_to(at, earlier) + if at == Int(turn.actor) { mail } else { [] },
+    )
+  }
+
+  if envelopes.size > 0 {
+    report_gains_a_turn(earlier, turn, envelopes[..envelopes.size - 1], mail[..mail.size - 1])
+  }
 }
 
 // What the turn's first `count` sends have for one actor, in the order that they were sent.

@@ -46,6 +46,13 @@ pub unique type Runtime<State: Copy + Owned, Message: Copy + Owned> {
   slots: List<Slot<State, Message>> = [],
   turn_size: TurnSize,
 }
+  claim every pub method except [state] {
+    if (old self).is_at_rest() { @is_at_rest() }
+  }
+  // Mail only ever joins the back of an actor's line, and is handled from the front.
+  claim every pub method except [state] {
+    if (old self).is_at_rest() { @keeps_mail(old self) }
+  }
 
 // A handler's view of the runtime.
 pub unique type Context<Message: Owned> {
@@ -71,9 +78,21 @@ pub fn Context.send(edit self, to: ActorId, take message: Message) {
   @outbox.push_back(message)
 }
 
-pub fn Runtime.new(turn_size: TurnSize = 16) -> Runtime<State, Message> { Runtime { turn_size } }
+pub fn Runtime.new(turn_size: TurnSize = 16) -> Runtime<State, Message> {
+  claim result.is_at_rest() and result.slots.is_empty()
+
+  Runtime { turn_size }
+}
 
 pub fn Runtime.spawn(edit self, take state: State, limits: Limits = Limits {}) -> ActorId {
+  claim if (old self).is_at_rest() {
+    Int(result) == old @slots.size
+      and @slots.size == Int(result) + 1
+      and @slots[Int(result)].arrived().size == 0
+  }
+
+  claim every at, slot in old @slots { identical(@slots[at], slot) }
+
   @slots.push(Slot { state })
   @scheduler.add_actor(limits)
 }
@@ -86,16 +105,35 @@ pub fn Runtime.state(self, actor: ActorId) -> edit State {
 // Declares that `actor` needs another to get its work done. While `actor` is overloaded, that one
 // is exempt from muting, and so is every actor that it depends on in turn. Don't name an actor that
 // makes work for `actor`, since nothing would then slow it down.
-pub fn Runtime.depend(edit self, actor: ActorId, on: ActorId) { @scheduler.depend(actor, on) }
+pub fn Runtime.depend(edit self, actor: ActorId, on: ActorId) {
+  claim @scheduler.has_helper(actor, on) and identical(@slots, old @slots)
+
+  @scheduler.depend(actor, on)
+}
 
 // Sends a message from outside the runtime.
 pub fn Runtime.send(edit self, to: ActorId, take message: Message) {
+  claim @slots.size == old @slots.size and every at, slot in old @slots {
+    posted: List<Mail<Message>> = if at == Int(to) {
+      [Mail { sender: none, message: old message }]
+    } else {
+      []
+    }
+
+    identical(@slots[at].mailbox.items(), slot.mailbox.items() + posted)
+      and identical(@slots[at].handled, slot.handled)
+  }
+
   @slots[Int(to)].mailbox.push_back(Mail { sender: none, message })
   @scheduler.add_message(to)
 }
 
 // Returns how many messages are waiting for an actor.
-pub fn Runtime.backlog(self, actor: ActorId) -> Size { @scheduler.backlog(actor) }
+pub fn Runtime.backlog(self, actor: ActorId) -> Size {
+  claim if @is_at_rest() { result == @slots[Int(actor)].mailbox.size }
+
+  @scheduler.backlog(actor)
+}
 
 // Returns the most messages that have ever been waiting for an actor.
 pub fn Runtime.peak_backlog(self, actor: ActorId) -> Size { @scheduler.peak_backlog(actor) }
@@ -116,9 +154,36 @@ pub fn Runtime.run(
   handle: fn(edit State, take Message, edit Context<Message>),
   options: RunOptions = RunOptions {},
 ) -> Report<Message> {
+  spec was_at_rest = (old self).is_at_rest()
+
+  // Only a limit leaves mail unhandled.
+  claim if was_at_rest and options.max_messages is none {
+    result.waiting == 0 and every slot in @slots { slot.mailbox.size == 0 }
+  }
+
+  // The report has all that each actor handled, once and in order.
+  claim if was_at_rest and options.keeps_messages { @has_handled(old self, result.processed) }
+
   var run = Run<Message>.new(options), turn = Turn<State, Message> {}
   while @start_turn(edit run, edit turn) {
+    invariant if was_at_rest {
+      @is_at_rest() and turn.is_spare() and @keeps_mail(old self) and @slots.size == old @slots.size
+    }
+
+    invariant (run.allowance is none) == (options.max_messages is none)
+      and run.keeps_messages == options.keeps_messages
+    invariant if was_at_rest and options.keeps_messages { @has_handled(old self, run.processed) }
+
     turn.play(handle)
+    proof if was_at_rest and options.keeps_messages {
+      report_gains_a_turn(
+        run.processed,
+        turn,
+        turn.processed,
+        @slots[Int(turn.actor)].lent[..turn.handled],
+      )
+    }
+
     @end_turn(edit run, edit turn)
   }
 

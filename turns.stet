@@ -54,11 +54,13 @@ fn Runtime.start_turn(edit self, edit run: Run<Message>, edit turn: Turn<State, 
     @is_lent_to(turn) and not (old self).has_turn(Int(turn.actor))
   }
 
-  claim if result {
-    turn.handled == 0 and turn.context.recipients == old turn.context.recipients
-  } else {
-    identical(turn, old turn)
+  claim if was_sound and not result and run.allowance != 0 {
+    (any slot in @slots { slot.state is none }) or every slot in @slots { slot.mailbox.size == 0 }
   }
+
+  claim identical(run.processed, old run.processed) and run.keeps_messages == old run.keeps_messages
+  claim (run.allowance is none) == (old run.allowance is none)
+  claim if result { turn.keeps_messages == run.keeps_messages } else { identical(turn, old turn) }
 
   if run.allowance == 0 { return false }
   actor = @scheduler.start_turn() else return false
@@ -108,7 +110,16 @@ fn Runtime.end_turn(edit self, edit run: Run<Message>, edit turn: Turn<State, Me
   }
 
   claim if was_sound { turn.is_spare() }
-  claim turn.actor == old turn.actor
+  claim if was_sound {
+    @scheduler.has_applied_pressure(old @scheduler, turn.actor, old turn.context.recipients)
+  }
+
+  claim if was_sound {
+    identical(run.processed, old run.processed + old turn.processed)
+  }
+
+  claim turn.actor == old turn.actor and run.keeps_messages == old run.keeps_messages
+  claim (run.allowance is none) == (old run.allowance is none)
 
   actor = turn.actor
   edit slot = @slots[Int(actor)]
@@ -152,6 +163,9 @@ fn Runtime.end_turn(edit self, edit run: Run<Message>, edit turn: Turn<State, Me
 }
 
 fn Runtime.report(self, take run: Run<Message>) -> Report<Message> {
+  claim identical(result.processed, (old run).processed)
+  claim if @is_at_rest() and every slot in @slots { slot.mailbox.size == 0 } { result.waiting == 0 }
+
   Report {
     processed_count: run.processed_count,
     processed: take run.processed,

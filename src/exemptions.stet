@@ -56,7 +56,7 @@ spec fn Scheduler.are_exemptions_sound(self) -> Bool {
   every id: ActorId { @exempts_all(id, []) and @exempts_no_others(id) }
 }
 
-spec fn Scheduler.has_helper(self, id: ActorId, helper: ActorId) -> Bool {
+pub spec fn Scheduler.has_helper(self, id: ActorId, helper: ActorId) -> Bool {
   Int(id) < @actors.size and @actors[id].helpers.has(helper)
 }
 

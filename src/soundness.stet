@@ -99,7 +99,7 @@ spec fn Scheduler.is_oldest_holder(self, holder: Int, held: ActorId) -> Bool {
 }
 
 // Says just who holds whom after a turn.
-spec fn Scheduler.has_applied_pressure(
+pub spec fn Scheduler.has_applied_pressure(
   self,
   before: Scheduler,
   sender: ActorId,
