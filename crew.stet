@@ -29,6 +29,9 @@ pub fn Crew.new(
   take runtime: Runtime<State, Message>,
   options: RunOptions = RunOptions {},
 ) -> Crew<State, Message> {
+  claim if (old runtime).is_at_rest() { result.is_sound() }
+  claim identical(result.runtime, old runtime)
+
   Crew { runtime, run: Run<Message>.new(options) }
 }
 
@@ -38,6 +41,8 @@ pub fn Crew.muting(self) -> Map<ActorId, List<ActorId>> { @runtime.muting() }
 // Gives back the runtime, with the run's report. Call it once, when every `work` has returned.
 pub fn Crew.finish(edit self) -> (Runtime<State, Message>, Report<Message>) {
   require @open_turns == 0
+  claim identical(result.0, old @runtime) and identical(result.1.processed, old @run.processed)
+  claim if (old self).is_sound() { result.0.is_at_rest() }
 
   report = @runtime.report(replace(edit @run, Run<Message>.new(RunOptions {})))
   (replace(edit @runtime, Runtime.new()), report)
@@ -50,6 +55,44 @@ internal fn Crew.trade(
   bell: tasks.Notify,
   is_canceled: Bool,
 ) -> Order uses tasks {
+  spec had_turn = (old turn).state is not none
+  spec was_sound = (old self).is_sound()
+    and if had_turn { (old @runtime).is_lent_to(old turn) } else { (old turn).is_spare() }
+
+  claim if was_sound { @is_sound() }
+  claim if was_sound and had_turn { @runtime.has_taken_back(old @runtime, old turn) }
+  claim if was_sound and not had_turn { @runtime.has_same_mail(old @runtime) }
+  claim if was_sound {
+    identical(@run.processed, old @run.processed + old turn.processed)
+  }
+
+  claim if was_sound {
+    if result is :play(_) { @runtime.is_lent_to(turn) } else { turn.is_spare() }
+  }
+
+  // Another worker's turn is left as it was, and its actor isn't given to this worker.
+  claim if was_sound {
+    every at, slot in old @runtime.slots {
+      if slot.state is none and not (had_turn and at == Int(old turn.actor)) {
+        @runtime.has_turn(at)
+          and identical(@runtime.slots[at].lent, slot.lent)
+          and not (result is :play(_) and at == Int(turn.actor))
+      }
+    }
+  }
+
+  // A run that has no limit, and isn't canceled, only ends when all the mail is handled.
+  claim if was_sound
+      and @is_over
+      and not (old @is_over or is_canceled)
+      and old @run.allowance is none {
+    @open_turns == 0 and every slot in @runtime.slots { slot.mailbox.size == 0 }
+  }
+
+  // A worker only rests while another has a turn, and nobody is left resting at the end.
+  claim if result is :rest { @open_turns > 0 }
+  claim (result is :leave) == @is_over and (not @is_over or @resting.is_empty())
+
   if turn.state is not none {
     @runtime.end_turn(edit @run, edit turn)
     @open_turns -= 1

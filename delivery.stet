@@ -152,3 +152,7 @@ spec fn Runtime.has_taken_back(
       )
   }
 }
+
+spec fn Crew.is_sound(self) -> Bool {
+  @runtime.is_sound() and @open_turns == @runtime.slots.count(slot => slot.state is none)
+}

@@ -85,19 +85,40 @@ fn Runtime.start_turn(edit self, edit run: Run<Message>, edit turn: Turn<State, 
 }
 
 fn Turn.play(edit self, handle: fn(edit State, take Message, edit Context<Message>)) {
+  spec inbox = (old @inbox).items()
+
   claim @has_played(old self)
+
+  // The handler is given each message that leaves the inbox, once and in order, with its sender.
+  claim call_handler.calls.size == @handled - old @handled except [handle]
+  claim before call_handler<State, Message>(_, _, message, context) {
+    next = call_handler.calls.size
+    next < inbox.size
+      and identical(message, inbox[next].message)
+      and context.sender == inbox[next].sender
+  } except [handle]
 
   edit state = @state else panic("a turn that has started has its actor's state")
   while @handled < @max_handled and @context.recipients.size < @max_sent {
-    invariant @has_played(old self)
+    invariant @has_played(old self) and call_handler.calls.size == @handled - old @handled
 
     Mail { sender, message } = @inbox.pop_front() else panic("max_handled fits the inbox")
     if @keeps_messages { @processed.push(Envelope { sender, to: @actor, message }) }
 
     @context.sender = sender
     @handled += 1
-    handle(edit state, message, edit @context)
+    call_handler(handle, edit state, message, edit @context)
   }
+}
+
+// A claim can't ask about the calls of a parameter, so the handler is only ever called from here.
+fn call_handler<State, Message: Owned>(
+  handle: fn(edit State, take Message, edit Context<Message>),
+  edit state: State,
+  take message: Message,
+  edit context: Context<Message>,
+) {
+  handle(edit state, message, edit context)
 }
 
 // Moves the actor back, and delivers what it sent.
