@@ -185,6 +185,10 @@ fn Runtime.end_turn(edit self, edit run: Run<Message>, edit turn: Turn<State, Me
 
 fn Runtime.report(self, take run: Run<Message>) -> Report<Message> {
   claim identical(result.processed, (old run).processed)
+  claim if @is_sound() {
+    every muter: ActorId { @scheduler.is_listed_in(result.muting, muter) }
+  }
+
   claim if @is_at_rest() and every slot in @slots { slot.mailbox.size == 0 } { result.waiting == 0 }
 
   Report {

@@ -113,8 +113,19 @@ pub fn Scheduler.is_muted(self, id: ActorId) -> Bool { @actors[id].is_muted() }
 
 // Maps each actor that is muting any others to those others. Both are in the order of their ids.
 pub fn Scheduler.muting(self) -> Map<ActorId, List<ActorId>> {
+  claim if @is_sound() {
+    every muter: ActorId { @is_listed_in(result, muter) }
+  }
+
   var muting = Map<ActorId, List<ActorId>>()
-  for muter in @overloaded.keys().sorted() {
+  muters = @overloaded.keys().sorted()
+  for done, muter in muters {
+    invariant if @is_sound() {
+      every other: ActorId {
+        if muters[..done].has(other) { @is_listed_in(muting, other) } else { not muting.has(other) }
+      }
+    }
+
     muted = @actors[muter].held.filter(id => @is_muted(id))
     if not muted.is_empty() { muting[muter] = muted.sorted() }
   }
@@ -359,7 +370,10 @@ fn Scheduler.recover(edit self, id: ActorId) {
     invariant Int(id) < @actors.size and @actors[id].overload is none
     invariant @has_same_mail_but(old self, Int(id)) and @has_same_turns(old self)
     invariant if (old self).is_consistent() {
-      @is_releasing(overload, held[at..]) and @are_overloads_distinct() and @is_queue_sound()
+      @is_releasing(overload, held[at..])
+        and @are_overloads_distinct()
+        and @are_listings_sound()
+        and @is_queue_sound()
     }
 
     _ = @actors[released].holders.remove(overload)

@@ -15,7 +15,10 @@ pub spec fn Scheduler.has_turn(self, at: Int) -> Bool {
 }
 
 spec fn Scheduler.is_consistent(self) -> Bool {
-  @are_overloads_distinct() and @is_releasing(-1, []) and @is_queue_sound()
+  @are_overloads_distinct()
+    and @are_listings_sound()
+    and @is_releasing(-1, [])
+    and @is_queue_sound()
 }
 
 spec fn Scheduler.are_counts_sound(self) -> Bool {
@@ -76,6 +79,29 @@ spec fn Scheduler.are_overloads_distinct(self) -> Bool {
       number < @next_overload
         and every other_at, other in @actors { other_at == at or other.overload != number }
     }
+  }
+}
+
+// The lists that `muting` reads have every overloaded actor, and no hold that has ended.
+spec fn Scheduler.are_listings_sound(self) -> Bool {
+  (every id: ActorId { @overloaded.has(id) == @has_overload(id) })
+    and every holder, actor in @actors {
+      every id in actor.held { @holds(holder, Int(id)) }
+    }
+}
+
+spec fn Scheduler.is_muting(self, muter: ActorId, id: ActorId) -> Bool {
+  @holds(Int(muter), Int(id)) and @is_muted(id)
+}
+
+// Says whether the map gives `muter` just the actors that it's muting.
+pub spec fn Scheduler.is_listed_in(
+  self,
+  muting: Map<ActorId, List<ActorId>>,
+  muter: ActorId,
+) -> Bool {
+  every id: ActorId {
+    (muting.get(muter) is some(muted) and muted.has(id)) == @is_muting(muter, id)
   }
 }
 
@@ -225,6 +251,39 @@ pub proof fn muting_needs_an_overload(scheduler: Scheduler, id: ActorId) {
   claim every hold in holds {
     scheduler.is_overloaded(hold.value) and not scheduler.is_muted(hold.value)
   }
+}
+
+// This doesn't share the code's own test for muting, so a slip in that would break it.
+pub proof fn held_actors_are_muted(scheduler: Scheduler, id: ActorId) {
+  require scheduler.is_sound(), Int(id) < scheduler.actors.size
+
+  spec is_held = any holder in 0..scheduler.actors.size { scheduler.holds(holder, Int(id)) }
+
+  claim scheduler.is_muted(id)
+    == (is_held and not scheduler.has_overload(id) and not scheduler.is_exempt(id))
+
+  if scheduler.actors[id].holders.entries().first() is some(hold) {
+    prove scheduler.holds(Int(hold.value), Int(id))
+  }
+}
+
+// After a turn, as `end_turn` describes it, a recovery has freed each actor that nobody else held.
+pub proof fn a_recovery_frees_its_senders(
+  after: Scheduler,
+  before: Scheduler,
+  recovered: ActorId,
+  recipients: [ActorId],
+  id: ActorId,
+) {
+  require after.is_sound(), after.has_applied_pressure(before, recovered, recipients)
+  require not after.has_overload(recovered), id != recovered, Int(id) < after.actors.size
+  require every holder in 0..after.actors.size {
+    holder == Int(recovered) or not before.holds(holder, Int(id))
+  }
+
+  claim not after.is_muted(id)
+
+  held_actors_are_muted(after, id)
 }
 
 // No release is missed: an actor that has mail and isn't muted is in the queue, or is running.
