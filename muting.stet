@@ -161,6 +161,8 @@ pub fn Runtime.run(
     result.waiting == 0 and every slot in @slots { slot.mailbox.size == 0 }
   }
 
+  claim if was_at_rest { result.waiting == @slots.sum(slot => slot.mailbox.size) }
+
   // The report has all that each actor handled, once and in order.
   claim if was_at_rest and options.keeps_messages { @has_handled(old self, result.processed) }
 

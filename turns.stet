@@ -189,7 +189,7 @@ fn Runtime.report(self, take run: Run<Message>) -> Report<Message> {
     every muter: ActorId { @scheduler.is_listed_in(result.muting, muter) }
   }
 
-  claim if @is_at_rest() and every slot in @slots { slot.mailbox.size == 0 } { result.waiting == 0 }
+  claim if @is_at_rest() { result.waiting == @slots.sum(slot => slot.mailbox.size) }
 
   Report {
     processed_count: run.processed_count,

@@ -118,7 +118,8 @@ fn expect_agreement(real: Scheduler, model: Model) {
   expect started.sorted() == List.filled_by(actor_count, at => at).filter(at => model.can_start(at))
   expect started.map(actor => model.waiting_since[actor]).is_sorted()
 
-  expect real.muting() == model.muting() and real.waiting == model.backlogs.sum()
+  expect real.muting().entry_list() == model.muting().entry_list()
+  expect real.waiting == model.backlogs.sum()
   for actor in 0..actor_count {
     id = ActorId(actor)
     expect real.backlog(id) == model.backlogs[actor]
