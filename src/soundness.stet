@@ -261,10 +261,6 @@ pub proof fn held_actors_are_muted(scheduler: Scheduler, id: ActorId) {
 
   claim scheduler.is_muted(id)
     == (is_held and not scheduler.has_overload(id) and not scheduler.is_exempt(id))
-
-  if scheduler.actors[id].holders.entries().first() is some(hold) {
-    prove scheduler.holds(Int(hold.value), Int(id))
-  }
 }
 
 // After a turn, as `end_turn` describes it, a recovery has freed each actor that nobody else held.
@@ -282,8 +278,6 @@ pub proof fn a_recovery_frees_its_senders(
   }
 
   claim not after.is_muted(id)
-
-  held_actors_are_muted(after, id)
 }
 
 // No release is missed: an actor that has mail and isn't muted is in the queue, or is running.
