@@ -14,6 +14,7 @@ spec fn Runtime.is_sound(self) -> Bool {
   }
 }
 
+// No turn is open, as is so between runs.
 spec fn Runtime.is_at_rest(self) -> Bool {
   @is_sound() and every slot in @slots { slot.state is not none }
 }
@@ -46,6 +47,7 @@ spec fn Runtime.keeps_turns_but(self, before: Runtime<State, Message>, changed: 
   }
 }
 
+// The turn has no actor and no mail, so it can be given the next actor.
 spec fn Turn.is_spare(self) -> Bool {
   @state is none and @inbox.size == 0 and @context.recipients.size == 0 and @processed.size == 0
 }
@@ -61,6 +63,7 @@ spec fn Runtime.is_lent_to(self, turn: Turn<State, Message>) -> Bool {
     and turn.lists(turn.processed, lent[..turn.handled])
 }
 
+// The turn has taken some mail from the front of its inbox, and has listed just that.
 spec fn Turn.has_played(self, before: Turn<State, Message>) -> Bool {
   count = @handled - before.handled
   @actor == before.actor
@@ -84,6 +87,7 @@ spec fn Turn.lists(self, envelopes: [Envelope<Message>], mail: [Mail<Message>]) 
   }
 }
 
+// The mail that these envelopes have for one actor, in their order.
 spec fn mail_to<Message: Copy + Owned>(
   at: Int,
   envelopes: [Envelope<Message>],
@@ -94,6 +98,7 @@ spec fn mail_to<Message: Copy + Owned>(
   earlier + [Mail { sender: last.sender, message: last.message }]
 }
 
+// Since `before`, each actor has handled just what the envelopes list for it.
 spec fn Runtime.has_handled(
   self,
   before: Runtime<State, Message>,
@@ -137,6 +142,7 @@ spec fn Turn.mail_for(self, at: Int, count: Int) -> List<Mail<Message>> {
   earlier + [Mail { sender: @actor, message: @context.outbox.items()[count - 1] }]
 }
 
+// What the turn reached is now handled, and what it sent is behind each recipient's other mail.
 spec fn Runtime.has_taken_back(
   self,
   before: Runtime<State, Message>,

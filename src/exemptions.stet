@@ -144,6 +144,7 @@ proof fn exemptions_are_kept(after: Scheduler, before: Scheduler) {
   claim if before.are_exemptions_sound() { after.are_exemptions_sound() }
 }
 
+// A new dependency only leaves its helper to be marked, for the overloaded actors that reach `id`.
 proof fn declaring_leaves_one_helper(
   after: Scheduler,
   before: Scheduler,
@@ -172,6 +173,7 @@ proof fn declaring_leaves_one_helper(
   }
 }
 
+// One pass of the loop in `exempt` marks `id`, and leaves its helpers to be visited.
 proof fn marking_leaves_its_helpers(
   after: Scheduler,
   before: Scheduler,

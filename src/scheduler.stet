@@ -5,7 +5,7 @@
 // it's overloaded itself, or an overloaded one depends on it. So only overloaded actors mute and
 // none of them is muted, which leaves no circle of muted actors to look for.
 
-part exemptions, soundness
+part changes, exemptions, laws, soundness
 
 import sorted { SortedMap }
 
