@@ -119,20 +119,50 @@ only if handlers have real work to do.
 | 1,000 such actors, with about 2 µs of work for each message | 2,040 | 810 |
 
 ## What's proved
-These hold for the scheduler, which decides who runs, after any series of calls:
-- An overloaded actor is never muted, and nor is one that's marked as exempt.
-- An actor is only ever muted by actors that are overloaded, and so aren't muted themselves. So there
-  is no circle, and an actor isn't muted any longer once the mailboxes that muted it have recovered.
-- A muted actor is never given a turn, and no actor has two turns at once.
-- An actor that has mail and isn't muted is running, or in the queue to run. If the scheduler has no
-  turn to give and no turn is open, it counts no mail for any actor.
+**Mail,** for queues of any length (muting.stet, turns.stet and delivery.stet):
+- What `send` posts, and what a turn has in its outbox when it ends, joins the back of its recipient's
+  mail, once and in the order that it was sent. Starting or ending a turn loses and reorders nothing.
+- The handler is given an actor's mail from the front, once each, with the right sender.
+- The scheduler's counts, `backlog` and a report's `waiting` are the sizes of the real mailboxes.
+- If `run` keeps messages, its report has just what each actor handled, in order. If it has no
+  `max_messages`, it only returns when every mailbox is empty.
+
+**Muting,** in the scheduler, after any series of calls (src/):
+- A mailbox overloads just when it reaches `overloaded_at`, and recovers just when its actor's turn
+  leaves it no more than `recovered_at`.
+- When a turn ends, its actor is held by each other overloaded actor that it sent to, and by the
+  oldest holder of each recipient. No other hold begins, and one ends just when its holder recovers.
+- An actor is exempt just when an overloaded one depends on it, directly or through others.
+- An actor is muted just when it's held, and is neither overloaded nor exempt. So no muter is muted,
+  there is no circle, and a recovery frees every actor that nobody else holds.
+- The `muting` map gives each muter just the actors that it's muting.
+- An actor waits for a turn just when it has mail, isn't muted and isn't running. The one that has
+  waited longest goes next. So a muted actor gets no turn, and none has two at once.
+- If there is no turn to give and no turn is open, no mail is waiting.
+
+**Several workers** (crew.stet). Each time that a worker hands back its turn and asks for the next,
+the same holds for the mail, and the other workers' turns are left alone. A worker only rests while
+another has a turn. A run with no limit and no cancel only ends when every mailbox is empty.
+
+### Where the proofs stop
+- They're about calls that return. That a run ends, or never panics, isn't proved.
+- They suppose that a worker hands back the turn that it was given, changed only by playing it. The
+  loop in `work` does that, but is only tested. The loop in `run` is proved.
+- `context.send` is proved to add to the back of the outbox. That nothing touches the outbox between
+  the handler's calls and the end of the turn is only tested.
+- They were made for the types and handlers of the demo and the load script, and for `Int`.
 
 ## What's only tested
-- When a mailbox overloads and recovers, who gets muted, who is marked as exempt, and the `muting`
-  map. These are compared with a plain version of the rules.
-- That no message is lost, repeated or reordered, and that the scheduler's counts match the
-  mailboxes. These are tried on random networks, with one worker and with several.
+- That mail gets from one handler to the next once and in order, from end to end. This is tried on
+  random networks and on queues of thousands, with one worker and with several.
+- Which of an actor's holders is the oldest, the order of actors that become runnable together, and
+  the order of the `muting` map. The whole scheduler is also compared with a plain version.
 - That workers are woken, stop at a limit or a deadline, and aren't held up by muted actors.
+- The length of a turn, `max_messages`, `processed_count`, `peak_backlog` and the defaults.
+- That `spawn` passes on its limits, that an actor keeps its state and is told its own id, and that
+  `is_muted` and the like return the scheduler's answers.
 - The sizes of queues, under the conditions in "When queues stay small".
 
-Ids and arithmetic are checked at run time.
+## What's checked at run time
+A send to an id that the runtime doesn't have panics in that call, and so does `Crew.finish` while a
+turn is open. Other ids, arithmetic, and that `recovered_at` is below `overloaded_at` are checked too.
