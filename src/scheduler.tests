@@ -177,6 +177,17 @@ test "an actor passes on the pressure of its oldest overload" {
     == Map.of_pairs([(newer, [stage].list()), (older, [source, stage].list())])
 }
 
+test "an actor's own overload doesn't hide the pressure that comes round a cycle" {
+  var (scheduler, ids) = crowd(3)
+  (drafter, checker, mailer) = (ids[0], ids[1], ids[2])
+  for id in [drafter, mailer] { scheduler.bury(id) }
+  scheduler.play(checker, 0, [drafter, mailer])
+
+  // The drafter recovers in this turn, but the mailer is still muting the checker.
+  scheduler.play(drafter, 4, [checker])
+  expect scheduler.muting() == Map.of_pairs([(mailer, [drafter, checker].list())])
+}
+
 test "a helper is exempt for as long as the actor that needs it is overloaded" {
   var (scheduler, ids) = crowd(3)
   (busy, helper, other) = (ids[0], ids[1], ids[2])
