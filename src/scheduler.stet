@@ -243,9 +243,7 @@ pub fn Scheduler.end_turn(edit self, id: ActorId, handled: Size, recipients: [Ac
   // A sender can't go on burying an overloaded actor, or one that is muted, unless it's let off.
   claim if (old self).is_sound() and not @is_overloaded(id) and not @is_exempt(id) {
     every to in recipients {
-      if @is_overloaded(to) or ((old self).is_muted(to) and not (old self).is_overloaded(id)) {
-        @is_muted(id)
-      }
+      if @is_overloaded(to) or @is_muted(to) { @is_muted(id) }
     }
   }
 

@@ -108,7 +108,16 @@ fn take_step(edit real: Scheduler, edit model: Model, step: Step) {
       handled = min(most, model.backlogs[actor])
       real.end_turn(ActorId(actor), handled, recipients.map(to => ActorId(to)))
       model.end_turn(actor, handled, recipients)
+      expect_no_burying(real, ActorId(actor), recipients.map(to => ActorId(to)))
     }
+  }
+}
+
+// Whatever the rules are, a sender that can be muted mustn't go on filling a mailbox that is
+// swamped or can't be emptied.
+fn expect_no_burying(real: Scheduler, sender: ActorId, recipients: [ActorId]) {
+  if recipients.any(to => real.is_overloaded(to) or real.is_muted(to)) {
+    expect real.is_muted(sender) or real.is_overloaded(sender) or real.is_exempt(sender)
   }
 }
 
