@@ -22,7 +22,7 @@
 
 ## Other rules
 - If a recipient is under pressure from several overloaded actors, its sender takes on only the
-  overload that began first, as well as the recipient's own.
+  overload that began first, as well as the recipient's own. It skips one that is the sender's own.
 - An actor that recovers, or stops being exempt, is muted at once if it has sent toward a mailbox
   that is still overloaded. A turn that it already has is played to its end.
 - Mail from outside the runtime can overload an actor, but mutes nobody.

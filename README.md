@@ -131,8 +131,10 @@ only if handlers have real work to do.
 - A mailbox overloads just when it reaches `overloaded_at`, and recovers just when its actor's turn
   leaves it no more than `recovered_at`.
 - When a turn ends, its actor is *held* by each overloaded actor that it sent to, and by the oldest
-  holder of each recipient, but never by itself. No other hold begins, and one ends just when its
+  holder of each recipient, not counting itself. No other hold begins, and one ends just when its
   holder recovers.
+- So if a turn leaves one of its recipients overloaded or muted, it leaves its own actor muted,
+  overloaded or exempt.
 - An actor is exempt just when an overloaded one depends on it, directly or through others.
 - An actor is muted just when it's held, and is neither overloaded nor exempt. So no muter is muted,
   there is no circle, and a recovery frees every actor that nobody else holds.

@@ -39,7 +39,10 @@ pub spec fn Scheduler.has_applied_pressure(
   recipients: [ActorId],
 ) -> Bool {
   every holder, actor in @actors {
-    is_reached = any to in recipients { Int(to) == holder or before.is_oldest_holder(holder, to) }
+    is_reached = any to in recipients {
+      Int(to) == holder or before.is_oldest_holder(holder, to, sender)
+    }
+
     every held in 0..@actors.size {
       is_new = held == Int(sender) and held != holder and is_reached
       @holds(holder, held) == (actor.is_overloaded() and (before.holds(holder, held) or is_new))
@@ -48,15 +51,20 @@ pub spec fn Scheduler.has_applied_pressure(
 }
 
 // Says whether a send to `to` meets the pressure of `holder`.
-spec fn Scheduler.presses(self, holder: Int, to: ActorId) -> Bool {
+spec fn Scheduler.presses(self, holder: Int, to: ActorId, sender: ActorId) -> Bool {
   Int(to) < @actors.size
-    and ((holder == Int(to) and @actors[to].is_overloaded()) or @is_oldest_holder(holder, to))
+    and ((holder == Int(to) and @actors[to].is_overloaded())
+      or @is_oldest_holder(holder, to, sender))
 }
 
-spec fn Scheduler.is_oldest_holder(self, holder: Int, held: ActorId) -> Bool {
+spec fn Scheduler.is_oldest_holder(self, holder: Int, held: ActorId, skipped: ActorId) -> Bool {
   Int(held) < @actors.size
-    and @actors[held].holders.entries().first() is some(hold)
-    and Int(hold.value) == holder
+    and @actors[held].oldest_holder_but(skipped) is some(oldest)
+    and Int(oldest) == holder
+}
+
+spec fn Actor.oldest_holder_but(self, skipped: ActorId) -> ActorId? {
+  @holders.entries().first_where(hold => hold.value != skipped)?.value
 }
 
 spec fn Scheduler.keeps_holds_but(self, before: Scheduler, recovered: Int) -> Bool {

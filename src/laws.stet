@@ -47,6 +47,29 @@ pub proof fn a_recovery_frees_its_senders(
   claim not after.is_muted(id)
 }
 
+// A recipient that's still held after the turn has a holder other than its recovered sender, and
+// the oldest of those now holds the sender too.
+proof fn pressure_reaches_the_sender(
+  after: Scheduler,
+  before: Scheduler,
+  sender: ActorId,
+  recipients: [ActorId],
+  to: ActorId,
+) {
+  require before.is_consistent(), after.is_consistent(), after.actors.size == before.actors.size
+  require after.has_applied_pressure(before, sender, recipients)
+  require after.follows_limits(before, Int(sender)), not after.has_overload(sender)
+  require Int(sender) < after.actors.size, Int(to) < after.actors.size, recipients.has(to)
+  claim if after.is_muted(to) { not after.actors[sender].holders.is_empty() }
+
+  if to != sender and after.actors[to].holders.entries().first() is some(hold) {
+    prove after.holds(Int(hold.value), Int(to))
+    prove before.holds(Int(hold.value), Int(to))
+    prove before.actors[to].oldest_holder_but(sender) is some(oldest)
+      and after.holds(Int(oldest), Int(sender))
+  }
+}
+
 // No release is missed: an actor that has mail and isn't muted is in the queue, or is running.
 pub proof fn unmuted_actors_are_runnable(scheduler: Scheduler, id: ActorId) {
   require scheduler.is_sound(), Int(id) < scheduler.actors.size

@@ -272,12 +272,12 @@ pub fn Scheduler.end_turn(edit self, id: ActorId, handled: Size, recipients: [Ac
   @queue_if_runnable(id)
   proof exemptions_are_kept(self, before)
 
-  prove if (old self).is_sound() and not (old self).is_overloaded(id) {
-    every to in recipients {
-      if (old self).actors[to].holders.entries().first() is some(oldest) {
-        @holds(Int(oldest.value), Int(id))
-      }
+  prove every to in recipients {
+    if (old self).is_sound() and not @has_overload(id) and @is_muted(to) {
+      not @actors[id].holders.is_empty()
     }
+  } by {
+    pressure_reaches_the_sender(self, old self, id, recipients, to)
   }
 }
 
@@ -290,7 +290,7 @@ fn Scheduler.apply_pressure(edit self, sender: ActorId, to: ActorId) {
     every holder in 0..@actors.size {
       @holds(holder, Int(sender))
         == ((old self).holds(holder, Int(sender))
-          or (holder != Int(sender) and (old self).presses(holder, to)))
+          or (holder != Int(sender) and (old self).presses(holder, to, sender)))
     }
   }
 
@@ -302,8 +302,10 @@ fn Scheduler.apply_pressure(edit self, sender: ActorId, to: ActorId) {
   // could keep overloading and recovering, and pour all its senders' mail into the next.
   //
   // Passing on every holder would make a send cost as much as there are overloads. The oldest is
-  // enough, since an overload that lasts becomes the oldest.
-  if @actors[to].holders.first() is some(oldest) { @hold(sender, oldest.value, oldest.key) }
+  // enough, since an overload that lasts becomes the oldest. The sender's own can't mute it.
+  if @actors[to].holders.iter().first_where(hold => hold.value != sender) is some(oldest) {
+    @hold(sender, oldest.value, oldest.key)
+  }
 }
 
 fn Scheduler.hold(edit self, id: ActorId, holder: ActorId, overload: OverloadNumber) {

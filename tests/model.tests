@@ -36,7 +36,7 @@ fn Model.end_turn(edit self, actor: Int, handled: Int, recipients: [Who]) {
   for to in recipients {
     @post(to)
     if @overloaded.has(to) and to != actor { _ = @holds.push_unique((to, actor)) }
-    if @overloaded.filter(holder => @holds.has((holder, to))) is [oldest, ..] and oldest != actor {
+    if @overloaded.filter(holder => holder != actor and @holds.has((holder, to))) is [oldest, ..] {
       _ = @holds.push_unique((oldest, actor))
     }
   }
