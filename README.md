@@ -118,6 +118,9 @@ only if handlers have real work to do.
 | 10,000 overloaded actors that all send to each other | 440 | 770 |
 | 1,000 such actors, with about 2 µs of work for each message | 2,040 | 810 |
 
+Dependencies take memory in proportion to their number. An overload or a recovery may visit all the
+helpers that its actor reaches, directly or through others, which takes about 10 ns for each.
+
 ## What's proved
 **Mail,** for queues of any length (muting.stet, turns.stet and delivery.stet):
 - What `send` posts, and what a turn has in its outbox when it ends, joins the back of its recipient's
@@ -164,6 +167,7 @@ another has a turn. A run with no limit and no cancel only ends when every mailb
 - The length of a turn, `max_messages`, `processed_count`, `peak_backlog` and the defaults.
 - That `spawn` passes on its limits, that an actor keeps its state and is told its own id, and that
   `is_muted` and the like return the scheduler's answers.
+- That dependencies take memory in proportion to their number.
 - The sizes of queues, under the conditions in "When queues stay small".
 
 ## What's checked at run time

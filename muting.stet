@@ -106,7 +106,7 @@ pub fn Runtime.state(self, actor: ActorId) -> edit State {
 // is exempt from muting, and so is every actor that it depends on in turn. Don't name an actor that
 // makes work for `actor`, since nothing would then slow it down.
 pub fn Runtime.depend(edit self, actor: ActorId, on: ActorId) {
-  claim @scheduler.has_helper(actor, on) and identical(@slots, old @slots)
+  claim @scheduler.has_gained_helper(old @scheduler, actor, on) and identical(@slots, old @slots)
 
   @scheduler.depend(actor, on)
 }

@@ -117,6 +117,25 @@ spec fn Scheduler.has_same_mail_but(self, before: Scheduler, changed: Int) -> Bo
     }
 }
 
+pub spec fn Scheduler.has_gained_helper(
+  self,
+  before: Scheduler,
+  id: ActorId,
+  helper: ActorId,
+) -> Bool {
+  @dependencies.has_gained_helper(before.dependencies, id, helper)
+}
+
+spec fn Scheduler.has_same_helpers(self, before: Scheduler) -> Bool {
+  @dependencies.has_same_helpers(before.dependencies)
+}
+
+spec fn Scheduler.has_same_exemptions(self, before: Scheduler) -> Bool {
+  identical(@dependencies, before.dependencies)
+    and @actors.size == before.actors.size
+    and every at, actor in before.actors { @actors[at].is_exempt == actor.is_exempt }
+}
+
 spec fn Scheduler.has_same_holders(self, before: Scheduler) -> Bool {
   @has_same_holders_but(before, -1)
 }

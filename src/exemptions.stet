@@ -1,200 +1,290 @@
-// Proves that the exempt actors are just those that an overloaded one depends on.
+// Proves that the exempt actors are just those that an overloaded one depends on. None of this is
+// compiled.
 
-part of scheduler
+part of dependencies
 
-// Says whether a chain of at most `links` calls of `depend` leads from `id` to `helper`.
-pub spec fn Scheduler.depends_on(self, id: ActorId, helper: ActorId, links: Int) -> Bool {
-  links > 0
-    and (@has_helper(id, helper) or any between: ActorId {
-      @has_helper(between, helper) and @depends_on(id, between, links - 1)
+// Says whether `id` is overloaded, or a chain of at most `links` calls of `depend` leads to it from
+// an actor that is.
+spec fn is_reached(
+  helpers: [Set<ActorId>],
+  overloaded: Set<ActorId>,
+  id: ActorId,
+  links: Int,
+) -> Bool {
+  overloaded.has(id)
+    or (links > 0 and any needer: ActorId {
+      Int(needer) < helpers.size
+        and helpers[Int(needer)].has(id)
+        and is_reached(helpers, overloaded, needer, links - 1)
     })
 }
 
-pub proof fn helpers_of_an_overloaded_actor_are_exempt(
-  scheduler: Scheduler,
-  overloaded: ActorId,
-  id: ActorId,
-  links: Int,
-) {
-  require scheduler.is_sound(),
-    scheduler.has_overload(overloaded),
-    scheduler.depends_on(overloaded, id, links)
-  decreases links
-  claim scheduler.needs(overloaded, id) and scheduler.is_exempt(id) and not scheduler.is_muted(id)
+spec fn Dependencies.reaches(self, id: ActorId, links: Int) -> Bool {
+  is_reached(@helpers, @overloaded, id, links)
+}
 
-  prove every between: ActorId {
-    if scheduler.depends_on(overloaded, between, links - 1) { scheduler.needs(overloaded, between) }
+// Unlike a plain Int in an `any`, this has no limit.
+spec data Chain { links: Int }
+
+spec fn Dependencies.is_pressed(self, id: ActorId) -> Bool {
+  any chain: Chain { @reaches(id, chain.links) }
+}
+
+// Says whether an overloaded actor depends on this one, directly or through others.
+pub spec fn Dependencies.is_depended_on(self, id: ActorId) -> Bool {
+  any needer: ActorId { @has_helper(needer, id) and @is_pressed(needer) }
+}
+
+pub proof fn exemptions_are_exact(dependencies: Dependencies, id: ActorId) {
+  require dependencies.is_sound()
+  claim dependencies.exempts(id) == dependencies.is_depended_on(id)
+
+  prove every needer: ActorId {
+    every chain: Chain {
+      if dependencies.reaches(needer, chain.links) { dependencies.is_urgent(needer) }
+    }
   } by {
-    helpers_of_an_overloaded_actor_are_exempt(scheduler, overloaded, between, links - 1)
+    reached_actors_are_urgent(dependencies, needer, chain.links)
   }
 }
 
-pub proof fn nobody_else_is_exempt(scheduler: Scheduler, id: ActorId) {
-  require scheduler.is_sound(), Int(id) < scheduler.actors.size, scheduler.is_exempt(id)
-  claim any overloaded: ActorId {
-    scheduler.has_overload(overloaded)
-      and scheduler.depends_on(overloaded, id, scheduler.actors[overloaded].needed.size)
-  }
+pub spec fn Dependencies.is_sound(self) -> Bool { @is_sound_but([]) }
 
-  overloaded = scheduler.actors[id].needed_by.keys()[0]
-  needed_actors_are_depended_on(scheduler, overloaded, scheduler.actors[overloaded].needed.size)
+// Each actor that should be urgent is, apart from some that are about to be. Each that is urgent
+// owes that to an overload, so a circle of helpers can't keep itself exempt.
+spec fn Dependencies.is_sound_but(self, pending: [ActorId]) -> Bool {
+  @are_needs_sound()
+    and (every id: ActorId {
+      if @overloaded.has(id) or @exempts(id) { @is_urgent(id) or pending.has(id) }
+    })
+    and every id: ActorId {
+      if @is_urgent(id) { @is_pressed(id) }
+    }
 }
 
-proof fn needed_actors_are_depended_on(scheduler: Scheduler, overloaded: ActorId, links: Int) {
-  require scheduler.has_overload(overloaded), scheduler.exempts_no_others(overloaded)
-  decreases links
-  claim every at, id in scheduler.actors[overloaded].needed {
-    if at < links { scheduler.depends_on(overloaded, id, links) }
-  }
-
-  if links > 0 {
-    needed_actors_are_depended_on(scheduler, overloaded, links - 1)
-  }
-}
-
-spec fn Scheduler.are_exemptions_sound(self) -> Bool {
-  every id: ActorId { @exempts_all(id, []) and @exempts_no_others(id) }
-}
-
-pub spec fn Scheduler.has_helper(self, id: ActorId, helper: ActorId) -> Bool {
-  Int(id) < @actors.size and @actors[id].helpers.has(helper)
-}
-
-spec fn Scheduler.needs(self, overloaded: ActorId, id: ActorId) -> Bool {
-  Int(id) < @actors.size and @actors[id].needed_by.has(overloaded)
-}
-
-spec fn Scheduler.has_overload(self, id: ActorId) -> Bool {
-  Int(id) < @actors.size and @actors[id].overload is not none
-}
-
-// An overloaded actor needs its own helpers and those of each actor that it needs, apart from some
-// that are about to be marked.
-spec fn Scheduler.exempts_all(self, overloaded: ActorId, pending: [ActorId]) -> Bool {
-  every id: ActorId {
+// All that is recorded is one need for each dependency of an urgent actor.
+spec fn Dependencies.are_needs_sound(self) -> Bool {
+  @helpers.size == @nodes.size and every id: ActorId {
     every helper: ActorId {
-      if @has_overload(overloaded)
-          and (id == overloaded or @needs(overloaded, id))
-          and @has_helper(id, helper) {
-        @needs(overloaded, helper) or pending.has(helper)
-      }
+      @needs(id, helper) == (@is_urgent(id) and @has_helper(id, helper))
     }
   }
 }
 
-// An actor only needs others while it's overloaded, and each is a helper of it or of one that it
-// needed earlier. So a circle of helpers can't keep itself exempt.
-spec fn Scheduler.exempts_no_others(self, overloaded: ActorId) -> Bool {
-  if Int(overloaded) >= @actors.size {
-    return every id: ActorId { not @needs(overloaded, id) }
+pub spec fn Dependencies.actor_count(self) -> Int { @nodes.size }
+
+pub spec fn Dependencies.has_helper(self, id: ActorId, helper: ActorId) -> Bool {
+  Int(id) < @helpers.size and @helpers[Int(id)].has(helper)
+}
+
+pub spec fn Dependencies.exempts(self, id: ActorId) -> Bool {
+  any needer: ActorId { @needs(needer, id) }
+}
+
+spec fn Dependencies.needs(self, id: ActorId, helper: ActorId) -> Bool {
+  Int(helper) < @nodes.size and @nodes[Int(helper)].needed_by.has(id)
+}
+
+spec fn Dependencies.is_urgent(self, id: ActorId) -> Bool {
+  Int(id) < @nodes.size and @nodes[Int(id)].is_urgent
+}
+
+spec fn Dependencies.is_near_overload(self, id: ActorId) -> Bool {
+  @overloaded.has(id) or any needer: ActorId { @overloaded.has(needer) and @has_helper(needer, id) }
+}
+
+pub spec fn Dependencies.has_same_helpers(self, before: Dependencies) -> Bool {
+  every id: ActorId {
+    every helper: ActorId { @has_helper(id, helper) == before.has_helper(id, helper) }
   }
-
-  needed = @actors[overloaded].needed
-  (needed.is_empty() or @has_overload(overloaded))
-    and (every id: ActorId { @needs(overloaded, id) == needed.has(id) })
-    and every at, id in needed { @helps(id, overloaded, at) }
 }
 
-// Says whether `id` is a helper of `overloaded`, or of one of the first `count` actors that it
-// needs.
-spec fn Scheduler.helps(self, id: ActorId, overloaded: ActorId, count: Int) -> Bool {
-  @has_helper(overloaded, id)
-    or (Int(overloaded) < @actors.size
-      and any at, needer in @actors[overloaded].needed { at < count and @has_helper(needer, id) })
-}
-
-spec fn Scheduler.can_exempt(self, overloaded: ActorId, helpers: [ActorId]) -> Bool {
-  @has_overload(overloaded)
-    and @exempts_all(overloaded, helpers)
-    and @exempts_no_others(overloaded)
-    and every id in helpers { @helps(id, overloaded, @actors[overloaded].needed.size) }
-}
-
-spec fn Scheduler.has_same_helpers(self, before: Scheduler) -> Bool {
-  @actors.size >= before.actors.size
-    and every at, actor in before.actors { identical(@actors[at].helpers, actor.helpers) }
-}
-
-spec fn Scheduler.has_same_needs(self, before: Scheduler) -> Bool {
-  @actors.size == before.actors.size
-    and @has_same_helpers(before)
-    and every at, actor in before.actors {
-      identical(@actors[at].needed_by, actor.needed_by) and @actors[at].needed == actor.needed
-    }
-}
-
-spec fn Scheduler.has_same_needs_but(self, before: Scheduler, changed: ActorId) -> Bool {
-  @actors.size == before.actors.size
-    and @has_same_helpers(before)
-    and every at, actor in before.actors {
-      (at == Int(changed) or @actors[at].needed == actor.needed) and every other: ActorId {
-        other == changed or @actors[at].needed_by.has(other) == actor.needed_by.has(other)
-      }
-    }
-}
-
-spec fn Scheduler.keeps_exemptions(self, before: Scheduler, overloaded: ActorId) -> Bool {
-  (if before.exempts_no_others(overloaded) { @exempts_no_others(overloaded) })
-    and (if before.exempts_all(overloaded, []) { @exempts_all(overloaded, []) })
-}
-
-proof fn exemptions_are_kept(after: Scheduler, before: Scheduler) {
-  require after.has_same_needs(before),
-    every id: ActorId { after.has_overload(id) == before.has_overload(id) }
-  claim if before.are_exemptions_sound() { after.are_exemptions_sound() }
-}
-
-// A new dependency only leaves its helper to be marked, for the overloaded actors that reach `id`.
-proof fn declaring_leaves_one_helper(
-  after: Scheduler,
-  before: Scheduler,
+pub spec fn Dependencies.has_gained_helper(
+  self,
+  before: Dependencies,
   id: ActorId,
   helper: ActorId,
-) {
-  require before.are_exemptions_sound(), after.has_same_mail(before)
-  require every at, actor in before.actors {
-    identical(after.actors[at].needed_by, actor.needed_by)
-      and after.actors[at].needed == actor.needed
-  }
-
-  require every actor: ActorId {
+) -> Bool {
+  every actor: ActorId {
     every other: ActorId {
-      after.has_helper(actor, other)
+      @has_helper(actor, other)
         == (before.has_helper(actor, other) or (actor == id and other == helper))
     }
   }
+}
 
-  claim every other: ActorId { after.exempts_no_others(other) }
-  claim every other: ActorId { after.exempts_all(other, [helper]) }
-  claim every other: ActorId {
-    (other == id and after.has_overload(id))
-      or after.needs(other, id)
-      or after.exempts_all(other, [])
+pub spec fn Dependencies.changes_only(self, before: Dependencies, touched: [ActorId]) -> Bool {
+  every id: ActorId { touched.has(id) or @exempts(id) == before.exempts(id) }
+}
+
+pub spec fn Dependencies.keeps_exemptions(self, before: Dependencies) -> Bool {
+  every id: ActorId {
+    if before.exempts(id) { @exempts(id) }
   }
 }
 
-// One pass of the loop in `exempt` marks `id`, and leaves its helpers to be visited.
-proof fn marking_leaves_its_helpers(
-  after: Scheduler,
-  before: Scheduler,
-  overloaded: ActorId,
+// Each actor that has lost its urgency is in the list, and so are its helpers. Of the first `done`
+// in the list, those that are still urgent are overloaded, or help an actor that is.
+spec fn Dependencies.has_withdrawn(
+  self,
+  before: Dependencies,
+  touched: [ActorId],
+  done: Int,
+) -> Bool {
+  (every id: ActorId {
+    if @is_urgent(id) { before.is_urgent(id) }
+  })
+    and (every id: ActorId {
+      if before.is_urgent(id) and not @is_urgent(id) {
+        touched.has(id) and every helper: ActorId {
+          if @has_helper(id, helper) { touched.has(helper) }
+        }
+      }
+    })
+    and every at, id in touched {
+      if at < done and @is_urgent(id) { @is_near_overload(id) }
+    }
+}
+
+proof fn reached_actors_are_urgent(dependencies: Dependencies, id: ActorId, links: Int) {
+  require dependencies.is_sound(), dependencies.reaches(id, links)
+  decreases links
+  claim dependencies.is_urgent(id)
+
+  if links > 0 {
+    prove every needer: ActorId {
+      if dependencies.reaches(needer, links - 1) { dependencies.is_urgent(needer) }
+    } by {
+      reached_actors_are_urgent(dependencies, needer, links - 1)
+    }
+  }
+}
+
+proof fn helpers_are_pressed(dependencies: Dependencies, id: ActorId, helper: ActorId) {
+  require dependencies.is_pressed(id), dependencies.has_helper(id, helper)
+  claim dependencies.is_pressed(helper)
+
+  prove every chain: Chain {
+    if dependencies.reaches(id, chain.links) { dependencies.is_pressed(helper) }
+  } by {
+    reached_actors_are_pressed(dependencies, helper, Chain { links: max(chain.links, 0) + 1 })
+  }
+}
+
+proof fn reached_actors_are_pressed(dependencies: Dependencies, id: ActorId, chain: Chain) {
+  require dependencies.reaches(id, chain.links)
+  claim dependencies.is_pressed(id)
+}
+
+proof fn needed_actors_are_pressed(dependencies: Dependencies, id: ActorId) {
+  require dependencies.are_needs_sound(),
+    dependencies.overloaded.has(id) or dependencies.exempts(id)
+  require every other: ActorId {
+    if dependencies.is_urgent(other) { dependencies.is_pressed(other) }
+  }
+
+  claim dependencies.is_pressed(id)
+
+  if dependencies.overloaded.has(id) {
+    reached_actors_are_pressed(dependencies, id, Chain { links: 0 })
+  }
+
+  prove every needer: ActorId {
+    if dependencies.needs(needer, id) { dependencies.is_pressed(id) }
+  } by {
+    helpers_are_pressed(dependencies, needer, id)
+  }
+}
+
+spec fn Dependencies.has_grown(self, before: Dependencies) -> Bool {
+  every id: ActorId {
+    (if before.overloaded.has(id) { @overloaded.has(id) }) and every helper: ActorId {
+      if before.has_helper(id, helper) { @has_helper(id, helper) }
+    }
+  }
+}
+
+proof fn pressure_only_grows(after: Dependencies, before: Dependencies) {
+  require after.has_grown(before)
+  claim every id: ActorId {
+    if before.is_pressed(id) { after.is_pressed(id) }
+  }
+
+  prove every id: ActorId {
+    every chain: Chain {
+      if before.reaches(id, chain.links) { after.reaches(id, chain.links) }
+    }
+  } by {
+    a_chain_lasts(after, before, id, chain.links)
+  }
+}
+
+proof fn a_chain_lasts(after: Dependencies, before: Dependencies, id: ActorId, links: Int) {
+  require after.has_grown(before), before.reaches(id, links)
+  decreases links
+  claim after.reaches(id, links)
+
+  if links > 0 {
+    prove every needer: ActorId {
+      if before.reaches(needer, links - 1) { after.reaches(needer, links - 1) }
+    } by {
+      a_chain_lasts(after, before, needer, links - 1)
+    }
+  }
+}
+
+spec fn Dependencies.has_recovered(self, before: Dependencies, touched: [ActorId]) -> Bool {
+  before.is_sound()
+    and identical(@helpers, before.helpers)
+    and @has_withdrawn(before, touched, touched.size)
+    and every id: ActorId {
+      if before.overloaded.has(id) { @overloaded.has(id) or touched.has(id) }
+    }
+}
+
+proof fn what_is_left_is_pressed(after: Dependencies, before: Dependencies, touched: [ActorId]) {
+  require after.has_recovered(before, touched)
+  claim every id: ActorId {
+    if after.is_urgent(id) { after.is_pressed(id) }
+  }
+
+  prove every id: ActorId {
+    every chain: Chain {
+      if after.is_urgent(id) and before.reaches(id, chain.links) { after.is_pressed(id) }
+    }
+  } by {
+    a_chain_is_left(after, before, touched, id, chain.links)
+  }
+}
+
+// Follow the old chain back. Either it's whole, or it meets an actor that the withdrawal stopped
+// at.
+proof fn a_chain_is_left(
+  after: Dependencies,
+  before: Dependencies,
+  touched: [ActorId],
   id: ActorId,
-  others: [ActorId],
-  to_visit: [ActorId],
+  links: Int,
 ) {
-  require before.can_exempt(overloaded, others + [id]),
-    after.has_same_mail(before),
-    after.has_same_helpers(before)
-  require after.actors[overloaded].needed == before.actors[overloaded].needed + [id]
-  require every other: ActorId {
-    after.needs(overloaded, other) == (other == id or before.needs(overloaded, other))
-  }
+  require after.has_recovered(before, touched), after.is_urgent(id), before.reaches(id, links)
+  decreases links
+  claim after.is_pressed(id)
 
-  require every other: ActorId {
-    to_visit.has(other) == (others.has(other) or before.has_helper(id, other))
-  }
+  if after.is_near_overload(id) {
+    prove every needer: ActorId {
+      if after.overloaded.has(needer) { after.reaches(needer, 0) }
+    }
 
-  claim after.exempts_all(overloaded, to_visit)
-  claim after.exempts_no_others(overloaded)
-  claim after.can_exempt(overloaded, to_visit)
+    reached_actors_are_pressed(after, id, Chain { links: 1 })
+  } else if links > 0 {
+    prove every needer: ActorId {
+      if before.reaches(needer, links - 1) and before.has_helper(needer, id) {
+        after.is_pressed(id)
+      }
+    } by {
+      reached_actors_are_urgent(before, needer, links - 1)
+      a_chain_is_left(after, before, touched, needer, links - 1)
+      helpers_are_pressed(after, needer, id)
+    }
+  }
 }

@@ -7,6 +7,16 @@ pub proof fn overloaded_and_exempt_actors_are_never_muted(scheduler: Scheduler, 
   claim if scheduler.is_overloaded(id) or scheduler.is_exempt(id) { not scheduler.is_muted(id) }
 }
 
+pub proof fn just_the_helpers_of_overloaded_actors_are_exempt(scheduler: Scheduler, id: ActorId) {
+  require scheduler.is_sound(), Int(id) < scheduler.actors.size
+  claim scheduler.is_exempt(id) == scheduler.dependencies.is_depended_on(id)
+  claim every other: ActorId {
+    scheduler.dependencies.overloaded.has(other) == scheduler.has_overload(other)
+  }
+
+  dependencies.exemptions_are_exact(scheduler.dependencies, id)
+}
+
 // Every muter is overloaded and isn't muted itself, so there is no circle, and no muting outlasts
 // the overloads that caused it.
 pub proof fn muting_needs_an_overload(scheduler: Scheduler, id: ActorId) {

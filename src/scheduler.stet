@@ -5,9 +5,10 @@
 // it's overloaded itself, or an overloaded one depends on it. So only overloaded actors mute and
 // none of them is muted, which leaves no circle of muted actors to look for.
 
-part changes, exemptions, laws, soundness
+part changes, laws, soundness
 
 import sorted { SortedMap }
+import ./dependencies { Dependencies }
 
 pub type ActorId = index of Scheduler.actors
 
@@ -35,12 +36,8 @@ type Actor {
   holders: SortedMap<OverloadNumber, ActorId> = SortedMap.new(),
   // The actors that this one holds.
   held: List<ActorId> = [],
-  // The actors that this one was declared to depend on.
-  helpers: Set<ActorId> = Set(),
-  // The overloaded actors that depend on this one, directly or through others.
-  needed_by: Set<ActorId> = Set(),
-  // The actors that have this one in their `needed_by`.
-  needed: List<ActorId> = [],
+  // This is a copy of what `dependencies` says.
+  is_exempt: Bool = false,
 }
 
 pub type Scheduler {
@@ -49,7 +46,7 @@ pub type Scheduler {
   // up, since finding and removing it would take too long.
   ready: Deque<ActorId> = Deque(),
   first_place: Place = 0,
-  overloaded: Set<ActorId> = Set(),
+  dependencies: Dependencies = Dependencies.new(),
   next_overload: OverloadNumber = 0,
   // The sum of all the backlogs.
   pub readonly waiting: Size = 0,
@@ -70,16 +67,16 @@ pub type Scheduler {
     @has_same_holders(old self) and if (old self).is_sound() { @keeps_holds_but(old self, -1) }
   }
   // An actor that waits for a turn keeps its place, and others join behind it.
-  claim every pub method { @keeps_order(old self) }
+  claim every pub method {
+    if (old self).is_sound() { @keeps_order(old self) }
+  }
   // Nothing else changes what an actor depends on.
   claim every pub method except [depend] { @has_same_helpers(old self) }
 
 fn Actor.is_overloaded(self) -> Bool { @overload is not none }
 
-fn Actor.is_exempt(self) -> Bool { not @needed_by.is_empty() }
-
 fn Actor.is_muted(self) -> Bool {
-  not @holders.is_empty() and not @is_overloaded() and not @is_exempt()
+  not @holders.is_empty() and not @is_overloaded() and not @is_exempt
 }
 
 fn Actor.is_runnable(self) -> Bool { @backlog > 0 and not @is_muted() }
@@ -94,10 +91,10 @@ pub fn Scheduler.add_actor(edit self, limits: Limits = Limits {}) -> ActorId {
   claim Int(result) == old @actors.size and @actors.size == old @actors.size + 1
   claim @actors[result].limits == limits and @actors[result].backlog == 0
   claim every at, actor in old @actors { identical(@actors[at], actor) }
-  claim @actors[result].helpers.is_empty()
 
   id = ActorId(@actors.size)
   @actors.push(Actor { limits })
+  @dependencies.add_actor()
   id
 }
 
@@ -107,7 +104,7 @@ pub fn Scheduler.peak_backlog(self, id: ActorId) -> Size { @actors[id].peak_back
 
 pub fn Scheduler.is_overloaded(self, id: ActorId) -> Bool { @actors[id].is_overloaded() }
 
-pub fn Scheduler.is_exempt(self, id: ActorId) -> Bool { @actors[id].is_exempt() }
+pub fn Scheduler.is_exempt(self, id: ActorId) -> Bool { @actors[id].is_exempt }
 
 pub fn Scheduler.is_muted(self, id: ActorId) -> Bool { @actors[id].is_muted() }
 
@@ -118,7 +115,7 @@ pub fn Scheduler.muting(self) -> Map<ActorId, List<ActorId>> {
   }
 
   var muting = Map<ActorId, List<ActorId>>()
-  muters = @overloaded.keys().sorted()
+  muters = @dependencies.overloaded.keys().sorted()
   for done, muter in muters {
     invariant if @is_sound() {
       every other: ActorId {
@@ -135,39 +132,16 @@ pub fn Scheduler.muting(self) -> Map<ActorId, List<ActorId>> {
 
 // Exempts `helper`, and all that it depends on, whenever `id` is overloaded or exempt.
 pub fn Scheduler.depend(edit self, id: ActorId, helper: ActorId) {
-  require Int(helper) < @actors.size
-  claim @has_same_mail(old self)
-  claim every actor: ActorId {
-    every other: ActorId {
-      @has_helper(actor, other)
-        == ((old self).has_helper(actor, other) or (actor == id and other == helper))
-    }
-  }
+  claim @has_same_mail(old self) and @has_gained_helper(old self, id, helper)
 
-  if not @actors[id].helpers.add(helper) { return }
-  spec declared = self
-  proof if (old self).is_sound() { declaring_leaves_one_helper(self, old self, id, helper) }
-  if @is_overloaded(id) { @exempt([helper], id) }
-  needed_by = @actors[id].needed_by.keys()
-  for done, overloaded in needed_by {
-    invariant @has_same_helpers(declared)
-    invariant if (old self).is_sound() {
-      (every other in needed_by { @needs(other, id) }) and every other: ActorId {
-        @exempts_no_others(other)
-          and @exempts_all(other, [helper])
-          and (needed_by[done..].has(other) or @exempts_all(other, []))
-      }
-    }
-
-    invariant @keeps_mail_and_holds(old self) and @keeps_places(old self)
-
-    @exempt([helper], overloaded)
-  }
+  touched = @dependencies.depend(id, helper)
+  @update_exemptions(touched)
 }
 
 // Counts a message that has been put in a mailbox.
 pub fn Scheduler.add_message(edit self, to: ActorId) {
-  claim @has_counted(old self, -1, 0, [to]) and @keeps_places(old self)
+  claim @has_counted(old self, -1, 0, [to])
+  claim if (old self).is_sound() { @keeps_places(old self) }
 
   edit actor = @actors[to]
   actor.backlog += 1
@@ -214,7 +188,7 @@ pub fn Scheduler.start_turn(edit self) -> ActorId? {
   }
 
   while @ready.pop_front() is some(id) {
-    invariant @has_same_needs(old self)
+    invariant @has_same_exemptions(old self)
     invariant @keeps_mail_and_holds(old self) and @keeps_places(old self)
 
     place = @first_place
@@ -249,9 +223,8 @@ pub fn Scheduler.end_turn(edit self, id: ActorId, handled: Size, recipients: [Ac
 
   @actors[id].backlog -= handled
   @waiting -= handled
-  proof exemptions_are_kept(self, old self)
   for done, to in recipients {
-    invariant @has_same_helpers(old self) and @keeps_places(old self)
+    invariant @has_same_helpers(old self) and if (old self).is_sound() { @keeps_places(old self) }
     invariant if (old self).is_sound() { @has_applied_pressure(old self, id, recipients[..done]) }
     invariant @has_same_holders_but(old self, Int(id))
     invariant Int(id) < @actors.size and @actors[id].status is :running
@@ -267,10 +240,8 @@ pub fn Scheduler.end_turn(edit self, id: ActorId, handled: Size, recipients: [Ac
   // This comes after the sends, since those may have refilled the actor's own mailbox.
   actor = @actors[id]
   if actor.is_overloaded() and actor.backlog <= actor.limits.recovered_at { @recover(id) }
-  spec before = self
   @actors[id].status = :idle
   @queue_if_runnable(id)
-  proof exemptions_are_kept(self, before)
 
   prove every to in recipients {
     if (old self).is_sound() and not @has_overload(id) and @is_muted(to) {
@@ -294,7 +265,7 @@ fn Scheduler.apply_pressure(edit self, sender: ActorId, to: ActorId) {
     }
   }
 
-  claim @has_same_needs(old self)
+  claim @has_same_exemptions(old self)
 
   if @actors[to].overload is some(overload) { @hold(sender, to, overload) }
 
@@ -315,7 +286,7 @@ fn Scheduler.hold(edit self, id: ActorId, holder: ActorId, overload: OverloadNum
     @is_consistent()
   }
 
-  claim @has_same_needs(old self)
+  claim @has_same_exemptions(old self)
 
   claim @has_same_holders_but(old self, Int(id))
   claim if (old self).is_consistent() and (old self).is_overload(holder, overload) {
@@ -335,14 +306,14 @@ fn Scheduler.overload(edit self, id: ActorId) {
   proved require @actors[id].backlog >= @actors[id].limits.overloaded_at
   claim @has_same_mail_but(old self, Int(id)) and @has_same_turns(old self) and @is_overloaded(id)
   claim if (old self).is_consistent() { @is_consistent() }
-  claim @has_same_holders(old self) and @has_same_helpers(old self) and @keeps_places(old self)
-  claim if (old self).are_exemptions_sound() { @are_exemptions_sound() }
+  claim @has_same_holders(old self) and @has_same_helpers(old self)
+  claim if (old self).are_exemptions_sound() { @are_exemptions_sound() and @keeps_places(old self) }
 
   @actors[id].overload = @next_overload
   @next_overload += 1
-  @overloaded.add(id)
   @queue_if_runnable(id)
-  @exempt(@actors[id].helpers.keys(), id)
+  touched = @dependencies.overload(id)
+  @update_exemptions(touched)
 }
 
 fn Scheduler.recover(edit self, id: ActorId) {
@@ -355,10 +326,9 @@ fn Scheduler.recover(edit self, id: ActorId) {
   claim if (old self).are_exemptions_sound() { @are_exemptions_sound() }
 
   overload = @actors[id].overload.take() else panic("only an overloaded actor recovers")
-  @overloaded.swap_remove(id)
   held = replace(edit @actors[id].held, [])
   for at, released in held {
-    invariant @has_same_needs(old self) and @keeps_places(old self)
+    invariant @has_same_exemptions(old self) and @keeps_places(old self)
     invariant if (old self).is_consistent() {
       every at_held, actor in old @actors {
         every number: OverloadNumber {
@@ -381,80 +351,38 @@ fn Scheduler.recover(edit self, id: ActorId) {
   }
 
   // This comes last, so that a helper that only this actor held doesn't lose its place.
-  @end_exemptions(id)
+  touched = @dependencies.recover(id)
+  @update_exemptions(touched)
 }
 
-// Marks these helpers, and all that they depend on, as needed by an overloaded actor.
-fn Scheduler.exempt(edit self, take helpers: List<ActorId>, overloaded: ActorId) {
-  claim @keeps_mail_and_holds(old self) and @keeps_places(old self)
-  claim @has_same_needs_but(old self, overloaded)
-  claim if (old self).can_exempt(overloaded, old helpers) {
-    @exempts_no_others(overloaded) and @exempts_all(overloaded, [])
-  }
-
-  claim every other: ActorId { other == overloaded or @keeps_exemptions(old self, other) }
-
-  claim every id: ActorId {
-    if (old self).needs(overloaded, id) { @needs(overloaded, id) }
-  }
-
-  var to_visit = take helpers
-  while to_visit.pop() is some(id) {
-    invariant @has_same_needs_but(old self, overloaded)
-    invariant if (old self).can_exempt(overloaded, old helpers) {
-      @can_exempt(overloaded, to_visit)
-    }
-
-    invariant every other: ActorId {
-      if (old self).needs(overloaded, other) { @needs(overloaded, other) }
-    }
-
-    invariant @keeps_mail_and_holds(old self) and @keeps_places(old self)
-
-    spec before = self
-    if not @actors[id].needed_by.add(overloaded) { continue }
-    @actors[overloaded].needed.push(id)
-    spec others = to_visit
-    its_helpers = @actors[id].helpers
-    for helper in its_helpers {
-      invariant every other: ActorId {
-        to_visit.has(other)
-          == (others.has(other) or (@has_helper(id, other) and not _rest.has(other)))
-      }
-
-      to_visit.push(helper)
-    }
-
-    @queue_if_runnable(id)
-    proof if (old self).can_exempt(overloaded, old helpers) {
-      marking_leaves_its_helpers(self, before, overloaded, id, others, to_visit)
-    }
-  }
-}
-
-fn Scheduler.end_exemptions(edit self, recovered: ActorId) {
+fn Scheduler.update_exemptions(edit self, touched: [ActorId]) {
   claim @keeps_mail_and_holds(old self) and @keeps_order(old self)
-  claim @has_same_needs_but(old self, recovered)
-  claim @actors[recovered].needed.is_empty()
-  claim every id: ActorId {
-    @needs(recovered, id)
-      == ((old self).needs(recovered, id) and not (old self).actors[recovered].needed.has(id))
-  }
+  claim identical(@dependencies, old @dependencies)
+  claim if (old self).are_exemptions_copied_but(touched) { @are_exemptions_copied_but([]) }
+  claim if (old self).loses_no_exemption() { @keeps_places(old self) }
 
-  needed = replace(edit @actors[recovered].needed, [])
-  for done, id in needed {
-    invariant @has_same_needs_but(old self, recovered) and @actors[recovered].needed.is_empty()
-    invariant every other: ActorId {
-      @needs(recovered, other)
-        == ((old self).needs(recovered, other) and not needed[..done].has(other))
+  for done, id in touched {
+    invariant @keeps_mail_and_holds(old self) and @keeps_order(old self)
+    invariant if (old self).are_exemptions_copied_but(touched) {
+      @are_exemptions_copied_but(touched[done..])
     }
 
-    invariant @keeps_mail_and_holds(old self) and @keeps_order(old self)
+    invariant if (old self).loses_no_exemption() {
+      @keeps_places(old self) and @loses_no_exemption()
+    }
 
-    @actors[id].needed_by.swap_remove(recovered)
+    invariant every at, actor in old @actors {
+      if actor.status is :queued(_) and @actors[at].status is not :queued(_) {
+        @actors[at].is_muted() and not @dependencies.exempts(ActorId(at))
+      }
+    }
+
+    edit actor = @actors[id]
+    was_exempt = replace(edit actor.is_exempt, @dependencies.is_exempt(id))
 
     // This is the only way for an actor to be muted while it's queued.
-    if @actors[id].status is :queued(_) and @is_muted(id) { @actors[id].status = :idle }
+    if was_exempt and actor.status is :queued(_) and actor.is_muted() { actor.status = :idle }
+    @queue_if_runnable(id)
   }
 }
 

@@ -22,6 +22,14 @@ pub spec fn Scheduler.has_turn(self, at: Int) -> Bool {
   0 <= at < @actors.size and @actors[at].status is :running
 }
 
+spec fn Scheduler.has_overload(self, id: ActorId) -> Bool {
+  Int(id) < @actors.size and @actors[id].overload is not none
+}
+
+spec fn Scheduler.has_exemption(self, id: ActorId) -> Bool {
+  Int(id) < @actors.size and @actors[id].is_exempt
+}
+
 spec fn Scheduler.is_overload(self, id: ActorId, overload: Int) -> Bool {
   Int(id) < @actors.size and @actors[id].overload is some(number) and number == overload
 }
@@ -63,12 +71,31 @@ spec fn Scheduler.are_overloads_distinct(self) -> Bool {
   }
 }
 
-// The lists that `muting` reads have every overloaded actor, and no hold that has ended.
+// The lists that `muting` reads have no hold that has ended.
 spec fn Scheduler.are_listings_sound(self) -> Bool {
-  (every id: ActorId { @overloaded.has(id) == @has_overload(id) })
-    and every holder, actor in @actors {
-      every id in actor.held { @holds(holder, Int(id)) }
-    }
+  every holder, actor in @actors {
+    every id in actor.held { @holds(holder, Int(id)) }
+  }
+}
+
+// The scheduler and its dependencies agree on who is overloaded, and on who is exempt.
+spec fn Scheduler.are_exemptions_sound(self) -> Bool {
+  @dependencies.is_sound()
+    and @dependencies.actor_count() == @actors.size
+    and (every id: ActorId { @dependencies.overloaded.has(id) == @has_overload(id) })
+    and @are_exemptions_copied_but([])
+}
+
+spec fn Scheduler.are_exemptions_copied_but(self, pending: [ActorId]) -> Bool {
+  every id: ActorId {
+    pending.has(id) or @has_exemption(id) == @dependencies.exempts(id)
+  }
+}
+
+spec fn Scheduler.loses_no_exemption(self) -> Bool {
+  every id: ActorId {
+    if @has_exemption(id) { @dependencies.exempts(id) }
+  }
 }
 
 // Every hold is for an overload that's still going on, whose actor knows to release it. The one

@@ -83,6 +83,16 @@ fn mesh(size: Size, hops: Int, spins: Int) -> Network {
   Network { runtime, watched: everyone, max_queue: 2000, messages: size * 32 * (hops + 1) }
 }
 
+// The same, and each depends on the next, so every overload reaches them all.
+fn mesh_of_helpers(size: Size, hops: Int) -> Network {
+  var network = mesh(size, hops, 0)
+  for at, actor in network.watched {
+    network.runtime.depend(actor, on: network.watched[(at + 1) % size])
+  }
+
+  network
+}
+
 fn time(name: Str, build: fn() -> Network) {
   options = RunOptions { keeps_messages: false }
   for workers in [1, 4] {
@@ -117,5 +127,6 @@ fn main() {
   time("1,000,000 senders", () => funnel(1_000_000, 1, 2))
   time("broadcast to 100,000", () => broadcast(100_000, 10))
   time("overloaded mesh of 10,000", () => mesh(10_000, 10, 0))
+  time("the same in a ring of helpers", () => mesh_of_helpers(10_000, 10))
   time("mesh of 1,000 with work to do", () => mesh(1000, 20, 1000))
 }
