@@ -51,3 +51,17 @@ test "a crew can't finish while a worker has a turn" {
 
   expect kind == "Requires"
 }
+
+// The runtime that it gave back would be empty, and its report would say that no mail is waiting.
+test "a crew can't finish twice" {
+  kind = panic_of(() => {
+    var runtime = Runtime<Int, Int>.new()
+    runtime.send(runtime.spawn(0), 0)
+    with Workers = muting.Crew.new(runtime) {
+      _ = Workers.finish()
+      _ = Workers.finish()
+    }
+  })
+
+  expect kind == "Requires"
+}
