@@ -1,6 +1,6 @@
 // A caller's mistake has to panic in the call that makes it, before any mail is lost.
 
-import muting { ActorId, Context, Runtime }
+import muting { ActorId, Context, RunOptions, Runtime }
 import runtime { last_stop }
 import sim
 import tasks
@@ -64,4 +64,40 @@ test "a crew can't finish twice" {
   })
 
   expect kind == "Requires"
+}
+
+type Call = work | finish
+type Few = Int where 0 <= it <= 3
+
+// Returns how many of three messages each `finish` accounted for.
+fn messages_at_each_finish(calls: [Call], options: RunOptions) -> List<Int> {
+  var runtime = Runtime<Int, Int>.new(), counts = List<Int>()
+  for number in 0..3 { runtime.send(runtime.spawn(0), number) }
+  with Workers = muting.Crew.new(runtime, options) {
+    for call in calls {
+      match call {
+        :work => muting.work(Workers, take_a_second)
+        :finish => {
+          var (finished, report) = Workers.finish()
+          counts.push(report.processed_count + finished.run(take_a_second).processed_count)
+        }
+      }
+    }
+  }
+
+  counts
+}
+
+test "a crew gives back all the mail or refuses, whatever the order of its calls" (
+  calls: List<Call>,
+  limit: Few?,
+) {
+  sim.allow_panics(1)
+  options = RunOptions { max_messages: limit }
+  counts = tasks.isolated(() => messages_at_each_finish(calls, options)) catch _ {
+    expect last_stop()?.kind == "Requires" and calls.count(call => call is :finish) > 1
+    return
+  }
+
+  expect counts.all(count => count == 3)
 }
