@@ -172,4 +172,5 @@ another has a turn. A run with no limit and no cancel only ends when every mailb
 
 ## What's checked at run time
 A send to an id that the runtime doesn't have panics in that call, and so does `Crew.finish` while a
-turn is open. Other ids, arithmetic, and that `recovered_at` is below `overloaded_at` are checked too.
+turn is open, or a second time. Other ids, arithmetic, and that `recovered_at` is below
+`overloaded_at` are checked too.

@@ -20,6 +20,8 @@ pub port type Crew<State: Copy + Owned, Message: Copy + Owned> {
   // The bells of the workers that found nothing to do, and haven't been woken.
   resting: List<tasks.Notify> = [],
   is_over: Bool = false,
+  // Once `finish` has given back the runtime, an empty one stands in for it.
+  is_finished: Bool = false,
 }
 
 // What a worker is to do next. With a turn may come the job of waking another worker.
@@ -40,10 +42,11 @@ pub fn Crew.muting(self) -> Map<ActorId, List<ActorId>> { @runtime.muting() }
 
 // Gives back the runtime, with the run's report. Call it once, when every `work` has returned.
 pub fn Crew.finish(edit self) -> (Runtime<State, Message>, Report<Message>) {
-  require @open_turns == 0
+  require @open_turns == 0, not @is_finished
   claim identical(result.0, old @runtime) and identical(result.1.processed, old @run.processed)
   claim if (old self).is_sound() { result.0.is_at_rest() }
 
+  @is_finished = true
   report = @runtime.report(replace(edit @run, Run<Message>.new(RunOptions {})))
   (replace(edit @runtime, Runtime.new()), report)
 }
