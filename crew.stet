@@ -92,6 +92,9 @@ internal fn Crew.trade(
     @open_turns == 0 and every slot in @runtime.slots { slot.mailbox.size == 0 }
   }
 
+  // One worker's cancel ends the run for them all, and no turn starts after that.
+  claim if is_canceled or old @is_over { @is_over }
+
   // A worker only rests while another has a turn, and nobody is left resting at the end.
   claim if result is :rest { @open_turns > 0 }
   claim (result is :leave) == @is_over and (not @is_over or @resting.is_empty())

@@ -209,3 +209,21 @@ test "another task can see who is muting whom while the workers run" {
     expect seen == Map.of_pairs([(slow, [sender].list())]) and Workers.muting().is_empty()
   }
 }
+
+test "one worker's deadline ends the run for them all" {
+  sim.set_max_delay(0ms)
+  var runtime = Runtime<Relay, Int>.new(1)
+  for actor in List.filled_by(2, _ => runtime.spawn(Relay {})) {
+    for number in 0..10 { runtime.send(actor, number) }
+  }
+
+  with Workers = Crew.new(runtime) {
+    _ = tasks.all(
+      () => tasks.limit_waits(1500ms, () => work(Workers, slow_relay)),
+      () => work(Workers, slow_relay),
+    )
+
+    (_, report) = Workers.finish()
+    expect report.processed_count == 4 and report.waiting == 16
+  }
+}
