@@ -141,14 +141,15 @@ helpers that its actor reaches, directly or through others, which takes about 10
 - An actor is exempt just when an overloaded one depends on it, directly or through others.
 - An actor is muted just when it's held, and is neither overloaded nor exempt. So no muter is muted,
   there is no circle, and a recovery frees every actor that nobody else holds.
-- The `muting` map gives each muter just the actors that it's muting.
+- The `muting` map has just the actors that are muting others, and gives each just those, once each.
 - An actor waits for a turn just when it has mail, isn't muted and isn't running. The one that has
   waited longest goes next. So a muted actor gets no turn, and none has two at once.
 - If there is no turn to give and no turn is open, no mail is waiting.
 
 **Several workers** (crew.stet). Each time that a worker hands back its turn and asks for the next,
 the same holds for the mail, and the other workers' turns are left alone. A worker only rests while
-another has a turn. A run with no limit and no cancel only ends when every mailbox is empty.
+another has a turn. A run with no limit and no cancel only ends when every mailbox is empty. Once a
+worker has reported a cancel, no turn starts.
 
 ### Where the proofs stop
 - They're about calls that return. That a run ends, or never panics, isn't proved.

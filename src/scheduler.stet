@@ -124,6 +124,12 @@ pub fn Scheduler.muting(self) -> Map<ActorId, List<ActorId>> {
     }
 
     muted = @actors[muter].held.filter(id => @is_muted(id))
+    proof permutation_distinct(muted, muted.sorted(), id => id)
+    prove if @is_sound() { has_no_repeats(muted.sorted()) }
+    prove if @is_sound() {
+      every id: ActorId { muted.has(id) == @is_muting(muter, id) }
+    }
+
     if not muted.is_empty() { muting[muter] = muted.sorted() }
   }
 

@@ -45,15 +45,17 @@ spec fn Scheduler.is_muting(self, muter: ActorId, id: ActorId) -> Bool {
   @holds(Int(muter), Int(id)) and @is_muted(id)
 }
 
-// Says whether the map gives `muter` just the actors that it's muting.
+// Says whether the map gives `muter` just the actors that it's muting, once each, and leaves it out
+// if there are none.
 pub spec fn Scheduler.is_listed_in(
   self,
   muting: Map<ActorId, List<ActorId>>,
   muter: ActorId,
 ) -> Bool {
-  every id: ActorId {
-    (muting.get(muter) is some(muted) and muted.has(id)) == @is_muting(muter, id)
-  }
+  (if muting.get(muter) is some(muted) { muted.size > 0 and has_no_repeats(muted) })
+    and every id: ActorId {
+      (muting.get(muter) is some(muted) and muted.has(id)) == @is_muting(muter, id)
+    }
 }
 
 spec fn Scheduler.are_counts_sound(self) -> Bool {
@@ -71,10 +73,10 @@ spec fn Scheduler.are_overloads_distinct(self) -> Bool {
   }
 }
 
-// The lists that `muting` reads have no hold that has ended.
+// The lists that `muting` reads have no hold that has ended, and none twice.
 spec fn Scheduler.are_listings_sound(self) -> Bool {
   every holder, actor in @actors {
-    every id in actor.held { @holds(holder, Int(id)) }
+    has_no_repeats(actor.held) and every id in actor.held { @holds(holder, Int(id)) }
   }
 }
 
@@ -108,6 +110,8 @@ spec fn Scheduler.is_releasing(self, ended: Int, to_release: [ActorId]) -> Bool 
     }
   }
 }
+
+spec fn has_no_repeats(ids: [ActorId]) -> Bool { ids.all_distinct(id => id) }
 
 spec fn lists(ids: [ActorId], at: Int) -> Bool {
   any id in ids { Int(id) == at }
