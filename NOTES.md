@@ -10,6 +10,13 @@
   its own receipts overload makes queues grow with its size. README.md has the numbers and the remedy.
 - **Who is the muter, when pressure has come through other actors?** The map names the overloaded
   actor where the pressure began, since its recovery is what ends the muting.
+- **What should a cancel or a deadline do?** The spec doesn't say. A worker finishes its turn, and
+  `run` its whole run, so a handler that waits may be given letters that it can no longer send.
+  README.md has the numbers and the remedy. The alternative is to stop before the next message, which
+  would lose at most one for each worker, but `run` would then need `tasks`, and could return early.
+- **Should a run survive a handler's panic?** The spec doesn't say. The actor and its mail are lost,
+  and if only that worker is stopped, the others wait forever. The alternative is to isolate each
+  turn, at the cost of copying its actor's state and mail.
 
 ## Rules that must always hold
 1. No message is lost, and none is handled twice.

@@ -107,6 +107,23 @@ This needs `may use tasks` below the package's entry in package.stet. Workers sh
 they take between turns and never hold during a handler. A worker sleeps only when there's no turn
 for it. Another task can call `Office.muting()` meanwhile, and a cancel ends the run between turns.
 
+## Deadlines and panics
+**A cancel or a deadline doesn't stop the handler from being called.** A worker plays its turn to the
+end, and `run` goes on to the end of its run. Each wait in the handler is then cut short, and its
+message still counts as processed. Give a mailer 100 letters that take a second each, and 1.5 s:
+
+| Processed, and really sent | `work` | `run` |
+|-|-|-|
+| With plain waits | 16, and 1 | 100, and 1 |
+| With its waits inside `tasks.uncanceled` | 16, and 16 | 100, and 100 |
+
+So shield a wait that mustn't be lost. To stop sooner, use `work` with a small `turn_size`, or `run`
+with `max_messages`.
+
+**A handler that panics loses its actor and that actor's mail.** Don't put each `work` in a
+`tasks.isolated` of its own, since the other workers would wait forever for the lost turn. Isolate
+the risky code inside the handler.
+
 ## Speed
 These are nanoseconds for each message, from test/load.stet on a machine with four cores. Threads pay
 only if handlers have real work to do.
@@ -164,7 +181,7 @@ worker has reported a cancel, no turn starts.
   random networks and on queues of thousands, with one worker and with several.
 - Which of an actor's holders is the oldest, the order of actors that become runnable together, and
   the order of the `muting` map. The whole scheduler is also compared with a plain version.
-- That workers are woken, stop at a limit or a deadline, and aren't held up by muted actors.
+- That workers are woken, stop at a limit, notice a deadline, and aren't held up by muted actors.
 - The length of a turn, `max_messages`, `processed_count`, `peak_backlog` and the defaults.
 - That `spawn` passes on its limits, that an actor keeps its state and is told its own id, and that
   `is_muted` and the like return the scheduler's answers.
