@@ -10,6 +10,11 @@
   its own receipts overload makes queues grow with its size. README.md has the numbers and the remedy.
 - **Who is the muter, when pressure has come through other actors?** The map names the overloaded
   actor where the pressure began, since its recovery is what ends the muting.
+- **Which moment is the returned map of?** The run's end, so it's empty whenever all the mail was
+  handled. The alternative is to record everyone who muted anyone during the run.
+- **When has a mailbox recovered?** When it's down to `recovered_at`. So an actor that keeps more
+  messages than that going round to itself mutes its senders for good, even below `overloaded_at`. The
+  alternative is to leave an actor's mail to itself out of its backlog.
 - **What should a cancel or a deadline do?** The spec doesn't say. A worker finishes its turn, and
   `run` its whole run, so a handler that waits may be given letters that it can no longer send.
   README.md has the numbers and the remedy. The alternative is to stop before the next message, which
@@ -30,8 +35,8 @@
 ## Other rules
 - If a recipient is under pressure from several overloaded actors, its sender takes on only the
   overload that began first, as well as the recipient's own. It skips one that is the sender's own.
-- An actor that recovers, or stops being exempt, is muted at once if it has sent toward a mailbox
-  that is still overloaded. A turn that it already has is played to its end.
+- An actor that recovers, or stops being exempt, is muted at once if an overload that it took on is
+  still going on. A turn that it already has is played to its end.
 - Mail from outside the runtime can overload an actor, but mutes nobody.
 - An actor isn't muted by its own mailbox.
 - Runnable actors take turns in the order that they became runnable. One that is muted while it waits

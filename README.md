@@ -69,7 +69,11 @@ letters for a message to themselves, through a drafter and a checker to a mailer
 | With receipts, and `overloaded_at: 1000` for the campaigns | 624 | 624 | 624 |
 
 So give a source an `overloaded_at` with room for its replies and for what you post to it, and don't
-name it in `depend`. It had room if its `peak_backlog` is below that limit.
+name it in `depend`. It had room if its `peak_backlog` is below that limit. Don't make the limit huge,
+since one that is never reached slows nobody who sends to the source.
+
+Give `recovered_at` room too, for the retries or ticks that an actor keeps sending to itself. With more
+of those than that, an overloaded actor never recovers, and its senders stay muted.
 
 ## Calls
 | Call | What it does |
@@ -88,6 +92,7 @@ see it partway. For a long run set `keeps_messages: false`, and the report only 
 
 Actors are spawned, and outside mail is posted, between runs. A handler can't fail, so it reports a
 problem in a message or in its state. An id from another runtime panics or names the wrong actor.
+States and messages have to be types that can be copied, so neither can hold a file or a connection.
 
 ## Several threads
 Make a port from a `Crew`, and call `work` on each thread. In the example, add `import cores` and this

@@ -92,3 +92,29 @@ test "they stay small if the campaigns have room for their receipts" {
 test "they grow if the campaigns are exempt" {
   expect Firm { drafter_needs_campaigns: true }.longest_queue(20_000) > 50_000
 }
+
+// An actor has some retries that it keeps sending to itself, and 100 letters. Another actor has 100
+// more to pass on to it. Returns how many of those are left after a long time.
+fn letters_stuck_behind(retries: Int, recovered_at: Size) -> Int {
+  var runtime = Runtime<ActorId?, Bool>.new()
+  mailer = runtime.spawn(none, Limits { recovered_at })
+  sender = runtime.spawn(mailer)
+  for _ in 0..retries { runtime.send(mailer, true) }
+  for _ in 0..100 {
+    for to in [mailer, sender] { runtime.send(to, false) }
+  }
+
+  options = RunOptions { max_messages: 100_000, keeps_messages: false }
+  _ = runtime.run((edit next, take is_retry, edit context) => {
+    if is_retry { context.send(context.me, true) }
+    if next is some(to) { context.send(to, false) }
+  }, options)
+
+  runtime.backlog(sender)
+}
+
+test "an actor whose own retries keep it above `recovered_at` never releases its senders" {
+  expect letters_stuck_behind(retries: 32, recovered_at: 32) == 0
+  expect letters_stuck_behind(retries: 33, recovered_at: 32) == 84
+  expect letters_stuck_behind(retries: 33, recovered_at: 33) == 0
+}
