@@ -105,9 +105,7 @@ fn Dependencies.spread_urgency(edit self, edit touched: List<ActorId>) {
 
   var done = 0
   while touched.get(done) is some(id) {
-    invariant 0 <= done <= touched.size
     invariant if (old self).is_sound_but(old touched) { @is_sound_but(touched[done..]) }
-    invariant every other in old touched { touched.has(other) }
     invariant @changes_only(old self, touched) and @keeps_exemptions(old self)
 
     done += 1
@@ -131,12 +129,10 @@ fn Dependencies.withdraw_urgency(edit self, edit touched: List<ActorId>) {
 
   var done = 0
   while touched.get(done) is some(id) {
-    invariant 0 <= done <= touched.size
     invariant if (old self).are_needs_sound() {
       @are_needs_sound() and @has_withdrawn(old self, touched, done)
     }
 
-    invariant every other in old touched { touched.has(other) }
     invariant @changes_only(old self, touched)
 
     done += 1

@@ -185,10 +185,6 @@ proof fn needed_actors_are_pressed(dependencies: Dependencies, id: ActorId) {
 
   claim dependencies.is_pressed(id)
 
-  if dependencies.overloaded.has(id) {
-    reached_actors_are_pressed(dependencies, id, Chain { links: 0 })
-  }
-
   prove every needer: ActorId {
     if dependencies.needs(needer, id) { dependencies.is_pressed(id) }
   } by {
@@ -270,13 +266,7 @@ proof fn a_chain_is_left(
   decreases links
   claim after.is_pressed(id)
 
-  if after.is_near_overload(id) {
-    prove every needer: ActorId {
-      if after.overloaded.has(needer) { after.reaches(needer, 0) }
-    }
-
-    reached_actors_are_pressed(after, id, Chain { links: 1 })
-  } else if links > 0 {
+  if links > 0 and not after.is_near_overload(id) {
     prove every needer: ActorId {
       if before.reaches(needer, links - 1) and before.has_helper(needer, id) {
         after.is_pressed(id)

@@ -73,7 +73,6 @@ proof fn pressure_reaches_the_sender(
   claim if after.is_muted(to) { not after.actors[sender].holders.is_empty() }
 
   if to != sender and after.actors[to].holders.entries().first() is some(hold) {
-    prove after.holds(Int(hold.value), Int(to))
     prove before.holds(Int(hold.value), Int(to))
     prove before.actors[to].oldest_holder_but(sender) is some(oldest)
       and after.holds(Int(oldest), Int(sender))

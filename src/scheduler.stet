@@ -281,6 +281,12 @@ fn Scheduler.apply_pressure(edit self, sender: ActorId, to: ActorId) {
   // Passing on every holder would make a send cost as much as there are overloads. The oldest is
   // enough, since an overload that lasts becomes the oldest. The sender's own can't mute it.
   if @actors[to].holders.iter().first_where(hold => hold.value != sender) is some(oldest) {
+    // The hold above didn't change who holds the recipient.
+    prove if (old self).is_consistent() {
+      (old self).is_oldest_holder(Int(oldest.value), to, sender)
+        and (old self).is_overload(oldest.value, oldest.key)
+    }
+
     @hold(sender, oldest.value, oldest.key)
   }
 }
