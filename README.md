@@ -171,7 +171,7 @@ helpers that its actor reaches, directly or through others, which takes about 10
 **Several workers** (crew.stet). Each time that a worker hands back its turn and asks for the next,
 the same holds for the mail, and the other workers' turns are left alone. A worker only rests while
 another has a turn. A run with no limit and no cancel only ends when every mailbox is empty. Once a
-worker has reported a cancel, no turn starts.
+worker has reported a cancel, no worker is given another turn.
 
 ### Where the proofs stop
 - They're about calls that return. That a run ends, or never panics, isn't proved.
