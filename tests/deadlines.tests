@@ -1,50 +1,146 @@
-// Shows what a deadline does to a handler that waits. README.md quotes these numbers.
+// Shows what a cancel or a deadline does to a handler that waits. README.md quotes these numbers.
 
-import muting { Context, Runtime }
+import cores
+import muting { ActorId, Context, Limits, Report, RunOptions, Runtime }
 import sim
 import tasks
 
-locked port Workers = muting.Crew<Int, ()>
+data Clerk {
+  is_shielded: Bool = false,
+  next: ActorId? = none,
+  given: List<Int> = [],
+  sent: Int = 0,
+}
 
 // A letter takes a second to send, and isn't sent if that wait is cut short.
-fn mail(edit sent: Int, is_shielded: Bool) {
-  wait = if is_shielded { tasks.uncanceled(5s, () => tasks.sleep(1s)) } else { tasks.sleep(1s) }
-  if wait is :woke { sent += 1 }
-}
-
-// Gives a mailer 100 letters and 1.5 s. Returns how many were processed, and how many were sent.
-fn processed_and_sent(uses_crew: Bool, is_shielded: Bool) -> (Int, Int) {
-  sim.set_max_delay(0ms)
-  var runtime = Runtime<Int, ()>.new()
-  mailer = runtime.spawn(0)
-  for _ in 0..100 { runtime.send(mailer, ()) }
-
-  report = if uses_crew {
-    with Workers = muting.Crew.new(runtime) {
-      tasks.limit_waits(1500ms, () => {
-        muting.work(Workers, (edit sent, take _, edit _) => mail(edit sent, is_shielded))
-      })
-
-      (finished, report) = Workers.finish()
-      runtime = finished
-      report
-    }
+fn mail(edit clerk: Clerk, take letter: Int, edit context: Context<Int>) {
+  clerk.given.push(letter)
+  wait = if clerk.is_shielded {
+    tasks.uncanceled(5s, () => tasks.sleep(1s))
   } else {
-    tasks.limit_waits(1500ms, () => {
-      runtime.run((edit sent, take _, edit _) => mail(edit sent, is_shielded))
-    })
+    tasks.sleep(1s)
   }
 
-  expect report.processed_count + report.waiting == 100
-  (report.processed_count, runtime.state(mailer))
+  if wait is :woke { clerk.sent += 1 }
+  if clerk.next is some(next) { context.send(next, letter) }
 }
 
-test "after a deadline, a worker ends its turn and `run` ends its run, with every wait cut short" {
-  expect processed_and_sent(uses_crew: true, is_shielded: false) == (16, 1)
-  expect processed_and_sent(uses_crew: false, is_shielded: false) == (100, 1)
+// Adds a clerk who has the letters from 1 to `letters`.
+fn hire(edit runtime: Runtime<Clerk, Int>, letters: Int, take clerk: Clerk = Clerk {}) -> ActorId {
+  actor = runtime.spawn(clerk)
+  for letter in 1..=letters { runtime.send(actor, letter) }
+  actor
 }
 
-test "a handler that shields its waits sends every letter that is processed" {
-  expect processed_and_sent(uses_crew: true, is_shielded: true) == (16, 16)
-  expect processed_and_sent(uses_crew: false, is_shielded: true) == (100, 100)
+fn letters_from(first: Int, last: Int) -> List<Int> {
+  List.filled_by(last - first + 1, at => first + at)
+}
+
+locked port Workers = muting.Crew<Clerk, Int>
+
+type Runner = run | crew(Int)
+
+fn Runner.run_mail(self, edit runtime: Runtime<Clerk, Int>, options: RunOptions) -> Report<Int> {
+  :crew(workers) = self else return runtime.run(mail, options)
+  with Workers = muting.Crew.new(replace(edit runtime, Runtime.new()), options) {
+    cores.each(workers, _ => muting.work(Workers, mail))
+    (finished, report) = Workers.finish()
+    runtime = finished
+    report
+  }
+}
+
+fn Runner.run_for(
+  self,
+  time: Duration,
+  edit runtime: Runtime<Clerk, Int>,
+  options: RunOptions = RunOptions {},
+) -> Report<Int> {
+  sim.set_max_delay(0ms)
+  tasks.limit_waits(time, () => @run_mail(edit runtime, options))
+}
+
+test "a deadline leaves the letters that weren't reached for the next run" {
+  runner = each(Runner.run, :crew(1))
+  var runtime = Runtime<Clerk, Int>.new()
+  mailer = hire(edit runtime, 100)
+
+  first = runner.run_for(1.5s, edit runtime)
+  expect first.processed.map(envelope => envelope.message) == [1, 2]
+  expect first.processed_count == 2 and first.waiting == 98 and runtime.state(mailer).sent == 1
+
+  second = runner.run_mail(edit runtime, RunOptions {})
+  expect second.processed.map(envelope => envelope.message) == letters_from(3, 100)
+  expect second.waiting == 0 and runtime.state(mailer).sent == 99
+  expect runtime.state(mailer).given == letters_from(1, 100)
+}
+
+test "a handler that shields its wait sends every letter that is processed" {
+  var runtime = Runtime<Clerk, Int>.new()
+  mailer = hire(edit runtime, 100, Clerk { is_shielded: true })
+  report = each(Runner.run, :crew(1)).run_for(1.5s, edit runtime)
+  expect report.processed_count == 2 and report.waiting == 98 and runtime.state(mailer).sent == 2
+}
+
+test "a run that begins after its deadline handles nothing, and costs nobody their place" {
+  runner = each(Runner.run, :crew(1))
+  var runtime = Runtime<Clerk, Int>.new()
+  mailer = hire(edit runtime, 100)
+  report = runner.run_for(0s, edit runtime)
+  expect report.processed_count == 0 and report.waiting == 100
+  expect runtime.state(mailer).given.is_empty()
+
+  _ = hire(edit runtime, 1)
+  _ = runner.run_for(0s, edit runtime)
+  expect runner.run_mail(edit runtime, RunOptions {}).processed[0].to == mailer
+}
+
+test "a turn that is cut short delivers its sends, and its actor is muted" {
+  var runtime = Runtime<Clerk, Int>.new()
+  mailer = runtime.spawn(Clerk {}, Limits { overloaded_at: 2, recovered_at: 0 })
+  drafter = hire(edit runtime, 10, Clerk { next: mailer })
+  report = each(Runner.run, :crew(1)).run_for(2.5s, edit runtime)
+  expect report.processed_count == 3 and report.waiting == 10
+  expect runtime.backlog(drafter) == 7 and runtime.backlog(mailer) == 3
+  expect report.muting == Map.of_pairs([(mailer, [drafter].list())])
+}
+
+test "a turn that is cut short can bring a recovery" {
+  runner = each(Runner.run, :crew(1))
+  var runtime = Runtime<Clerk, Int>.new()
+  mailer = runtime.spawn(Clerk {}, Limits { overloaded_at: 5, recovered_at: 3 })
+  drafter = hire(edit runtime, 10, Clerk { next: mailer })
+  _ = runner.run_for(4.5s, edit runtime)
+  expect runtime.is_muted(drafter)
+
+  _ = runner.run_for(1.5s, edit runtime)
+  expect runtime.backlog(mailer) == 3 and not runtime.is_muted(drafter)
+}
+
+test "a deadline stops each of two workers in mid-turn" {
+  var runtime = Runtime<Clerk, Int>.new()
+  mailers = List.filled_by(2, _ => hire(edit runtime, 100))
+  report = Runner.crew(2).run_for(1.5s, edit runtime)
+  expect report.processed_count == 4 and report.waiting == 196
+  expect mailers.all(mailer => runtime.state(mailer).sent == 1)
+}
+
+test "a run stops at `max_messages` if its deadline is later" {
+  var runtime = Runtime<Clerk, Int>.new()
+  mailer = hire(edit runtime, 100)
+  report = each(Runner.run, :crew(1)).run_for(60s, edit runtime, RunOptions { max_messages: 5 })
+  expect report.processed_count == 5 and report.waiting == 95 and runtime.state(mailer).sent == 5
+}
+
+test "a cancel stops a run as a deadline does" {
+  sim.set_max_delay(0ms)
+  runner = each(Runner.run, :crew(1))
+  var runtime = Runtime<Clerk, Int>.new()
+  mailer = hire(edit runtime, 100)
+  report = tasks.cancel_when(
+    () => runner.run_mail(edit runtime, RunOptions {}),
+    () => { _ = tasks.sleep(1.5s) },
+  )
+
+  expect report.processed_count == 2 and report.waiting == 98 and runtime.state(mailer).sent == 1
 }
