@@ -98,6 +98,11 @@ fn Turn.play(edit self, handle: fn(edit State, take Message, edit Context<Messag
       and context.sender == inbox[next].sender
   } except [handle]
 
+  // It looks for a cancel or a deadline before each message, and only goes on if there is none.
+  claim before call_handler(_, _, _, _) {
+    last must_stop returned false and must_stop.calls.size == call_handler.calls.size + 1
+  } except [handle]
+
   edit state = @state else panic("a turn that has started has its actor's state")
   while @handled < @max_handled and @context.recipients.size < @max_sent {
     invariant @has_played(old self) and call_handler.calls.size == @handled - old @handled
@@ -110,6 +115,9 @@ fn Turn.play(edit self, handle: fn(edit State, take Message, edit Context<Messag
     call_handler(handle, edit state, message, edit @context)
   }
 }
+
+// Returns whether this task is canceled or past its deadline. A claim can't name std's function.
+fn must_stop() -> Bool { tasks.is_canceled() }
 
 // A claim can't ask about the calls of a parameter, so the handler is only ever called from here.
 fn call_handler<State, Message: Owned>(

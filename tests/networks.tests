@@ -4,6 +4,7 @@
 import cores
 import muting { ActorId, Context, Limits, RunOptions, Runtime, TurnSize }
 import random
+import sim
 import tasks
 
 // A sender numbers its messages to each recipient, from 0.
@@ -134,6 +135,50 @@ test "a deadline ends a run early, and loses nothing" {
 
   rest = run_on_threads(edit runtime, 3, slow_gossip)
   expect_all_delivered(runtime, everyone, first.processed_count + rest.processed_count)
+}
+
+// A message that it's given too late would be used up, with each of its waits cut short.
+fn timely_gossip(edit state: Gossip, take note: Note, edit context: Context<Note>) {
+  expect not tasks.is_canceled()
+  slow_gossip(edit state, note, edit context)
+}
+
+type Stop = deadline | cancel
+
+fn Stop.after(self, time: Duration, run: fn() -> muting.Report<Note>) -> muting.Report<Note> {
+  match self {
+    :deadline => tasks.limit_waits(time, run)
+    :cancel => tasks.cancel_when(run, () => { _ = tasks.sleep(time) })
+  }
+}
+
+type Few = Int where 0 <= it <= 3
+
+// With no workers, it's `run` that is stopped.
+data Attempt { workers: Few, stop: Stop, half_milliseconds: Int where 0 <= it <= 20, limit: Few? }
+type Attempts = List<Attempt> where it.size <= 8
+
+test "however runs are stopped, no message is given out late, lost, repeated or out of order" (
+  seed: u32,
+  attempts: Attempts,
+) {
+  sim.set_max_delay(0ms)
+  var (runtime, everyone) = gossips(seed, 4)
+  var processed = 0
+  for attempt in attempts {
+    options = RunOptions { max_messages: attempt.limit }
+    report = attempt.stop.after(500us * attempt.half_milliseconds, () => if attempt.workers == 0 {
+      runtime.run(timely_gossip, options)
+    } else {
+      run_on_threads(edit runtime, attempt.workers, timely_gossip, options)
+    })
+
+    processed += report.processed.size
+    expect report.waiting == everyone.sum(actor => runtime.backlog(actor))
+  }
+
+  processed += runtime.run(gossip).processed_count
+  expect_all_delivered(runtime, everyone, processed)
 }
 
 type Job = write | letter(ActorId) | chore | receipt
