@@ -15,10 +15,6 @@
 - **When has a mailbox recovered?** When it's down to `recovered_at`. So an actor that keeps more
   messages than that going round to itself mutes its senders for good, even below `overloaded_at`. The
   alternative is to leave an actor's mail to itself out of its backlog.
-- **What should a cancel or a deadline do?** The spec doesn't say. A worker finishes its turn, and
-  `run` its whole run, so a handler that waits may be given letters that it can no longer send.
-  README.md has the numbers and the remedy. The alternative is to stop before the next message, which
-  would lose at most one for each worker, but `run` would then need `tasks`, and could return early.
 - **Should a run survive a handler's panic?** The spec doesn't say. The actor and its mail are lost,
   and if only that worker is stopped, the others wait forever. The alternative is to isolate each
   turn, at the cost of copying its actor's state and mail.
@@ -31,6 +27,9 @@
 5. No circle of actors stays muted on each other: while mail is waiting, some actor can run.
 6. When a mailbox recovers, every actor muted solely because of it becomes runnable.
 7. A muted actor is given no turn, and never holds up a worker.
+8. Once its task is canceled or past its deadline, `run` or a worker gives the handler no further
+   message. That loses no waiting message, repeats none, and changes no order.
+9. A run with no `max_messages` empties every mailbox, unless its report has `was_interrupted`.
 
 ## Other rules
 - If a recipient is under pressure from several overloaded actors, its sender takes on only the
@@ -42,5 +41,9 @@
 - Runnable actors take turns in the order that they became runnable. One that is muted while it waits
   loses its place. When a turn ends, its recipients are queued first, then the actors that it
   released, and then its own actor.
+- A run that begins after a cancel or a deadline costs no actor its place. An actor whose turn is cut
+  short goes to the back, as after any turn.
+- If a deadline or a cancel comes during the last message that `max_messages` allows, and mail is
+  waiting, the report has `was_interrupted`, since that message's wait may have been cut short.
 - A message counts toward a backlog until the turn that handles it has ended.
 - A dependency can't be withdrawn.

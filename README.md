@@ -3,7 +3,8 @@ An actor runtime for Stet that keeps queues small by pausing, or *muting*, the a
 swamped mailboxes. A send never waits and never drops a message. A muted actor just gets no turns,
 so its worker goes on to other actors.
 
-Add it with `stet add PATH firm/muting`, where PATH is this folder.
+Add it with `stet add PATH firm/muting`, where PATH is this folder. Then put `may use tasks` below its
+entry in package.stet, since a run looks for a cancel or a deadline.
 
 ```stet
 import firm/muting { ActorId, Context, Limits, RunOptions, Runtime }
@@ -81,7 +82,7 @@ of those than that, an overloaded actor never recovers, and its senders stay mut
 | `spawn(state, limits)` | Adds an actor, and returns its id. |
 | `depend(actor, on: helper)` | Exempts the helper from muting while the actor is overloaded. |
 | `send(to, message)` | Posts a message from outside. A handler uses `context.send`. |
-| `run(handle, options)` | Runs on this thread until no mail is left, or for `max_messages`. |
+| `run(handle, options)` | Runs on this thread until no mail is left, or until `max_messages`, a cancel or a deadline. |
 | `muting()` | Maps each overloaded actor to those that it's muting. |
 | `state(actor)` | Returns an actor's state, to read or edit. |
 | `backlog`, `peak_backlog`, `is_overloaded`, `is_muted`, `is_exempt` | Say how an actor is doing. |
@@ -108,22 +109,27 @@ Then replace the last two lines of `main`:
     Console.print("{rest.processed.size} more, and at most {finished.peak_backlog(mailer)} waited")
   }
 ```
-This needs `may use tasks` below the package's entry in package.stet. Workers share one lock, which
-they take between turns and never hold during a handler. A worker sleeps only when there's no turn
-for it. Another task can call `Office.muting()` meanwhile, and a cancel ends the run between turns.
+Workers share one lock, which they take between turns and never hold during a handler. A worker
+sleeps only when there's no turn for it. Another task can call `Office.muting()` meanwhile.
 
 ## Deadlines and panics
-**A cancel or a deadline doesn't stop the handler from being called.** A worker plays its turn to the
-end, and `run` goes on to the end of its run. Each wait in the handler is then cut short, and its
-message still counts as processed. Give a mailer 100 letters that take a second each, and 1.5 s:
+Once its task is canceled or past its deadline, `run` or a worker gives the handler no further
+message. The turn ends there, like any other, and a later run carries on with the mail that's left.
+If any is left, the report has `was_interrupted`, which `max_messages` alone never sets. If only one
+worker is canceled, the others finish the turns that they have.
 
-| Processed, and really sent | `work` | `run` |
-|-|-|-|
-| With plain waits | 16, and 1 | 100, and 1 |
-| With its waits inside `tasks.uncanceled` | 16, and 16 | 100, and 100 |
+**The message in the handler's hands counts as processed, even if its wait is cut short,** and is
+never handed out again. Give a mailer 100 letters that take a second each, and 1.5 s:
 
-So shield a wait that mustn't be lost. To stop sooner, use `work` with a small `turn_size`, or `run`
-with `max_messages`.
+| With `run` or one worker | Processed | Really sent | Waiting |
+|-|-:|-:|-:|
+| With plain waits | 2 | 1 | 98 |
+| With its waits inside `tasks.uncanceled` | 2 | 2 | 98 |
+
+So shield a wait that mustn't be lost.
+
+**A cancel is only seen at a wait,** though a deadline is seen without one. A worker waits between
+turns, but `run` never does. So if its handler never waits either, have that call `tasks.yield_now()`.
 
 **A handler that panics loses its actor and that actor's mail.** Don't put each `work` in a
 `tasks.isolated` of its own, since the other workers would wait forever for the lost turn. Isolate
@@ -150,7 +156,9 @@ helpers that its actor reaches, directly or through others, which takes about 10
 - The handler is given an actor's mail from the front, once each, with the right sender.
 - The scheduler's counts, `backlog` and a report's `waiting` are the sizes of the real mailboxes.
 - If `run` keeps messages, its report has just what each actor handled, in order. If it has no
-  `max_messages`, it only returns when every mailbox is empty.
+  `max_messages`, it only returns when every mailbox is empty, or with `was_interrupted`.
+- Before each message, `run` or a worker looks for a cancel or a deadline, and only calls the handler
+  if there is none. `run` reports `was_interrupted` just when it stopped for one with mail waiting.
 
 **Muting,** in the scheduler, after any series of calls (src/):
 - A mailbox overloads just when it reaches `overloaded_at`, and recovers just when its actor's turn
@@ -171,7 +179,8 @@ helpers that its actor reaches, directly or through others, which takes about 10
 **Several workers** (crew.stet). Each time that a worker hands back its turn and asks for the next,
 the same holds for the mail, and the other workers' turns are left alone. A worker only rests while
 another has a turn. A run with no limit and no cancel only ends when every mailbox is empty. Once a
-worker has reported a cancel, no worker is given another turn.
+worker has reported a cancel, no worker is given another turn. The report has `was_interrupted` just
+when that ended the run, and mail is waiting.
 
 ### Where the proofs stop
 - They're about calls that return. That a run ends, or never panics, isn't proved.
@@ -186,7 +195,8 @@ worker has reported a cancel, no worker is given another turn.
   random networks and on queues of thousands, with one worker and with several.
 - Which of an actor's holders is the oldest, the order of actors that become runnable together, and
   the order of the `muting` map. The whole scheduler is also compared with a plain version.
-- That workers are woken, stop at a limit, notice a deadline, and aren't held up by muted actors.
+- That the look for a cancel or a deadline finds one, and that a worker then tells the crew.
+- That workers are woken, stop at a limit, and aren't held up by muted actors.
 - The length of a turn, `max_messages`, `processed_count`, `peak_backlog` and the defaults.
 - That `spawn` passes on its limits, that an actor keeps its state and is told its own id, and that
   `is_muted` and the like return the scheduler's answers.

@@ -32,7 +32,7 @@ pub fn Crew.new(
   options: RunOptions = RunOptions {},
 ) -> Crew<State, Message> {
   claim if (old runtime).is_at_rest() { result.is_sound() }
-  claim identical(result.runtime, old runtime)
+  claim identical(result.runtime, old runtime) and not result.run.is_interrupted
 
   Crew { runtime, run: Run<Message>.new(options) }
 }
@@ -45,6 +45,7 @@ pub fn Crew.finish(edit self) -> (Runtime<State, Message>, Report<Message>) {
   require @open_turns == 0, not @is_finished
   claim identical(result.0, old @runtime) and identical(result.1.processed, old @run.processed)
   claim if (old self).is_sound() { result.0.is_at_rest() }
+  claim result.1.was_interrupted == (old @run.is_interrupted and result.1.waiting > 0)
 
   @is_finished = true
   report = @runtime.report(replace(edit @run, Run<Message>.new(RunOptions {})))
@@ -95,6 +96,9 @@ internal fn Crew.trade(
   // One worker's cancel ends the run for them all, and no turn starts after that.
   claim if is_canceled or old @is_over { @is_over }
 
+  // A cancel is recorded just when it's what ends the run.
+  claim @run.is_interrupted == (old @run.is_interrupted or (is_canceled and not old @is_over))
+
   // A worker only rests while another has a turn, and nobody is left resting at the end.
   claim if result is :rest { @open_turns > 0 }
   claim (result is :leave) == @is_over and (not @is_over or @resting.is_empty())
@@ -104,7 +108,11 @@ internal fn Crew.trade(
     @open_turns -= 1
   }
 
-  if is_canceled { @is_over = true }
+  if is_canceled and not @is_over {
+    @run.is_interrupted = true
+    @is_over = true
+  }
+
   if not @is_over and @runtime.start_turn(edit @run, edit turn) {
     @open_turns += 1
 
@@ -126,8 +134,8 @@ internal fn Crew.trade(
 internal fn Crew.is_resting(self, bell: tasks.Notify) -> Bool { @resting.has(bell) }
 
 // Works as one of a crew until every mailbox is empty, or `max_messages` is reached. An actor is
-// only ever with one worker at a time. If any worker is canceled or reaches its deadline, they all
-// end their turns and return.
+// only ever with one worker at a time. A worker that is canceled or past its deadline takes no
+// further message. The others then finish their turns, and they all return.
 pub fn work<State: Copy + Owned, Message: Copy + Owned>(
   crew: port Crew<State, Message>,
   handle: fn(edit State, take Message, edit Context<Message>),

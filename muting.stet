@@ -38,6 +38,8 @@ pub data Report<Message: Owned> {
   muting: Map<ActorId, List<ActorId>> = Map(),
   // The messages that are still in mailboxes, which is 0 unless the run was stopped early.
   waiting: Size = 0,
+  // Whether a cancel or a deadline stopped the run with mail still waiting.
+  was_interrupted: Bool = false,
 }
 
 // It's unique because a copy would have the same mail, which could then be handled twice.
@@ -148,18 +150,22 @@ pub fn Runtime.is_muted(self, actor: ActorId) -> Bool { @scheduler.is_muted(acto
 // Maps each actor that is muting any others to those others. Both are in the order of spawning.
 pub fn Runtime.muting(self) -> Map<ActorId, List<ActorId>> { @scheduler.muting() }
 
-// Handles messages on this thread until every mailbox is empty, or `max_messages` is reached.
+// Handles messages on this thread until every mailbox is empty, `max_messages` is reached, or the
+// task is canceled or past its deadline. A cancel only arrives when a handler waits.
 pub fn Runtime.run(
   edit self,
   handle: fn(edit State, take Message, edit Context<Message>),
   options: RunOptions = RunOptions {},
-) -> Report<Message> {
+) -> Report<Message> uses tasks {
   spec was_at_rest = (old self).is_at_rest()
 
-  // Only a limit leaves mail unhandled.
-  claim if was_at_rest and options.max_messages is none {
+  // Only a limit, or an interruption that's reported, leaves mail unhandled.
+  claim if was_at_rest and options.max_messages is none and not result.was_interrupted {
     result.waiting == 0 and every slot in @slots { slot.mailbox.size == 0 }
   }
+
+  spec has_left_mail = result.waiting > 0
+  claim result.was_interrupted == (last must_stop returned true and has_left_mail) except [handle]
 
   claim if was_at_rest { result.waiting == @slots.sum(slot => slot.mailbox.size) }
 
@@ -167,7 +173,7 @@ pub fn Runtime.run(
   claim if was_at_rest and options.keeps_messages { @has_handled(old self, result.processed) }
 
   var run = Run<Message>.new(options), turn = Turn<State, Message> {}
-  while @start_turn(edit run, edit turn) {
+  loop {
     invariant if was_at_rest {
       @is_at_rest() and turn.is_spare() and @keeps_mail(old self) and @slots.size == old @slots.size
     }
@@ -175,6 +181,10 @@ pub fn Runtime.run(
     invariant (run.allowance is none) == (options.max_messages is none)
       and run.keeps_messages == options.keeps_messages
     invariant if was_at_rest and options.keeps_messages { @has_handled(old self, run.processed) }
+
+    // `play` would stop by itself, but the turn's actor would have lost its place.
+    run.is_interrupted = must_stop()
+    if run.is_interrupted or not @start_turn(edit run, edit turn) { break }
 
     turn.play(handle)
     proof if was_at_rest and options.keeps_messages {

@@ -21,6 +21,8 @@ type Run<Message: Owned> {
   keeps_messages: Bool,
   processed: List<Envelope<Message>> = [],
   processed_count: Size = 0,
+  // A cancel or a deadline was noticed before the run was over.
+  is_interrupted: Bool = false,
 }
 
 // A worker reuses one of these for all its turns, so that a turn seldom allocates.
@@ -104,8 +106,9 @@ fn Turn.play(edit self, handle: fn(edit State, take Message, edit Context<Messag
   } except [handle]
 
   edit state = @state else panic("a turn that has started has its actor's state")
-  while @handled < @max_handled and @context.recipients.size < @max_sent {
+  while @handled < @max_handled and @context.recipients.size < @max_sent and not must_stop() {
     invariant @has_played(old self) and call_handler.calls.size == @handled - old @handled
+    invariant must_stop.calls.size == call_handler.calls.size
 
     Mail { sender, message } = @inbox.pop_front() else panic("max_handled fits the inbox")
     if @keeps_messages { @processed.push(Envelope { sender, to: @actor, message }) }
@@ -204,5 +207,6 @@ fn Runtime.report(self, take run: Run<Message>) -> Report<Message> {
     processed: take run.processed,
     muting: @scheduler.muting(),
     waiting: @scheduler.waiting,
+    was_interrupted: run.is_interrupted and @scheduler.waiting > 0,
   }
 }

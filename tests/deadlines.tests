@@ -68,10 +68,11 @@ test "a deadline leaves the letters that weren't reached for the next run" {
   first = runner.run_for(1.5s, edit runtime)
   expect first.processed.map(envelope => envelope.message) == [1, 2]
   expect first.processed_count == 2 and first.waiting == 98 and runtime.state(mailer).sent == 1
+  expect first.was_interrupted
 
   second = runner.run_mail(edit runtime, RunOptions {})
   expect second.processed.map(envelope => envelope.message) == letters_from(3, 100)
-  expect second.waiting == 0 and runtime.state(mailer).sent == 99
+  expect second.waiting == 0 and runtime.state(mailer).sent == 99 and not second.was_interrupted
   expect runtime.state(mailer).given == letters_from(1, 100)
 }
 
@@ -87,7 +88,7 @@ test "a run that begins after its deadline handles nothing, and costs nobody the
   var runtime = Runtime<Clerk, Int>.new()
   mailer = hire(edit runtime, 100)
   report = runner.run_for(0s, edit runtime)
-  expect report.processed_count == 0 and report.waiting == 100
+  expect report.processed_count == 0 and report.waiting == 100 and report.was_interrupted
   expect runtime.state(mailer).given.is_empty()
 
   _ = hire(edit runtime, 1)
@@ -121,7 +122,7 @@ test "a deadline stops each of two workers in mid-turn" {
   var runtime = Runtime<Clerk, Int>.new()
   mailers = List.filled_by(2, _ => hire(edit runtime, 100))
   report = Runner.crew(2).run_for(1.5s, edit runtime)
-  expect report.processed_count == 4 and report.waiting == 196
+  expect report.processed_count == 4 and report.waiting == 196 and report.was_interrupted
   expect mailers.all(mailer => runtime.state(mailer).sent == 1)
 }
 
@@ -130,6 +131,42 @@ test "a run stops at `max_messages` if its deadline is later" {
   mailer = hire(edit runtime, 100)
   report = each(Runner.run, :crew(1)).run_for(60s, edit runtime, RunOptions { max_messages: 5 })
   expect report.processed_count == 5 and report.waiting == 95 and runtime.state(mailer).sent == 5
+  expect not report.was_interrupted
+}
+
+test "a deadline that passes during the last message is only reported if mail is waiting" {
+  letters = each(2, 3)
+  var runtime = Runtime<Clerk, Int>.new()
+  _ = hire(edit runtime, letters)
+  report = each(Runner.run, :crew(1)).run_for(1.5s, edit runtime, RunOptions { max_messages: 2 })
+  expect report.processed_count == 2 and report.was_interrupted == (letters > 2)
+}
+
+test "a worker that comes late to a run that reached its limit doesn't interrupt it" {
+  var runtime = Runtime<Clerk, Int>.new()
+  _ = hire(edit runtime, 3)
+  with Workers = muting.Crew.new(runtime, RunOptions { max_messages: 2 }) {
+    muting.work(Workers, mail)
+    tasks.limit_waits(0s, () => muting.work(Workers, mail))
+    (_, report) = Workers.finish()
+    expect report.waiting == 1 and not report.was_interrupted
+  }
+}
+
+test "if one worker is stopped, another finishes its turn, and no more" {
+  sim.set_max_delay(0ms)
+  var runtime = Runtime<Clerk, Int>.new()
+  mailers = List.filled_by(2, _ => hire(edit runtime, 100))
+  with Workers = muting.Crew.new(runtime) {
+    _ = tasks.all(
+      () => tasks.limit_waits(1.5s, () => muting.work(Workers, mail)),
+      () => muting.work(Workers, mail),
+    )
+
+    (finished, report) = Workers.finish()
+    expect mailers.map(mailer => finished.state(mailer).sent).sorted() == [1, 16]
+    expect report.processed_count == 18 and report.waiting == 182 and report.was_interrupted
+  }
 }
 
 test "a cancel stops a run as a deadline does" {
@@ -143,4 +180,5 @@ test "a cancel stops a run as a deadline does" {
   )
 
   expect report.processed_count == 2 and report.waiting == 98 and runtime.state(mailer).sent == 1
+  expect report.was_interrupted
 }

@@ -175,6 +175,9 @@ test "however runs are stopped, no message is given out late, lost, repeated or 
 
     processed += report.processed.size
     expect report.waiting == everyone.sum(actor => runtime.backlog(actor))
+    if report.processed_count != attempt.limit {
+      expect report.was_interrupted == (report.waiting > 0)
+    }
   }
 
   processed += runtime.run(gossip).processed_count
