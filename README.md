@@ -153,6 +153,8 @@ helpers that its actor reaches, directly or through others, which takes about 10
 **Mail,** for queues of any length (muting.stet, turns.stet and delivery.stet):
 - What `send` posts, and what a turn has in its outbox when it ends, joins the back of its recipient's
   mail, once and in the order that it was sent. Starting or ending a turn loses and reorders nothing.
+- Between the handler's calls, and from the last of them to the end of the turn, nothing changes the
+  outbox, however long the turn is. `context.send` adds to the back of it.
 - The handler is given an actor's mail from the front, once each, with the right sender.
 - The scheduler's counts, `backlog` and a report's `waiting` are the sizes of the real mailboxes.
 - If `run` keeps messages, its report has just what each actor handled, in order. If it has no
@@ -184,10 +186,10 @@ when that ended the run, and mail is waiting.
 
 ### Where the proofs stop
 - They're about calls that return. That a run ends, or never panics, isn't proved.
-- They suppose that a worker hands back the turn that it was given, changed only by playing it. The
-  loop in `work` does that, but is only tested. The loop in `run` is proved.
-- `context.send` is proved to add to the back of the outbox. That nothing touches the outbox between
-  the handler's calls and the end of the turn is only tested.
+- They suppose that a worker hands back the turn that it was given, changed only by playing it. For the
+  loop in `work`, that's proved of the outbox, and the rest is only tested. The loop in `run` is proved.
+- They don't cover `call_handler` and `call_trade`, two one-line functions that pass a call on, nor a
+  handler that swaps its context for that of another runtime.
 - They were made for the types and handlers of the demo and the load script, and for `Int`.
 
 ## What's only tested

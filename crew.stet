@@ -140,11 +140,18 @@ pub fn work<State: Copy + Owned, Message: Copy + Owned>(
   crew: port Crew<State, Message>,
   handle: fn(edit State, take Message, edit Context<Message>),
 ) uses tasks {
+  // A turn is handed back with all that its handler sent.
+  claim before call_trade<State, Message>(_, traded, _, _) {
+    if last call_trade<State, Message> returned :play(_) { traded.has_played_sends() }
+  } except [handle]
+
   bell = tasks.Notify.new()
   var turn = Turn<State, Message> {}
   loop {
+    invariant if last call_trade<State, Message> returned :play(_) { turn.has_played_sends() }
+
     is_canceled = not tasks.yield_now()
-    match crew.trade(edit turn, bell, is_canceled) {
+    match call_trade(crew, edit turn, bell, is_canceled) {
       :play(to_wake) => {
         if to_wake is some(other) { other.wake_all() }
         turn.play(handle)
@@ -154,4 +161,14 @@ pub fn work<State: Copy + Owned, Message: Copy + Owned>(
       :leave => return
     }
   }
+}
+
+// A claim can't ask about the calls of a port that is a parameter, so `work` trades through this.
+fn call_trade<State: Copy + Owned, Message: Copy + Owned>(
+  crew: port Crew<State, Message>,
+  edit turn: Turn<State, Message>,
+  bell: tasks.Notify,
+  is_canceled: Bool,
+) -> Order {
+  crew.trade(edit turn, bell, is_canceled)
 }

@@ -76,6 +76,25 @@ spec fn Turn.has_played(self, before: Turn<State, Message>) -> Bool {
     and @lists(@processed[before.processed.size..], before.inbox.items()[..count])
 }
 
+spec fn Context.has_same_sends(self, other: Context<Message>) -> Bool {
+  @recipients == other.recipients and identical(@outbox.items(), other.outbox.items())
+}
+
+// The turn has the sends that the last call of `play` left.
+spec fn Turn.has_played_sends(self) -> Bool {
+  last Turn<State, Message>.play(played, _) returned _ and @context.has_same_sends(played.context)
+}
+
+// The sends are those that the handler's last call left, or those of `start` if there was no call.
+spec fn is_as_handler_left_it<State: Copy + Owned, Message: Copy + Owned>(
+  context: Context<Message>,
+  start: Context<Message>,
+) -> Bool {
+  (call_handler never called and context.has_same_sends(start))
+    or (last call_handler<State, Message>(_, _, _, left) returned _
+      and context.has_same_sends(left))
+}
+
 // Says whether the envelopes are those of this mail, or there are none if they aren't being kept.
 spec fn Turn.lists(self, envelopes: [Envelope<Message>], mail: [Mail<Message>]) -> Bool {
   if not @keeps_messages { return envelopes.size == 0 }

@@ -172,6 +172,11 @@ pub fn Runtime.run(
   // The report has all that each actor handled, once and in order.
   claim if was_at_rest and options.keeps_messages { @has_handled(old self, result.processed) }
 
+  // A turn ends with all that its handler sent.
+  claim before Runtime<State, Message>.end_turn(_, _, ending_turn) {
+    ending_turn.has_played_sends()
+  } except [handle]
+
   var run = Run<Message>.new(options), turn = Turn<State, Message> {}
   loop {
     invariant if was_at_rest {

@@ -105,10 +105,18 @@ fn Turn.play(edit self, handle: fn(edit State, take Message, edit Context<Messag
     last must_stop returned false and must_stop.calls.size == call_handler.calls.size + 1
   } except [handle]
 
+  // Only the handler changes what the turn has sent, so none of that is lost.
+  claim before call_handler<State, Message>(_, _, _, context) {
+    is_as_handler_left_it<State, Message>(context, old @context)
+  } except [handle]
+
+  claim is_as_handler_left_it<State, Message>(@context, old @context) except [handle]
+
   edit state = @state else panic("a turn that has started has its actor's state")
   while @handled < @max_handled and @context.recipients.size < @max_sent and not must_stop() {
     invariant @has_played(old self) and call_handler.calls.size == @handled - old @handled
     invariant must_stop.calls.size == call_handler.calls.size
+    invariant is_as_handler_left_it<State, Message>(@context, old @context)
 
     Mail { sender, message } = @inbox.pop_front() else panic("max_handled fits the inbox")
     if @keeps_messages { @processed.push(Envelope { sender, to: @actor, message }) }

@@ -45,6 +45,28 @@ test "mail keeps its order in a queue of thousands" {
   }
 }
 
+test "all that a turn of thousands of messages sends arrives, in order" {
+  var runtime = Runtime<Stage, Int>.new(turn_size: 5000)
+  sink = runtime.spawn(Stage {})
+  relay = runtime.spawn(Stage { next: sink })
+  numbers = List.filled_by(4000, at => at + 1)
+  for number in numbers { runtime.send(relay, number) }
+
+  uses_crew = each(false, true)
+  report = if uses_crew {
+    with Workers = muting.Crew.new(runtime) {
+      muting.work(Workers, pass_on)
+      (finished, report) = Workers.finish()
+      runtime = finished
+      report
+    }
+  } else {
+    runtime.run(pass_on)
+  }
+
+  expect report.processed_count == 8000 and runtime.state(sink).heard.get(relay) == numbers
+}
+
 test "mail that is posted to a muted actor goes behind what it has" {
   var runtime = Runtime<Stage, Int>.new(1)
   slow = runtime.spawn(Stage {}, Limits { overloaded_at: 1, recovered_at: 0 })
