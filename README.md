@@ -203,7 +203,8 @@ when that ended the run, and mail is waiting.
 - That `spawn` passes on its limits, that an actor keeps its state and is told its own id, and that
   `is_muted` and the like return the scheduler's answers.
 - That dependencies take memory in proportion to their number.
-- The sizes of queues, under the conditions in "When queues stay small".
+- The sizes of queues, under the conditions in "When queues stay small". Along a chain of 10,000,
+  that's only tested on one thread.
 
 ## What's checked at run time
 A send to an id that the runtime doesn't have panics in that call, and so does `Crew.finish` while a

@@ -20,6 +20,8 @@ data Network {
   // The actors whose queues are watched, and the longest that those may get.
   watched: List<ActorId>,
   max_queue: Int,
+  // A tighter limit for one thread, where no stage falls behind because its thread was paused.
+  max_queue_alone: Int? = none,
   messages: Int,
 }
 
@@ -56,9 +58,16 @@ fn funnel(sources: Size, relays: Size, letters_each: Int) -> Network {
 
   for _ in 0..sources { runtime.send(runtime.spawn(:source([head])), letters_each) }
 
-  // Each source gets one send in before it's muted, so the queues have to allow for that.
+  // Each source gets one send in before it's muted, so the queues have to allow for that. On one
+  // thread, that's all that comes on top of the 127 messages that don't yet overload a mailbox.
   messages = sources * (letters_each * (relays + 2) + 1)
-  Network { runtime, watched: everyone, max_queue: sources + 2000, messages }
+  Network {
+    runtime,
+    watched: everyone,
+    max_queue: sources + 2000,
+    max_queue_alone: sources + 127,
+    messages,
+  }
 }
 
 // One source overloads every sink with each round, and so is muted by them all.
@@ -114,6 +123,10 @@ fn time(name: Str, build: fn() -> Network) {
     if report.processed_count != network.messages { panic("a message was lost or repeated") }
     peak = network.watched.map(actor => runtime.peak_backlog(actor)).max() else panic("no actors")
     if peak > network.max_queue { panic("a queue grew to {peak}") }
+    if workers == 1 and network.max_queue_alone is some(limit) and peak > limit {
+      panic("a queue grew to {peak} on one thread")
+    }
+
     Console.print(
       "{name}, {workers.with_noun("thread", "threads")}: {network.messages.with_commas()} messages, "
         + "{nanoseconds} ns each, longest queue {peak}"

@@ -93,6 +93,31 @@ test "they grow if the campaigns are exempt" {
   expect Firm { drafter_needs_campaigns: true }.longest_queue(20_000) > 50_000
 }
 
+// 32 sources each send 30 letters through a chain of relays to a sink. A message is the number of
+// letters that its actor has left to write. Returns the longest that any queue got.
+fn longest_queue_in_chain(relays: Size, limits: Limits) -> Int {
+  var runtime = Runtime<ActorId?, Int>.new(), chain = List<ActorId>()
+  for _ in 0..=relays { chain.push(runtime.spawn(chain.last(), limits)) }
+  for _ in 0..32 { runtime.send(runtime.spawn(chain.last()), 30) }
+
+  _ = runtime.run(
+    (edit next, take letters_left, edit context) => {
+      if next is some(to) { context.send(to, 0) }
+      if letters_left > 1 { context.send(context.me, letters_left - 1) }
+    },
+    RunOptions { keeps_messages: false },
+  )
+
+  chain.map(actor => runtime.peak_backlog(actor)).max() else panic("there are actors")
+}
+
+// test/load.stet runs a chain of 10,000, with a limit that has to be between these two numbers.
+test "queues stay small along a chain, but only if its senders are muted" {
+  relays = each(3, 300)
+  expect longest_queue_in_chain(relays, Limits {}) == 143
+  expect longest_queue_in_chain(relays, Limits { overloaded_at: 1_000_000_000 }) == 496
+}
+
 // An actor has some retries that it keeps sending to itself, and 100 letters. Another actor has 100
 // more to pass on to it. Returns how many of those are left after a long time.
 fn letters_stuck_behind(retries: Int, recovered_at: Size) -> Int {
