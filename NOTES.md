@@ -1,29 +1,14 @@
 # Notes
 
 ## Open questions about the spec
-- **How does the runtime learn what an actor depends on?** The spec doesn't say, so the program
-  declares it, with `depend`. Guessing it from who sends to whom would be harmful: an overloaded
-  mailer that sends receipts to its campaign would exempt the very actor that is burying it.
-- **"An overloaded actor is never muted" and "keeping queues small" can conflict.** A sender whose
-  own mailbox is overloaded keeps running, and so can keep filling another. The first rule wins,
-  since the spec states it without exception. The same goes for an exempt actor. So a campaign that
-  its own receipts overload makes queues grow with its size. README.md has the numbers and the remedy.
-- **Who is the muter, when pressure has come through other actors?** The map names the overloaded
-  actor where the pressure began, since its recovery is what ends the muting.
-- **Which moment is the returned map of?** The run's end, so it's empty whenever all the mail was
-  handled. The alternative is to record everyone who muted anyone during the run.
-- **When has a mailbox recovered?** When it's down to `recovered_at`. So an actor that keeps more
-  messages than that going round to itself mutes its senders for good, even below `overloaded_at`. The
-  alternative is to leave an actor's mail to itself out of its backlog.
-- **Should a run survive a handler's panic?** The spec doesn't say. The actor and its mail are lost,
-  and if only that worker is stopped, the others wait forever. The alternative is to isolate each
-  turn, at the cost of copying its actor's state and mail.
+None.
 
 ## Rules that must always hold
 1. No message is lost, and none is handled twice.
 2. Messages from one actor to another are handled in the order that they were sent.
 3. An actor that sends to an overloaded one is muted, and the pressure spreads upstream.
-4. An overloaded actor is never muted, and nor is an actor that it depends on.
+4. An overloaded actor is never muted, and nor is an actor that it depends on, even where queues
+   then grow.
 5. No circle of actors stays muted on each other: while mail is waiting, some actor can run.
 6. When a mailbox recovers, every actor muted solely because of it becomes runnable.
 7. A muted actor is given no turn, and never holds up a worker.
@@ -32,6 +17,12 @@
 9. A run with no `max_messages` empties every mailbox, unless its report has `was_interrupted`.
 
 ## Other rules
+- Dependencies are declared, with `depend`, and never guessed from who sends to whom. One can't be
+  withdrawn.
+- The muting map names the overloaded actor where the pressure began. A report's map is of the moment
+  when its run ended, and keeps no history.
+- An actor's mail to itself counts toward its backlog.
+- A run needn't survive a handler's panic.
 - If a recipient is under pressure from several overloaded actors, its sender takes on only the
   overload that began first, as well as the recipient's own. It skips one that is the sender's own.
 - An actor that recovers, or stops being exempt, is muted at once if an overload that it took on is
@@ -46,4 +37,3 @@
 - If a deadline or a cancel comes during the last message that `max_messages` allows, and mail is
   waiting, the report has `was_interrupted`, since that message's wait may have been cut short.
 - A message counts toward a backlog until the turn that handles it has ended.
-- A dependency can't be withdrawn.
