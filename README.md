@@ -130,6 +130,7 @@ So shield a wait that mustn't be lost.
 
 **A cancel is only seen at a wait,** though a deadline is seen without one. A worker waits between
 turns, but `run` never does. So if its handler never waits either, have that call `tasks.yield_now()`.
+Since `run` uses `tasks`, it can't be called inside `cores.compute`.
 
 **A handler that panics loses its actor and that actor's mail.** Don't put each `work` in a
 `tasks.isolated` of its own, since the other workers would wait forever for the lost turn. Isolate
@@ -145,6 +146,8 @@ only if handlers have real work to do.
 | 1,000,000 senders and one recipient | 45 | 95 |
 | 10,000 overloaded actors that all send to each other | 440 | 770 |
 | 1,000 such actors, with about 2 µs of work for each message | 2,040 | 810 |
+
+A deadline adds about 10 ns for each message, since the run has to read the clock.
 
 Dependencies take memory in proportion to their number. An overload or a recovery may visit all the
 helpers that its actor reaches, directly or through others, which takes about 10 ns for each.
