@@ -9,12 +9,20 @@ None.
 3. An actor that sends to an overloaded one is muted, and the pressure spreads upstream.
 4. An overloaded actor is never muted, and nor is an actor that it depends on, even where queues
    then grow.
-5. No circle of actors stays muted on each other: while mail is waiting, some actor can run.
+5. No circle of actors stays muted on each other: while mail or a job is waiting, some actor can run.
 6. When a mailbox recovers, every actor muted solely because of it becomes runnable.
 7. A muted actor is given no turn, and never holds up a worker.
 8. Once its task is canceled or past its deadline, `run` or a worker gives the handler no further
-   message. That loses no waiting message, repeats none, and changes no order.
-9. A run with no `max_messages` empties every mailbox, unless its report has `was_interrupted`.
+   message or job. That loses nothing that's waiting, repeats nothing, and changes no order.
+9. A run with no `max_messages` empties every mailbox and every intake, unless its report has
+   `was_interrupted`.
+10. No job is taken in a turn that began with its actor overloaded or held, even if it's exempt.
+11. Whatever was accepted is handled once, or is still waiting. One task's jobs for one actor keep
+    their order, and so does its mail. Nothing refused is ever handled.
+12. Waiting jobs overload nobody, and delay no recovery.
+13. An offer that waits for room holds up no worker, and no offer to another actor.
+14. A program that uses no jobs and no open crew gets the same answers as it did before there were
+    any, about as fast.
 
 ## Other rules
 - Dependencies are declared, with `depend`, and never guessed from who sends to whom. One can't be
@@ -34,6 +42,15 @@ None.
   released, and then its own actor.
 - A run that begins after a cancel or a deadline costs no actor its place. An actor whose turn is cut
   short goes to the back, as after any turn.
-- If a deadline or a cancel comes during the last message that `max_messages` allows, and mail is
-  waiting, the report has `was_interrupted`, since that message's wait may have been cut short.
+- If a deadline or a cancel comes during the last message that `max_messages` allows, and mail or a
+  job is waiting, the report has `was_interrupted`, since that message's wait may have been cut short.
 - A message counts toward a backlog until the turn that handles it has ended.
+- A job counts toward its intake, and so toward the intake limit, until the turn that handles it has
+  ended. That turn's own offers arrive after those jobs have left, and ahead of any offer that is
+  waiting for room.
+- Offers that wait for one actor go in in the order that they began to wait, and a new offer goes
+  behind them. One that is close to its deadline may let the others go first.
+- An open crew has reached its run's limit when the turn that handled the last message has ended.
+  With a limit of 0, that's when its first worker comes.
+- A worker's cancel or deadline closes an open crew when that worker's turn has ended.
+- `finish` closes a crew that is still open.
