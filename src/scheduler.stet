@@ -4,6 +4,9 @@
 // to an actor that it holds, and that's how pressure spreads upstream. A held actor is muted unless
 // it's overloaded itself, or an overloaded one depends on it. So only overloaded actors mute and
 // none of them is muted, which leaves no circle of muted actors to look for.
+//
+// Jobs are counted apart from mail. An actor may only take one while it's *free*, which is when
+// it's neither overloaded nor held.
 
 part changes, laws, soundness
 
@@ -30,6 +33,9 @@ type Actor {
   // This includes the messages of a turn that hasn't ended.
   backlog: Size = 0,
   peak_backlog: Size = 0,
+  // This too includes those of a turn that hasn't ended.
+  jobs: Size = 0,
+  peak_jobs: Size = 0,
   status: Status = :idle,
   overload: OverloadNumber? = none,
   // The overloaded actors that hold this one.
@@ -50,6 +56,8 @@ pub type Scheduler {
   next_overload: OverloadNumber = 0,
   // The sum of all the backlogs.
   pub readonly waiting: Size = 0,
+  // The sum of all the actors' jobs.
+  pub readonly waiting_jobs: Size = 0,
 }
   claim every pub method {
     if (old self).is_sound() { @is_sound() }
@@ -79,7 +87,11 @@ fn Actor.is_muted(self) -> Bool {
   not @holders.is_empty() and not @is_overloaded() and not @is_exempt
 }
 
-fn Actor.is_runnable(self) -> Bool { @backlog > 0 and not @is_muted() }
+fn Actor.is_free(self) -> Bool { @holders.is_empty() and not @is_overloaded() }
+
+fn Actor.is_runnable(self) -> Bool {
+  (@backlog > 0 and not @is_muted()) or (@jobs > 0 and @is_free())
+}
 
 pub fn Scheduler.new() -> Scheduler {
   claim result.is_sound()
@@ -101,6 +113,13 @@ pub fn Scheduler.add_actor(edit self, limits: Limits = Limits {}) -> ActorId {
 pub fn Scheduler.backlog(self, id: ActorId) -> Size { @actors[id].backlog }
 
 pub fn Scheduler.peak_backlog(self, id: ActorId) -> Size { @actors[id].peak_backlog }
+
+pub fn Scheduler.jobs(self, id: ActorId) -> Size { @actors[id].jobs }
+
+pub fn Scheduler.peak_jobs(self, id: ActorId) -> Size { @actors[id].peak_jobs }
+
+// Returns whether a turn that begins now may take jobs.
+pub fn Scheduler.is_free(self, id: ActorId) -> Bool { @actors[id].is_free() }
 
 pub fn Scheduler.is_overloaded(self, id: ActorId) -> Bool { @actors[id].is_overloaded() }
 
@@ -158,6 +177,23 @@ pub fn Scheduler.add_message(edit self, to: ActorId) {
   if is_newly_overloaded { @overload(to) }
 }
 
+// Counts jobs that have been put in an intake.
+pub fn Scheduler.add_jobs(edit self, to: ActorId, count: Size) {
+  edit actor = @actors[to]
+  actor.jobs += count
+  actor.peak_jobs = max(actor.peak_jobs, actor.jobs)
+  @waiting_jobs += count
+  @queue_if_runnable(to)
+}
+
+// Counts the jobs that an actor's turn has handled. Call it before `end_turn`.
+pub fn Scheduler.remove_jobs(edit self, id: ActorId, count: Size) {
+  require @actors[id].status is :running, count <= @actors[id].jobs
+
+  @actors[id].jobs -= count
+  @waiting_jobs -= count
+}
+
 // If this is false, `start_turn` would return none.
 pub fn Scheduler.has_queued(self) -> Bool { not @ready.is_empty() }
 
@@ -208,7 +244,7 @@ pub fn Scheduler.start_turn(edit self) -> ActorId? {
   none
 }
 
-// Ends a turn in which the actor handled some messages, and sent one to each of `recipients`.
+// Ends a turn in which the actor handled some of its mail, and sent one to each of `recipients`.
 pub fn Scheduler.end_turn(edit self, id: ActorId, handled: Size, recipients: [ActorId]) {
   require @actors[id].status is :running, handled <= @actors[id].backlog
   claim @actors[id].status is not :running

@@ -271,3 +271,30 @@ test "a turn's recipients go next, then those that it released, and then its own
   scheduler.end_turn(busy, 5, [sent_first, sent_last])
   expect scheduler.start_all() == [sent_first, sent_last, held_first, held_last, busy]
 }
+
+test "jobs overload nobody, and delay no recovery" {
+  var (scheduler, ids) = crowd(1)
+  actor = ids[0]
+  scheduler.add_jobs(actor, 100)
+  expect scheduler.backlog(actor) == 1 and scheduler.is_free(actor)
+
+  scheduler.bury(actor)
+  expect not scheduler.is_free(actor)
+  scheduler.play(actor, 3, [])
+  expect scheduler.is_free(actor) and scheduler.jobs(actor) == 100
+}
+
+test "an exempt actor that is held gets a turn for its mail, but none for its jobs" {
+  var (scheduler, ids) = crowd(2)
+  (helper, busy) = (ids[0], ids[1])
+  scheduler.depend(busy, helper)
+  scheduler.add_jobs(helper, 1)
+  scheduler.play(helper, 0, [busy, busy, busy])
+  expect scheduler.runnable() == [helper, busy]
+
+  scheduler.play(helper, 1, [])
+  expect scheduler.is_exempt(helper) and scheduler.runnable() == [busy]
+
+  scheduler.play(busy, 4, [])
+  expect scheduler.runnable() == [helper]
+}

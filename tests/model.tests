@@ -9,10 +9,18 @@ const actor_count = 5
 type Who = Int where 0 <= it < actor_count
 type Few = Int where 0 <= it <= 4
 
-type Step = post(Who) | depend(Who, Who) | start_turn | end_turn(Who, Few, List<Who>)
+type Step =
+  | post(Who)
+  | offer(Who)
+  | depend(Who, Who)
+  | start_turn
+  | do_jobs(Who, Few)
+  | end_turn(Who, Few, List<Who>)
 
 type Model {
   backlogs: List<Int> = List.filled(actor_count, 0),
+  jobs: List<Int> = List.filled(actor_count, 0),
+  peak_jobs: List<Int> = List.filled(actor_count, 0),
   // These are oldest first.
   overloaded: List<Int> = [],
   // Each pair is a holder and the actor that it holds.
@@ -64,8 +72,17 @@ fn Model.is_muted(self, actor: Int) -> Bool {
   @holds.any(((_, held)) => held == actor) and not @overloaded.has(actor) and not @is_exempt(actor)
 }
 
+fn Model.may_take_jobs(self, actor: Int) -> Bool {
+  not @overloaded.any(other => other == actor or @holds.has((other, actor)))
+}
+
 fn Model.can_start(self, actor: Int) -> Bool {
-  @backlogs[actor] > 0 and not @running.has(actor) and not @is_muted(actor)
+  if @running.has(actor) { return false }
+  if @backlogs[actor] > 0 {
+    not @is_muted(actor)
+  } else {
+    @jobs[actor] > 0 and @may_take_jobs(actor)
+  }
 }
 
 fn Model.note_who_waits(edit self, step_number: Int) {
@@ -95,6 +112,11 @@ fn take_step(edit real: Scheduler, edit model: Model, step: Step) {
       real.add_message(ActorId(to))
       model.post(to)
     }
+    :offer(to) => {
+      real.add_jobs(ActorId(to), 1)
+      model.jobs[to] += 1
+      model.peak_jobs[to] = max(model.peak_jobs[to], model.jobs[to])
+    }
     :depend(actor, helper) => {
       real.depend(ActorId(actor), ActorId(helper))
       model.needs.push((actor, helper))
@@ -102,6 +124,12 @@ fn take_step(edit real: Scheduler, edit model: Model, step: Step) {
     :start_turn => if real.start_turn() is some(actor) {
       expect model.can_start(Int(actor))
       model.running.push(Int(actor))
+    }
+    :do_jobs(pick, most) => if not model.running.is_empty() {
+      actor = model.running[pick % model.running.size]
+      done = min(most, model.jobs[actor])
+      real.remove_jobs(ActorId(actor), done)
+      model.jobs[actor] -= done
     }
     :end_turn(pick, most, recipients) => if not model.running.is_empty() {
       actor = model.running[pick % model.running.size]
@@ -128,17 +156,21 @@ fn expect_agreement(real: Scheduler, model: Model) {
   expect started.map(actor => model.waiting_since[actor]).is_sorted()
 
   expect real.muting().entry_list() == model.muting().entry_list()
-  expect real.waiting == model.backlogs.sum()
+  expect real.waiting == model.backlogs.sum() and real.waiting_jobs == model.jobs.sum()
   for actor in 0..actor_count {
     id = ActorId(actor)
     expect real.backlog(id) == model.backlogs[actor]
+    expect real.jobs(id) == model.jobs[actor] and real.peak_jobs(id) == model.peak_jobs[actor]
+    expect real.is_free(id) == model.may_take_jobs(actor)
     expect real.is_overloaded(id) == model.overloaded.has(actor)
     expect real.is_exempt(id) == model.is_exempt(actor)
     expect real.is_muted(id) == model.is_muted(actor)
   }
 
-  // Whatever the rules are, mail must never be left with nobody who can run.
-  expect real.waiting == 0 or not started.is_empty() or not model.running.is_empty()
+  // Whatever the rules are, mail and jobs must never be left with nobody who can run.
+  expect real.waiting + real.waiting_jobs == 0
+    or not started.is_empty()
+    or not model.running.is_empty()
 }
 
 fn compare(steps: [Step]) {
@@ -158,7 +190,14 @@ fn anyone(edit rng: random.Rng) -> Who { rng.below(actor_count) }
 // Generated lists are short, and declare so many helpers that few actors stay muted.
 test "it agrees over a long run, in which mailboxes overload and recover many times" (seed: u32) {
   var rng = random.new(seed), steps = List<Step>()
+  has_jobs = each(false, true)
   for _ in 0..300 {
+    if has_jobs and rng.below(4) == 0 {
+      steps.push(
+        if rng.below(2) == 0 { :offer(anyone(edit rng)) } else { :do_jobs(anyone(edit rng), 2) }
+      )
+    }
+
     steps.push(match rng.below(100) {
       0 => :depend(anyone(edit rng), anyone(edit rng))
       1..=15 => :post(anyone(edit rng))
