@@ -1,7 +1,8 @@
 // An actor runtime that eases overload by pausing the actors that send to swamped mailboxes.
 //
 // An actor is a State and a mailbox of Messages. One handler serves them all, so make State a
-// variant if there are several kinds of actor.
+// variant if there are several kinds of actor. It also has an intake of *jobs*, which are Messages
+// that wait until the actor is under no pressure.
 
 pub module
 
@@ -19,7 +20,7 @@ pub type Limits = scheduler.Limits
 // The most messages that an actor handles in one turn. A turn also ends once it has sent this many.
 pub type TurnSize = Size where it >= 1
 
-// A message that came from `Runtime.send` has no sender.
+// A message or a job that came from outside the runtime has no sender.
 pub data Envelope<Message: Owned> { sender: ActorId?, to: ActorId, message: Message }
 
 pub data RunOptions {
@@ -38,7 +39,9 @@ pub data Report<Message: Owned> {
   muting: Map<ActorId, List<ActorId>> = Map(),
   // The messages that are still in mailboxes, which is 0 unless the run was stopped early.
   waiting: Size = 0,
-  // Whether a cancel or a deadline stopped the run with mail still waiting.
+  // The same for the jobs that are still in intakes.
+  waiting_jobs: Size = 0,
+  // Whether a cancel or a deadline stopped the run with mail or jobs still waiting.
   was_interrupted: Bool = false,
 }
 
@@ -60,7 +63,7 @@ pub unique type Runtime<State: Copy + Owned, Message: Copy + Owned> {
 pub unique type Context<Message: Owned> {
   // The actor that is handling the message.
   pub readonly me: ActorId = ActorId(0),
-  // The actor that sent it, or none if it came from `Runtime.send`.
+  // The actor that sent it, or none if it came from outside the runtime.
   pub readonly sender: ActorId? = none,
   actor_count: Size = 0,
   // What the turn has sent. These are two lists, since the scheduler only reads the first.
@@ -130,7 +133,14 @@ pub fn Runtime.send(edit self, to: ActorId, take message: Message) {
   @scheduler.add_message(to)
 }
 
-// Returns how many messages are waiting for an actor.
+// Offers an actor a job. It's handled after the actor's mail, in a turn that begins with the actor
+// neither overloaded nor held by an overloaded one. This never waits or refuses.
+pub fn Runtime.offer(edit self, to: ActorId, take job: Message) {
+  @slots[Int(to)].intake.push_back(Mail { sender: none, message: job })
+  @scheduler.add_jobs(to, 1)
+}
+
+// Returns how many messages are waiting for an actor, not counting jobs.
 pub fn Runtime.backlog(self, actor: ActorId) -> Size {
   claim if @is_at_rest() { result == @slots[Int(actor)].mailbox.size }
 
@@ -139,6 +149,12 @@ pub fn Runtime.backlog(self, actor: ActorId) -> Size {
 
 // Returns the most messages that have ever been waiting for an actor.
 pub fn Runtime.peak_backlog(self, actor: ActorId) -> Size { @scheduler.peak_backlog(actor) }
+
+// Returns how many jobs are waiting for an actor.
+pub fn Runtime.waiting_jobs(self, actor: ActorId) -> Size { @scheduler.jobs(actor) }
+
+// Returns the most jobs that have ever been waiting for an actor.
+pub fn Runtime.peak_waiting_jobs(self, actor: ActorId) -> Size { @scheduler.peak_jobs(actor) }
 
 pub fn Runtime.is_overloaded(self, actor: ActorId) -> Bool { @scheduler.is_overloaded(actor) }
 
@@ -150,7 +166,7 @@ pub fn Runtime.is_muted(self, actor: ActorId) -> Bool { @scheduler.is_muted(acto
 // Maps each actor that is muting any others to those others. Both are in the order of spawning.
 pub fn Runtime.muting(self) -> Map<ActorId, List<ActorId>> { @scheduler.muting() }
 
-// Handles messages on this thread until every mailbox is empty, `max_messages` is reached, or the
+// Handles messages on this thread until no mail or job is left, `max_messages` is reached, or the
 // task is canceled or past its deadline. A cancel only arrives when a handler waits.
 pub fn Runtime.run(
   edit self,

@@ -6,9 +6,11 @@ part of muting
 type Mail<Message: Owned> { sender: ActorId?, message: Message }
 
 // During a turn, the state is none and the mailbox has only what has arrived since the turn began.
+// The intake lacks just the jobs that the turn has room for.
 type Slot<State: Owned, Message: Owned> {
   state: State?,
   mailbox: Deque<Mail<Message>> = Deque(),
+  intake: Deque<Mail<Message>> = Deque(),
   // For proofs, the mail of the turns that have ended, and the mail that an open turn took.
   handled: ProofOnly<List<Mail<Message>>> = proof_only([]),
   lent: ProofOnly<List<Mail<Message>>> = proof_only([]),
@@ -30,7 +32,9 @@ type Turn<State: Copy + Owned, Message: Copy + Owned> {
   // The context has this too, but is in the handler's hands.
   actor: ActorId = ActorId(0),
   state: State? = none,
+  // This starts with all the actor's mail, and behind that `job_count` of its jobs.
   inbox: Deque<Mail<Message>> = Deque(),
+  job_count: Size = 0,
   context: Context<Message> = Context {},
   max_handled: Size = 0,
   max_sent: Size = 0,
@@ -77,10 +81,16 @@ fn Runtime.start_turn(edit self, edit run: Run<Message>, edit turn: Turn<State, 
   turn.keeps_messages = run.keeps_messages
   turn.handled = 0
   turn.max_sent = @turn_size
-  turn.max_handled = min(turn.inbox.size, @turn_size)
+  jobs = if @scheduler.is_free(actor) { slot.intake.size } else { 0 }
+  turn.max_handled = min(turn.inbox.size + jobs, @turn_size)
   if edit run.allowance is some(allowance) {
     turn.max_handled = min(turn.max_handled, allowance)
     allowance -= turn.max_handled
+  }
+
+  turn.job_count = max(turn.max_handled - turn.inbox.size, 0)
+  for _ in 0..turn.job_count {
+    turn.inbox.push_back(slot.intake.pop_front() else panic("job_count fits the intake"))
   }
 
   true
@@ -167,6 +177,12 @@ fn Runtime.end_turn(edit self, edit run: Run<Message>, edit turn: Turn<State, Me
   slot.handled = proof_only(slot.handled + slot.lent[..min(turn.handled, slot.lent.size)])
   slot.lent = proof_only([])
 
+  // The jobs that the turn didn't reach go back to the front of the intake.
+  jobs_left = min(turn.job_count, turn.inbox.size)
+  for _ in 0..jobs_left {
+    slot.intake.push_front(turn.inbox.pop_back() else panic("jobs_left fits the inbox"))
+  }
+
   // What arrived during the turn goes behind what the turn didn't reach.
   while slot.mailbox.pop_front() is some(mail) {
     invariant identical(
@@ -194,7 +210,9 @@ fn Runtime.end_turn(edit self, edit run: Run<Message>, edit turn: Turn<State, Me
     @slots[Int(to)].mailbox.push_back(Mail { sender: actor, message })
   }
 
-  @scheduler.end_turn(actor, turn.handled, turn.context.recipients)
+  jobs_done = turn.job_count - jobs_left
+  @scheduler.remove_jobs(actor, jobs_done)
+  @scheduler.end_turn(actor, turn.handled - jobs_done, turn.context.recipients)
   turn.context.recipients.clear()
 
   if edit run.allowance is some(allowance) { allowance += turn.max_handled - turn.handled }
@@ -215,6 +233,7 @@ fn Runtime.report(self, take run: Run<Message>) -> Report<Message> {
     processed: take run.processed,
     muting: @scheduler.muting(),
     waiting: @scheduler.waiting,
-    was_interrupted: run.is_interrupted and @scheduler.waiting > 0,
+    waiting_jobs: @scheduler.waiting_jobs,
+    was_interrupted: run.is_interrupted and (@scheduler.waiting > 0 or @scheduler.waiting_jobs > 0),
   }
 }
