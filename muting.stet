@@ -69,6 +69,8 @@ pub unique type Context<Message: Owned> {
   // What the turn has sent. These are two lists, since the scheduler only reads the first.
   recipients: List<ActorId> = [],
   outbox: Deque<Message> = Deque(),
+  // The jobs that the turn has offered its own actor.
+  offers: Deque<Message> = Deque(),
 }
   claim @recipients.size == @outbox.size
 
@@ -82,6 +84,10 @@ pub fn Context.send(edit self, to: ActorId, take message: Message) {
   @recipients.push(to)
   @outbox.push_back(message)
 }
+
+// Offers this actor a job, which arrives when its turn ends. This never waits or refuses, and isn't
+// counted among the turn's sends.
+pub fn Context.offer(edit self, take job: Message) { @offers.push_back(job) }
 
 pub fn Runtime.new(turn_size: TurnSize = 16) -> Runtime<State, Message> {
   claim result.is_at_rest() and result.slots.is_empty()

@@ -150,7 +150,7 @@ fn call_handler<State, Message: Owned>(
   handle(edit state, message, edit context)
 }
 
-// Moves the actor back, and delivers what it sent.
+// Moves the actor back, and delivers what it sent and offered.
 fn Runtime.end_turn(edit self, edit run: Run<Message>, edit turn: Turn<State, Message>) {
   spec was_sound = (old self).is_sound() and (old self).is_lent_to(old turn)
 
@@ -212,6 +212,11 @@ fn Runtime.end_turn(edit self, edit run: Run<Message>, edit turn: Turn<State, Me
 
   jobs_done = turn.job_count - jobs_left
   @scheduler.remove_jobs(actor, jobs_done)
+  @scheduler.add_jobs(actor, turn.context.offers.size)
+  while turn.context.offers.pop_front() is some(job) {
+    @slots[Int(actor)].intake.push_back(Mail { sender: actor, message: job })
+  }
+
   @scheduler.end_turn(actor, turn.handled - jobs_done, turn.context.recipients)
   turn.context.recipients.clear()
 

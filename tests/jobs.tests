@@ -1,12 +1,13 @@
 // Shows when an actor takes its jobs, both with `run` and with a crew of one. README.md quotes the
 // firm's numbers.
 
-import muting { ActorId, Context, Limits, Report, RunOptions, Runtime }
+import muting { ActorId, Context, Envelope, Limits, Report, RunOptions, Runtime }
 import sim
 import tasks
 
-// A campaign that's told to `write` sends that many letters.
-type Message = write(Int) | letter | note(Int) | slow_note(Int)
+// A campaign that's told to `write` sends that many letters. An actor that's told to `plan` offers
+// itself a note with that number.
+type Message = write(Int) | letter | note(Int) | slow_note(Int) | plan(Int)
 
 // An actor passes each letter to the next, if it has one.
 data Clerk { next: ActorId? = none }
@@ -20,6 +21,7 @@ fn handle(edit clerk: Clerk, take message: Message, edit context: Context<Messag
     :letter => if clerk.next is some(next) { context.send(next, message) }
     :note(_) => {}
     :slow_note(_) => _ = tasks.sleep(1s)
+    :plan(number) => context.offer(:note(number))
   }
 }
 
@@ -147,4 +149,37 @@ test "a deadline stops before a job, and is reported even if only jobs are left"
   expect first.processed_count == 2 and first.waiting == 0 and first.waiting_jobs == 2
   expect first.was_interrupted
   expect messages_of(runner.handle_all(edit runtime)) == [:slow_note(3), :slow_note(4)]
+}
+
+test "mail comes before jobs, and a handler's own job goes behind those that are waiting" {
+  runner = each(Runner.all)
+  var runtime = Runtime<Clerk, Message>.new()
+  actor = runtime.spawn(Clerk {})
+  runtime.offer(actor, :plan(5))
+  runtime.offer(actor, :note(2))
+  for number in [3, 4] { runtime.send(actor, :note(number)) }
+
+  first = runner.handle_all(edit runtime, RunOptions { max_messages: 3 })
+  expect messages_of(first) == [:note(3), :note(4), :plan(5)]
+  expect first.waiting == 0 and first.waiting_jobs == 2
+  expect runner.handle_all(edit runtime).processed == [
+    Envelope { sender: none, to: actor, message: :note(2) },
+    Envelope { sender: actor, to: actor, message: :note(5) },
+  ]
+}
+
+test "a handler's own jobs aren't sends, and wait for its next turn" {
+  var runtime = Runtime<Clerk, Message>.new(turn_size: 3)
+  (first, second) = (runtime.spawn(Clerk {}), runtime.spawn(Clerk {}))
+  for number in [1, 2] { runtime.offer(first, :plan(number)) }
+  runtime.send(second, :letter)
+
+  // Each plan is made three times over, which would end the turn if those were sends.
+  report = runtime.run((edit clerk, take message, edit context) => {
+    for _ in 0..3 { handle(edit clerk, message, edit context) }
+  })
+
+  expect messages_of(report)[..3] == [:plan(1), :plan(2), :letter]
+  expect messages_of(report)[3..] == [1, 1, 1, 2, 2, 2].map(number => Message.note(number))
+  expect runtime.peak_waiting_jobs(first) == 6 and runtime.peak_backlog(first) == 0
 }

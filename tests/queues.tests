@@ -29,7 +29,7 @@ type Job = write | letter(ActorId) | receipt
 
 type Role = campaign(Campaign) | stage(ActorId) | mailer(Bool)
 
-data Campaign { letters_left: Int, drafter: ActorId }
+data Campaign { letters_left: Int, drafter: ActorId, uses_jobs: Bool, receipts: Int = 0 }
 
 const batch_size = 200
 
@@ -38,7 +38,11 @@ fn work(edit role: Role, take job: Job, edit context: Context<Job>) {
     :campaign(campaign) => if job is :write {
       for _ in 0..batch_size { context.send(campaign.drafter, :letter(context.me)) }
       campaign.letters_left -= batch_size
-      if campaign.letters_left > 0 { context.send(context.me, :write) }
+      if campaign.letters_left > 0 {
+        if campaign.uses_jobs { context.offer(:write) } else { context.send(context.me, :write) }
+      }
+    } else {
+      campaign.receipts += 1
     }
     :stage(next) => context.send(next, job)
     :mailer(sends_receipts) => if sends_receipts and job is :letter(campaign) {
@@ -51,26 +55,50 @@ data Firm {
   sends_receipts: Bool = false,
   campaign_limits: Limits = Limits {},
   drafter_needs_campaigns: Bool = false,
+  uses_jobs: Bool = false,
+  uses_crew: Bool = false,
 }
 
-// Runs three campaigns through a drafter and a checker to a mailer. Returns the longest that any
-// queue got.
-fn Firm.longest_queue(self, letters_each: Int) -> Int {
+locked port Workers = muting.Crew<Role, Job>
+
+// Runs three campaigns through a drafter and a checker to a mailer. Returns the longest that the
+// drafter's queue got, and the longest that any did.
+fn Firm.peaks(self, letters_each: Int) -> (Int, Int) {
   var runtime = Runtime<Role, Job>.new()
   mailer = runtime.spawn(:mailer(@sends_receipts))
   checker = runtime.spawn(:stage(mailer))
   drafter = runtime.spawn(:stage(checker))
-  campaign = Campaign { letters_left: letters_each, drafter }
+  campaign = Campaign { letters_left: letters_each, drafter, uses_jobs: @uses_jobs }
   campaigns = List.filled_by(3, _ => runtime.spawn(:campaign(campaign), @campaign_limits))
   for actor in campaigns {
-    runtime.send(actor, :write)
+    if @uses_jobs { runtime.offer(actor, :write) } else { runtime.send(actor, :write) }
     if @drafter_needs_campaigns { runtime.depend(drafter, on: actor) }
   }
 
-  expect runtime.run(work, RunOptions { keeps_messages: false }).waiting == 0
+  options = RunOptions { keeps_messages: false }
+  report = if @uses_crew {
+    with Workers = muting.Crew.new(runtime, options) {
+      muting.work(Workers, work)
+      (finished, report) = Workers.finish()
+      runtime = finished
+      report
+    }
+  } else {
+    runtime.run(work, options)
+  }
+
+  expect report.waiting == 0 and report.waiting_jobs == 0
+  receipts = if @sends_receipts { letters_each } else { 0 }
+  expect campaigns.all(
+    actor => runtime.state(actor) is :campaign(done) and done.receipts == receipts
+  )
+
   everyone = campaigns + [drafter, checker, mailer]
-  everyone.map(actor => runtime.peak_backlog(actor)).max() else panic("there are actors")
+  longest = everyone.map(actor => runtime.peak_backlog(actor)).max() else panic("there are actors")
+  (runtime.peak_backlog(drafter), longest)
 }
+
+fn Firm.longest_queue(self, letters_each: Int) -> Int { @peaks(letters_each).1 }
 
 fn Firm.longest_queues(self) -> List<Int> {
   [2000, 20_000, 100_000].map(letters_each => @longest_queue(letters_each))
@@ -91,6 +119,20 @@ test "they stay small if the campaigns have room for their receipts" {
 
 test "they grow if the campaigns are exempt" {
   expect Firm { drafter_needs_campaigns: true }.longest_queue(20_000) > 50_000
+}
+
+test "they stay small if the campaigns write for jobs, even with receipts" {
+  set_time_limit(120s)
+  firm = Firm { sends_receipts: true, uses_jobs: true, uses_crew: each(false, true) }
+  expect firm.peaks(each(2000, 20_000, 100_000)) == (600, 600)
+}
+
+test "exempt campaigns that write for jobs make the same queues as those that can be muted" {
+  expect Firm { drafter_needs_campaigns: true, uses_jobs: true }.longest_queue(20_000) == 632
+}
+
+test "with mail in place of jobs, they grow for a crew of one as they do for `run`" {
+  expect Firm { sends_receipts: true, uses_crew: true }.longest_queue(100_000) == 54_968
 }
 
 // 32 sources each send 30 letters through a chain of relays to a sink. A message is the number of
