@@ -17,6 +17,8 @@ pub port type Crew<State: Copy + Owned, Message: Copy + Owned> {
   runtime: Runtime<State, Message>,
   run: Run<Message>,
   open_turns: Size = 0,
+  // Whether it accepts mail and jobs from other tasks.
+  is_open: Bool,
   // The bells of the workers that found nothing to do, and haven't been woken.
   resting: List<tasks.Notify> = [],
   is_over: Bool = false,
@@ -27,26 +29,30 @@ pub port type Crew<State: Copy + Owned, Message: Copy + Owned> {
 // What a worker is to do next. With a turn may come the job of waking another worker.
 internal type Order = play(tasks.Notify?) | rest | leave
 
+// An open crew accepts mail and jobs while its workers run, and they don't return until it's
+// closed.
 pub fn Crew.new(
   take runtime: Runtime<State, Message>,
   options: RunOptions = RunOptions {},
+  is_open: Bool = false,
 ) -> Crew<State, Message> {
   claim if (old runtime).is_at_rest() { result.is_sound() }
   claim identical(result.runtime, old runtime) and not result.run.is_interrupted
 
-  Crew { runtime, run: Run<Message>.new(options) }
+  Crew { runtime, run: Run<Message>.new(options), is_open }
 }
 
 // Returns who is muting whom at this moment, as `Runtime.muting` does.
 pub fn Crew.muting(self) -> Map<ActorId, List<ActorId>> { @runtime.muting() }
 
 // Gives back the runtime, with the run's report. Call it once, when every `work` has returned.
-pub fn Crew.finish(edit self) -> (Runtime<State, Message>, Report<Message>) {
+pub fn Crew.finish(edit self) -> (Runtime<State, Message>, Report<Message>) uses tasks {
   require @open_turns == 0, not @is_finished
   claim identical(result.0, old @runtime) and identical(result.1.processed, old @run.processed)
   claim if (old self).is_sound() { result.0.is_at_rest() }
   claim result.1.was_interrupted == (old @run.is_interrupted and result.1.waiting > 0)
 
+  @close()
   @is_finished = true
   report = @runtime.report(replace(edit @run, Run<Message>.new(RunOptions {})))
   (replace(edit @runtime, Runtime.new()), report)
@@ -117,13 +123,14 @@ internal fn Crew.trade(
     @open_turns += 1
 
     // Each worker that's woken wakes the next in the same way, for as long as there is work.
-    return :play(if @runtime.scheduler.has_queued() { @resting.pop() } else { none })
+    return :play(@worker_to_wake())
   }
 
-  // Only the end of a turn can make more work.
-  if @open_turns == 0 { @is_over = true }
+  // Only the end of a turn can make more work for a closed crew, or give back some of the
+  // allowance.
+  if @open_turns == 0 and (not @is_open or @run.allowance == 0) { @is_over = true }
   if @is_over {
-    while @resting.pop() is some(other) { other.wake_all() }
+    @close()
     return :leave
   }
 
@@ -131,11 +138,15 @@ internal fn Crew.trade(
   :rest
 }
 
+fn Crew.worker_to_wake(edit self) -> tasks.Notify? {
+  if @runtime.scheduler.has_queued() { @resting.pop() } else { none }
+}
+
 internal fn Crew.is_resting(self, bell: tasks.Notify) -> Bool { @resting.has(bell) }
 
-// Works as one of a crew until every mailbox is empty, or `max_messages` is reached. An actor is
-// only ever with one worker at a time. A worker that is canceled or past its deadline takes no
-// further message. The others then finish their turns, and they all return.
+// Works as one of a crew until it's closed and has no mail or job left, or `max_messages` is
+// reached. An actor is only ever with one worker at a time. A worker that is canceled or past its
+// deadline takes no further message. The others then finish their turns, and they all return.
 pub fn work<State: Copy + Owned, Message: Copy + Owned>(
   crew: port Crew<State, Message>,
   handle: fn(edit State, take Message, edit Context<Message>),

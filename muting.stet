@@ -6,7 +6,7 @@
 
 pub module
 
-part crew, delivery, turns
+part crew, delivery, open_crew, turns
 
 import tasks
 import ./src/scheduler { Scheduler }
