@@ -21,6 +21,8 @@ pub port type Crew<State: Copy + Owned, Message: Copy + Owned> {
   is_open: Bool,
   // The bells of the workers that found nothing to do, and haven't been woken.
   resting: List<tasks.Notify> = [],
+  // Only the actors that offers are waiting for have a line.
+  lines: Map<ActorId, Line> = Map(),
   is_over: Bool = false,
   // Once `finish` has given back the runtime, an empty one stands in for it.
   is_finished: Bool = false,
@@ -112,6 +114,7 @@ internal fn Crew.trade(
   if turn.state is not none {
     @runtime.end_turn(edit @run, edit turn)
     @open_turns -= 1
+    if @is_open { @wake_next_offer(turn.actor) }
   }
 
   if is_canceled and not @is_over {

@@ -8,13 +8,14 @@ pub module
 
 part crew, delivery, open_crew, turns
 
+import semaphore { Semaphore }
 import tasks
 import ./src/scheduler { Scheduler }
 
 // Names an actor. Use it only with the runtime that it came from.
 pub type ActorId = scheduler.ActorId
 
-// When an actor's mailbox is overloaded, and when it has recovered.
+// When an actor's mailbox is overloaded, when it has recovered, and when its intake is full.
 pub type Limits = scheduler.Limits
 
 // The most messages that an actor handles in one turn. A turn also ends once it has sent this many.

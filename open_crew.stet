@@ -5,6 +5,11 @@ part of muting
 // What became of a message or a job that was given to a crew. One that's refused is handed back.
 pub type Answer<Message: Owned> = accepted | refused(Message)
 
+// The offers that are waiting for room in one actor's intake. Only the first looks for room, or a
+// task that never ran out of jobs could keep the others out for good. They take turns by a
+// semaphore, since that lets the next one through even if a panic stops the first one's task.
+type Line { turnstile: Semaphore, bell_of_first: tasks.Notify? = none }
+
 // Posts a message, as `Runtime.send` does. This never waits, and only a closed crew refuses it.
 pub fn Crew.post(edit self, to: ActorId, take message: Message) -> Answer<Message> uses tasks {
   require not @is_open or Int(to) < @runtime.slots.size
@@ -15,9 +20,74 @@ pub fn Crew.post(edit self, to: ActorId, take message: Message) -> Answer<Messag
   :accepted
 }
 
+// Offers a job to an actor of an open crew, and waits while its intake is at its limit. The job is
+// refused if the crew is closed, or this task is canceled or past its deadline, before it goes in.
+// Don't call this from a handler, whose worker may be the one that has to make the room.
+pub fn offer<State: Copy + Owned, Message: Copy + Owned>(
+  crew: port Crew<State, Message>,
+  to: ActorId,
+  take job: Message,
+) -> Answer<Message> uses tasks {
+  // Without the yield, a task whose offers always find room would never see its cancel.
+  if must_stop() or not tasks.yield_now() { return :refused(job) }
+
+  var in_hand: Message? = job
+  if not crew.admit(to, edit in_hand, none) {
+    bell = tasks.Notify.new()
+    semaphore.with_permit_from(
+      request => crew.pass_to_line(to, request),
+      () => {
+        _ = bell.wait_for_item(() => if crew.admit(to, edit in_hand, bell) { () } else { none })
+      },
+    ) catch tasks.CancelReason(_) {}
+  }
+
+  if take in_hand is some(refused) { :refused(refused) } else { :accepted }
+}
+
+// Takes the job out of the caller's hand if it may go in now. Returns false if it has to wait. Only
+// the offer that's first in line has a bell, which is then rung when it should try again.
+internal fn Crew.admit(edit self, to: ActorId, edit in_hand: Message?, bell: tasks.Notify?) -> Bool
+    uses tasks {
+  require not @is_open or Int(to) < @runtime.slots.size
+
+  if not @is_open { return true }
+  if bell is none and @lines.has(to) { return false }
+  if not @runtime.scheduler.has_room_for_job(to) {
+    if edit @lines.get(to) is some(line) { line.bell_of_first = bell }
+    return false
+  }
+
+  @runtime.offer(to, in_hand.take() else panic("a job that has gone in isn't offered again"))
+  if @worker_to_wake() is some(worker) { worker.wake_all() }
+  true
+}
+
+internal fn Crew.pass_to_line(
+  edit self,
+  to: ActorId,
+  request: semaphore.Request,
+) -> semaphore.Response uses tasks {
+  edit line = @lines.get_or_insert_by(to, () => Line { turnstile: Semaphore.new(1) })
+  response = line.turnstile.handle(request)
+  if line.turnstile.is_idle() { _ = @lines.swap_remove(to) }
+  response
+}
+
+fn Crew.wake_next_offer(self, actor: ActorId) uses tasks {
+  if @lines.get(actor) is some(line) and @runtime.scheduler.has_room_for_job(actor) {
+    line.wake_first()
+  }
+}
+
+fn Line.wake_first(self) uses tasks {
+  if @bell_of_first is some(bell) { bell.wake_all() }
+}
+
 // Stops accepting mail and jobs. The workers finish what's there, and return. It's harmless to
 // close a crew that's closed.
 pub fn Crew.close(edit self) uses tasks {
   @is_open = false
   while @resting.pop() is some(bell) { bell.wake_all() }
+  for _, line in @lines { line.wake_first() }
 }

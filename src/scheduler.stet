@@ -17,8 +17,9 @@ pub type ActorId = index of Scheduler.actors
 
 // A mailbox is overloaded from when its backlog reaches the first number, until the end of a turn
 // that leaves it no more than the second. The gap saves its senders from stopping at every message.
-pub data Limits { overloaded_at: Size = 128, recovered_at: Size = 32 }
-  where recovered_at < overloaded_at
+// An offer to an open crew waits while its actor has `intake_limit` jobs or more.
+pub data Limits { overloaded_at: Size = 128, recovered_at: Size = 32, intake_limit: Size = 128 }
+  where recovered_at < overloaded_at and intake_limit >= 1
 
 // Overloads are numbered in the order that they begin.
 type OverloadNumber = Size
@@ -117,6 +118,10 @@ pub fn Scheduler.peak_backlog(self, id: ActorId) -> Size { @actors[id].peak_back
 pub fn Scheduler.jobs(self, id: ActorId) -> Size { @actors[id].jobs }
 
 pub fn Scheduler.peak_jobs(self, id: ActorId) -> Size { @actors[id].peak_jobs }
+
+pub fn Scheduler.has_room_for_job(self, id: ActorId) -> Bool {
+  @actors[id].jobs < @actors[id].limits.intake_limit
+}
 
 // Returns whether a turn that begins now may take jobs.
 pub fn Scheduler.is_free(self, id: ActorId) -> Bool { @actors[id].is_free() }

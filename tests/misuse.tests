@@ -101,3 +101,14 @@ test "a crew gives back all the mail or refuses, whatever the order of its calls
 
   expect counts.all(count => count == 3)
 }
+
+test "an open crew can't be given work for an actor that it doesn't have" {
+  is_job = each(false, true)
+  kind = panic_of(() => {
+    with Workers = muting.Crew.new(Runtime<Int, Int>.new(), is_open: true) {
+      _ = if is_job { muting.offer(Workers, ActorId(0), 0) } else { Workers.post(ActorId(0), 0) }
+    }
+  })
+
+  expect kind == "Requires"
+}

@@ -1,7 +1,7 @@
 // Gives work to crews while their workers run.
 
 import cores
-import muting { ActorId, Answer, Context, Crew, Report, RunOptions, Runtime }
+import muting { ActorId, Answer, Context, Crew, Limits, Report, RunOptions, Runtime }
 import sim
 import tasks
 
@@ -108,5 +108,193 @@ test "a post is accepted after its task's deadline, but not after `finish`" {
     expect tasks.limit_waits(0s, () => Office.post(actor, 1)) is :accepted
     expect Office.finish().1.waiting == 1
     expect Office.post(actor, 2) == :refused(2)
+  }
+}
+
+fn numbers_from(first: Int, last: Int) -> List<Int> {
+  List.filled_by(last - first + 1, at => first + at)
+}
+
+// Adds a mailer with an intake limit of 4, and offers it the jobs from 1 to `jobs`.
+fn hire_mailer(edit runtime: Firm, jobs: Int) -> ActorId {
+  mailer = runtime.spawn([], Limits { intake_limit: 4 })
+  for job in 1..=jobs { runtime.offer(mailer, job) }
+  mailer
+}
+
+test "offers go in only as fast as their jobs are done" {
+  sim.set_max_delay(0ms)
+  var runtime = Firm.new()
+  mailer = hire_mailer(edit runtime, 0)
+  with Office = Crew.new(runtime, is_open: true) {
+    (_, offering) = tasks.all(
+      () => cores.each(2, _ => { expect timed(() => muting.work(Office, handle)) > 5s }),
+      () => {
+        _ = tasks.sleep(5s)
+        took = timed(() => {
+          for job in 1..=20 { expect muting.offer(Office, mailer, job) is :accepted }
+        })
+
+        Office.close()
+        took
+      },
+    )
+
+    (finished, report) = Office.finish()
+    expect offering >= 16s
+    expect finished.state(mailer) == numbers_from(1, 20) and finished.peak_waiting_jobs(mailer) <= 4
+    expect report.waiting == 0 and report.waiting_jobs == 0 and not report.was_interrupted
+  }
+}
+
+test "a worker's deadline refuses the offers that are waiting" {
+  sim.set_max_delay(0ms)
+  offers = each(1, 3)
+  var runtime = Firm.new()
+  mailer = hire_mailer(edit runtime, 10)
+  with Office = Crew.new(runtime, is_open: true) {
+    _ = tasks.all(
+      () => tasks.limit_waits(2.5s, () => muting.work(Office, handle)),
+      () => tasks.each_index(offers, at => {
+        took = timed(() => {
+          expect muting.offer(Office, mailer, 11 + at) == :refused(11 + at)
+        })
+
+        expect took == 2.5s
+      }),
+    )
+
+    var (finished, report) = Office.finish()
+    expect report.processed_count == 3 and report.waiting == 0 and report.waiting_jobs == 7
+    expect report.was_interrupted
+    expect finished.run(handle).processed.map(envelope => envelope.message) == numbers_from(4, 10)
+  }
+}
+
+test "an offer that waits holds up no other actor's, and is refused at its own deadline" {
+  sim.set_max_delay(0ms)
+  var runtime = Firm.new()
+  (mailer, clerk) = (hire_mailer(edit runtime, 10), runtime.spawn([]))
+  with Office = Crew.new(runtime, is_open: true) {
+    _ = tasks.all(
+      () => work_on_threads(2),
+      () => {
+        took = timed(() => {
+          expect tasks.limit_waits(2.5s, () => muting.offer(Office, mailer, 11)) == :refused(11)
+        })
+
+        expect took == 2.5s
+      },
+      () => {
+        _ = tasks.sleep(1s)
+        took = timed(() => {
+          expect muting.offer(Office, clerk, 21) is :accepted
+          expect Office.post(clerk, 22) is :accepted
+        })
+
+        expect took == 0s
+        _ = tasks.sleep(2s)
+        for _ in 0..2 { Office.close() }
+        expect Office.post(clerk, 23) == :refused(23)
+        expect muting.offer(Office, clerk, 24) == :refused(24)
+      },
+    )
+
+    (finished, _) = Office.finish()
+    expect finished.state(mailer) == numbers_from(1, 10)
+    expect finished.state(clerk).sorted() == [21, 22]
+  }
+}
+
+test "by default an intake takes 128 jobs, and a late offer is refused even if there is room" {
+  var runtime = Firm.new()
+  actor = runtime.spawn([])
+  with Office = Crew.new(runtime, is_open: true) {
+    expect tasks.limit_waits(0s, () => muting.offer(Office, actor, 0)) == :refused(0)
+    for job in 1..=128 { expect muting.offer(Office, actor, job) is :accepted }
+    expect tasks.limit_waits(1h, () => muting.offer(Office, actor, 129)) == :refused(129)
+    expect Office.finish().1.waiting_jobs == 128
+  }
+}
+
+test "a crew that wasn't started open refuses an offer" {
+  var runtime = Firm.new()
+  actor = runtime.spawn([])
+  with Office = Crew.new(runtime) { expect muting.offer(Office, actor, 7) == :refused(7) }
+}
+
+test "a handler's own offers go in above the limit, and after the crew is closed" {
+  var runtime = Firm.new()
+  mailer = hire_mailer(edit runtime, 1)
+  with Office = Crew.new(runtime, is_open: true) {
+    Office.close()
+    muting.work(Office, (edit handled, take job, edit context) => {
+      handled.push(job)
+      if job == 1 {
+        for next in 2..=10 { context.offer(next) }
+      }
+    })
+
+    (finished, _) = Office.finish()
+    expect finished.state(mailer) == numbers_from(1, 10) and finished.peak_waiting_jobs(mailer) == 9
+  }
+}
+
+test "tasks that offer jobs to one actor take turns" {
+  var runtime = Firm.new()
+  mailer = hire_mailer(edit runtime, 4)
+  with Office = Crew.new(runtime, is_open: true) {
+    _ = tasks.all(
+      () => work_on_threads(1),
+      () => {
+        tasks.each_index(3, task => {
+          _ = tasks.sleep(100ms * task)
+          for _ in 0..10 { expect muting.offer(Office, mailer, task) is :accepted }
+        })
+
+        Office.close()
+      },
+    )
+
+    expect Office.finish().0.state(mailer)[4..] == List.filled_by(30, at => at % 3)
+  }
+}
+
+type Mishap = deadline | cancel | panic
+
+test "an offer that gives up, or whose task is stopped, lets the one behind it through" {
+  sim.set_max_delay(0ms)
+  sim.allow_panics(1)
+  mishap = each(Mishap.all)
+  var runtime = Firm.new()
+  mailer = hire_mailer(edit runtime, 4)
+  with Office = Crew.new(runtime, is_open: true) {
+    _ = tasks.all(
+      () => work_on_threads(1),
+      () => match mishap {
+        :deadline =>
+          expect tasks.limit_waits(2s, () => muting.offer(Office, mailer, 0)) is :refused(0)
+        :cancel => expect tasks.cancel_when(
+          () => muting.offer(Office, mailer, 0),
+          () => { _ = tasks.sleep(2s) },
+        ) is :refused(0)
+        :panic => tasks.isolated(() => {
+          _ = tasks.all(
+            () => muting.offer(Office, mailer, 0),
+            () => {
+              _ = tasks.sleep(2s)
+              if mishap is :panic { panic("this stops the offer's task too") }
+            },
+          )
+        }) catch tasks.StopReport(_) {}
+      },
+      () => {
+        _ = tasks.sleep(1s)
+        expect timed(() => { expect muting.offer(Office, mailer, 5) is :accepted }) == 3s
+        Office.close()
+      },
+    )
+
+    expect Office.finish().0.state(mailer) == numbers_from(1, 5)
   }
 }
