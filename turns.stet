@@ -81,7 +81,7 @@ fn Runtime.start_turn(edit self, edit run: Run<Message>, edit turn: Turn<State, 
   turn.keeps_messages = run.keeps_messages
   turn.handled = 0
   turn.max_sent = @turn_size
-  jobs = if @scheduler.is_free(actor) { slot.intake.size } else { 0 }
+  jobs = if not slot.intake.is_empty() and @scheduler.is_free(actor) { slot.intake.size } else { 0 }
   turn.max_handled = min(turn.inbox.size + jobs, @turn_size)
   if edit run.allowance is some(allowance) {
     turn.max_handled = min(turn.max_handled, allowance)
@@ -89,11 +89,14 @@ fn Runtime.start_turn(edit self, edit run: Run<Message>, edit turn: Turn<State, 
   }
 
   turn.job_count = max(turn.max_handled - turn.inbox.size, 0)
-  for _ in 0..turn.job_count {
-    turn.inbox.push_back(slot.intake.pop_front() else panic("job_count fits the intake"))
-  }
-
+  if turn.job_count > 0 { slot.lend_jobs(edit turn.inbox, turn.job_count) }
   true
+}
+
+fn Slot.lend_jobs(edit self, edit inbox: Deque<Mail<Message>>, count: Size) {
+  for _ in 0..count {
+    inbox.push_back(@intake.pop_front() else panic("the intake has that many"))
+  }
 }
 
 fn Turn.play(edit self, handle: fn(edit State, take Message, edit Context<Message>)) {
@@ -171,17 +174,15 @@ fn Runtime.end_turn(edit self, edit run: Run<Message>, edit turn: Turn<State, Me
   claim turn.actor == old turn.actor and run.keeps_messages == old run.keeps_messages
   claim (run.allowance is none) == (old run.allowance is none)
 
+  // A turn that has nothing to do with jobs doesn't pay for them.
+  has_jobs = turn.job_count > 0 or not turn.context.offers.is_empty()
+  mail_handled = turn.handled - if has_jobs { @settle_jobs(edit turn) } else { 0 }
+
   actor = turn.actor
   edit slot = @slots[Int(actor)]
   slot.state = turn.state.take()
   slot.handled = proof_only(slot.handled + slot.lent[..min(turn.handled, slot.lent.size)])
   slot.lent = proof_only([])
-
-  // The jobs that the turn didn't reach go back to the front of the intake.
-  jobs_left = min(turn.job_count, turn.inbox.size)
-  for _ in 0..jobs_left {
-    slot.intake.push_front(turn.inbox.pop_back() else panic("jobs_left fits the inbox"))
-  }
 
   // What arrived during the turn goes behind what the turn didn't reach.
   while slot.mailbox.pop_front() is some(mail) {
@@ -210,19 +211,33 @@ fn Runtime.end_turn(edit self, edit run: Run<Message>, edit turn: Turn<State, Me
     @slots[Int(to)].mailbox.push_back(Mail { sender: actor, message })
   }
 
-  jobs_done = turn.job_count - jobs_left
-  @scheduler.remove_jobs(actor, jobs_done)
-  @scheduler.add_jobs(actor, turn.context.offers.size)
-  while turn.context.offers.pop_front() is some(job) {
-    @slots[Int(actor)].intake.push_back(Mail { sender: actor, message: job })
-  }
-
-  @scheduler.end_turn(actor, turn.handled - jobs_done, turn.context.recipients)
+  @scheduler.end_turn(actor, mail_handled, turn.context.recipients)
   turn.context.recipients.clear()
 
   if edit run.allowance is some(allowance) { allowance += turn.max_handled - turn.handled }
   run.processed_count += turn.handled
   if turn.keeps_messages { run.processed.append(replace(edit turn.processed, [])) }
+}
+
+// Puts the jobs that a turn didn't reach back at the front of the intake, and those that it offered
+// at the back. Returns how many it handled.
+fn Runtime.settle_jobs(edit self, edit turn: Turn<State, Message>) -> Size {
+  actor = turn.actor
+  unreached = min(turn.job_count, turn.inbox.size)
+  done = turn.job_count - unreached
+  @scheduler.remove_jobs(actor, done)
+  @scheduler.add_jobs(actor, turn.context.offers.size)
+
+  edit slot = @slots[Int(actor)]
+  for _ in 0..unreached {
+    slot.intake.push_front(turn.inbox.pop_back() else panic("the inbox has that many"))
+  }
+
+  while turn.context.offers.pop_front() is some(job) {
+    slot.intake.push_back(Mail { sender: actor, message: job })
+  }
+
+  done
 }
 
 fn Runtime.report(self, take run: Run<Message>) -> Report<Message> {
