@@ -10,13 +10,25 @@ pub type Answer<Message: Owned> = accepted | refused(Message)
 // semaphore, since that lets the next one through even if a panic stops the first one's task.
 type Line { turnstile: Semaphore, bell_of_first: tasks.Notify? = none }
 
-// Posts a message, as `Runtime.send` does. This never waits, and only a closed crew refuses it.
-pub fn Crew.post(edit self, to: ActorId, take message: Message) -> Answer<Message> uses tasks {
-  require not @is_open or Int(to) < @runtime.slots.size
+// The caller panics over this once it has let go of the lock, or that would end the whole process.
+internal data UnknownActor {}
 
+// Posts a message to an actor of an open crew. This never waits, and only a closed crew refuses it.
+pub fn post<State: Copy + Owned, Message: Copy + Owned>(
+  crew: port Crew<State, Message>,
+  to: ActorId,
+  take message: Message,
+) -> Answer<Message> {
+  crew.admit_mail(to, message) catch _ { panic("a post to an actor that the crew doesn't have") }
+}
+
+internal fn Crew.admit_mail(edit self, to: ActorId, take message: Message) -> Answer<Message>
+    fails UnknownActor uses tasks {
   if not @is_open { return :refused(message) }
+  if Int(to) >= @runtime.slots.size { fail UnknownActor {} }
+
   @runtime.send(to, message)
-  if @worker_to_wake() is some(bell) { bell.wake_all() }
+  if @worker_to_wake() is some(worker) { worker.wake_all() }
   :accepted
 }
 
@@ -32,26 +44,40 @@ pub fn offer<State: Copy + Owned, Message: Copy + Owned>(
   if must_stop() or not tasks.yield_now() { return :refused(job) }
 
   var in_hand: Message? = job
-  if not crew.admit(to, edit in_hand, none) {
-    bell = tasks.Notify.new()
-    semaphore.with_permit_from(
-      request => crew.pass_to_line(to, request),
-      () => {
-        _ = bell.wait_for_item(() => if crew.admit(to, edit in_hand, bell) { () } else { none })
-      },
-    ) catch tasks.CancelReason(_) {}
+  admit_when_room(crew, to, edit in_hand) catch _ {
+    panic("an offer to an actor that the crew doesn't have")
   }
 
   if take in_hand is some(refused) { :refused(refused) } else { :accepted }
 }
 
+// Leaves the job in hand if the crew is closed, or this task is stopped, before there is room.
+fn admit_when_room<State: Copy + Owned, Message: Copy + Owned>(
+  crew: port Crew<State, Message>,
+  to: ActorId,
+  edit in_hand: Message?,
+) fails UnknownActor uses tasks {
+  if crew.admit_job(to, edit in_hand, none) { return }
+
+  bell = tasks.Notify.new()
+  semaphore.with_permit_from(
+    request => crew.pass_to_line(to, request),
+    () => {
+      while not must_stop() and not crew.admit_job(to, edit in_hand, bell) { _ = bell.wait() }
+    },
+  ) catch tasks.CancelReason(_) {}
+}
+
 // Takes the job out of the caller's hand if it may go in now. Returns false if it has to wait. Only
 // the offer that's first in line has a bell, which is then rung when it should try again.
-internal fn Crew.admit(edit self, to: ActorId, edit in_hand: Message?, bell: tasks.Notify?) -> Bool
-    uses tasks {
-  require not @is_open or Int(to) < @runtime.slots.size
-
+internal fn Crew.admit_job(
+  edit self,
+  to: ActorId,
+  edit in_hand: Message?,
+  bell: tasks.Notify?,
+) -> Bool fails UnknownActor uses tasks {
   if not @is_open { return true }
+  if Int(to) >= @runtime.slots.size { fail UnknownActor {} }
   if bell is none and @lines.has(to) { return false }
   if not @runtime.scheduler.has_room_for_job(to) {
     if edit @lines.get(to) is some(line) { line.bell_of_first = bell }

@@ -56,7 +56,7 @@ fn give(caller: Int, seed: u32, count: Int, may_close: Bool) -> List<Item> {
     item = Item { caller, number, to: ActorId(rng.below(actor_count)), is_job: rng.below(4) > 0 }
     is_hasty = item.is_job and rng.below(4) == 0
     answer = if not item.is_job {
-      Office.post(item.to, :given(item))
+      muting.post(Office, item.to, :given(item))
     } else if is_hasty {
       tasks.limit_waits(1ms * rng.below(4), () => muting.offer(Office, item.to, :given(item)))
     } else {

@@ -102,13 +102,23 @@ test "a crew gives back all the mail or refuses, whatever the order of its calls
   expect counts.all(count => count == 3)
 }
 
-test "an open crew can't be given work for an actor that it doesn't have" {
+// A panic while the crew's lock was held would end the process, and lose everyone's mail.
+test "work for an actor that an open crew doesn't have only stops the task that gave it" {
   is_job = each(false, true)
-  kind = panic_of(() => {
-    with Workers = muting.Crew.new(Runtime<Int, Int>.new(), is_open: true) {
-      _ = if is_job { muting.offer(Workers, ActorId(0), 0) } else { Workers.post(ActorId(0), 0) }
-    }
-  })
+  var runtime = Runtime<Int, Int>.new()
+  actor = runtime.spawn(0)
+  with Workers = muting.Crew.new(runtime, is_open: true) {
+    kind = panic_of(() => {
+      stranger = ActorId(1)
+      _ = if is_job {
+        muting.offer(Workers, stranger, 0)
+      } else {
+        muting.post(Workers, stranger, 0)
+      }
+    })
 
-  expect kind == "Requires"
+    expect kind == "Panic" and muting.post(Workers, actor, 0) is :accepted
+    (_, report) = Workers.finish()
+    expect report.waiting == 1 and report.waiting_jobs == 0
+  }
 }

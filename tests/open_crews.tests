@@ -28,7 +28,7 @@ test "a crew that wasn't started open refuses a post, and hands it back" {
   var runtime = Firm.new()
   actor = runtime.spawn([])
   with Office = Crew.new(runtime) {
-    expect Office.post(actor, 7) == :refused(7)
+    expect muting.post(Office, actor, 7) == :refused(7)
     work_on_threads(1)
     expect Office.finish().1 == Report<Int> {}
   }
@@ -43,11 +43,11 @@ test "an open crew's workers sleep until there is mail, and return when it's clo
       () => timed(() => work_on_threads(3)),
       () => {
         _ = tasks.sleep(5s)
-        for actor in actors { expect Office.post(actor, 1) is :accepted }
+        for actor in actors { expect muting.post(Office, actor, 1) is :accepted }
         _ = tasks.sleep(5s)
-        for actor in actors { expect Office.post(actor, 2) is :accepted }
+        for actor in actors { expect muting.post(Office, actor, 2) is :accepted }
         Office.close()
-        expect Office.post(actors[0], 3) == :refused(3)
+        expect muting.post(Office, actors[0], 3) == :refused(3)
       },
     )
 
@@ -77,9 +77,9 @@ test "the run's limit ends and closes an open crew" {
   var runtime = Firm.new()
   actor = runtime.spawn([])
   with Office = Crew.new(runtime, RunOptions { max_messages: limit }, is_open: true) {
-    for number in 1..=3 { expect Office.post(actor, number) is :accepted }
+    for number in 1..=3 { expect muting.post(Office, actor, number) is :accepted }
     work_on_threads(2)
-    expect Office.post(actor, 4) == :refused(4)
+    expect muting.post(Office, actor, 4) == :refused(4)
     (_, report) = Office.finish()
     expect report.processed_count == limit and report.waiting == 3 - limit
     expect not report.was_interrupted
@@ -96,7 +96,7 @@ test "a sleeping worker's deadline ends and closes an open crew" {
       () => tasks.limit_waits(2s, () => muting.work(Office, handle)),
     )
 
-    expect took == 2s and Office.post(actor, 1) == :refused(1)
+    expect took == 2s and muting.post(Office, actor, 1) == :refused(1)
     expect Office.finish().1 == Report<Int> {}
   }
 }
@@ -105,9 +105,9 @@ test "a post is accepted after its task's deadline, but not after `finish`" {
   var runtime = Firm.new()
   actor = runtime.spawn([])
   with Office = Crew.new(runtime, is_open: true) {
-    expect tasks.limit_waits(0s, () => Office.post(actor, 1)) is :accepted
+    expect tasks.limit_waits(0s, () => muting.post(Office, actor, 1)) is :accepted
     expect Office.finish().1.waiting == 1
-    expect Office.post(actor, 2) == :refused(2)
+    expect muting.post(Office, actor, 2) == :refused(2)
   }
 }
 
@@ -189,13 +189,13 @@ test "an offer that waits holds up no other actor's, and is refused at its own d
         _ = tasks.sleep(1s)
         took = timed(() => {
           expect muting.offer(Office, clerk, 21) is :accepted
-          expect Office.post(clerk, 22) is :accepted
+          expect muting.post(Office, clerk, 22) is :accepted
         })
 
         expect took == 0s
         _ = tasks.sleep(2s)
         for _ in 0..2 { Office.close() }
-        expect Office.post(clerk, 23) == :refused(23)
+        expect muting.post(Office, clerk, 23) == :refused(23)
         expect muting.offer(Office, clerk, 24) == :refused(24)
       },
     )
