@@ -39,7 +39,9 @@ pub fn Crew.new(
   is_open: Bool = false,
 ) -> Crew<State, Message> {
   claim if (old runtime).is_at_rest() { result.is_sound() }
-  claim identical(result.runtime, old runtime) and not result.run.is_interrupted
+  claim identical(result.runtime, old runtime)
+    and not result.run.is_interrupted
+    and result.is_open == is_open
 
   Crew { runtime, run: Run<Message>.new(options), is_open }
 }
@@ -52,7 +54,9 @@ pub fn Crew.finish(edit self) -> (Runtime<State, Message>, Report<Message>) uses
   require @open_turns == 0, not @is_finished
   claim identical(result.0, old @runtime) and identical(result.1.processed, old @run.processed)
   claim if (old self).is_sound() { result.0.is_at_rest() }
-  claim result.1.was_interrupted == (old @run.is_interrupted and result.1.waiting > 0)
+  claim result.1.was_interrupted
+    == (old @run.is_interrupted and (result.1.waiting > 0 or result.1.waiting_jobs > 0))
+  claim not @is_open
 
   @close()
   @is_finished = true
@@ -88,17 +92,19 @@ internal fn Crew.trade(
       if slot.state is none and not (had_turn and at == Int(old turn.actor)) {
         @runtime.has_turn(at)
           and identical(@runtime.slots[at].lent, slot.lent)
+          and identical(@runtime.slots[at].lent_jobs, slot.lent_jobs)
           and not (result is :play(_) and at == Int(turn.actor))
       }
     }
   }
 
-  // A run that has no limit, and isn't canceled, only ends when all the mail is handled.
+  // A run that has no limit, and isn't canceled, only ends when it's closed and all its work is
+  // done.
   claim if was_sound
       and @is_over
       and not (old @is_over or is_canceled)
       and old @run.allowance is none {
-    @open_turns == 0 and every slot in @runtime.slots { slot.mailbox.size == 0 }
+    not old @is_open and @open_turns == 0 and every slot in @runtime.slots { slot.is_empty() }
   }
 
   // One worker's cancel ends the run for them all, and no turn starts after that.
@@ -107,8 +113,12 @@ internal fn Crew.trade(
   // A cancel is recorded just when it's what ends the run.
   claim @run.is_interrupted == (old @run.is_interrupted or (is_canceled and not old @is_over))
 
-  // A worker only rests while another has a turn, and nobody is left resting at the end.
-  claim if result is :rest { @open_turns > 0 }
+  // The end of the run closes the crew, and a worker never does otherwise.
+  claim @is_open == (old @is_open and not @is_over)
+
+  // A worker only rests while another has a turn or more may come, and none is left resting at the
+  // end.
+  claim if result is :rest { @open_turns > 0 or (@is_open and @run.allowance != 0) }
   claim (result is :leave) == @is_over and (not @is_over or @resting.is_empty())
 
   if turn.state is not none {

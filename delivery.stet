@@ -1,16 +1,29 @@
-// What the runtime keeps true of its mail. None of this is compiled.
+// What the runtime keeps true of its mail and jobs. None of this is compiled.
 
 part of muting
 
 // All the mail that has ever arrived for the actor, in order. It's handled from the front.
 spec fn Slot.arrived(self) -> List<Mail<Message>> { @handled + @lent + @mailbox.items() }
 
-// The scheduler's counts and turns are those of the real mailboxes.
+// The same for its jobs.
+spec fn Slot.offered(self) -> List<Mail<Message>> { @handled_jobs + @lent_jobs + @intake.items() }
+
+// What the inbox of its open turn began with.
+spec fn Slot.all_lent(self) -> List<Mail<Message>> { @lent + @lent_jobs }
+
+spec fn Slot.is_empty(self) -> Bool { @mailbox.size == 0 and @intake.size == 0 }
+
+spec fn Slot.has_same_jobs(self, before: Slot<State, Message>) -> Bool {
+  identical(@offered(), before.offered()) and identical(@handled_jobs, before.handled_jobs)
+}
+
+// The scheduler's counts and turns are those of the real mailboxes and intakes.
 spec fn Runtime.is_sound(self) -> Bool {
   @scheduler.is_sound() and @scheduler.actor_count() == @slots.size and every at, slot in @slots {
     @scheduler.backlog_at(at) == slot.lent.size + slot.mailbox.size
+      and @scheduler.jobs_at(at) == slot.lent_jobs.size + slot.intake.size
       and @scheduler.has_turn(at) == (slot.state is none)
-      and (slot.state is none or slot.lent.size == 0)
+      and (slot.state is none or (slot.lent.size == 0 and slot.lent_jobs.size == 0))
   }
 }
 
@@ -23,6 +36,8 @@ spec fn Runtime.keeps_mail(self, before: Runtime<State, Message>) -> Bool {
   @slots.size >= before.slots.size and every at, slot in before.slots {
     begins_with(@slots[at].arrived(), slot.arrived())
       and begins_with(@slots[at].handled, slot.handled)
+      and begins_with(@slots[at].offered(), slot.offered())
+      and begins_with(@slots[at].handled_jobs, slot.handled_jobs)
   }
 }
 
@@ -36,28 +51,71 @@ spec fn Runtime.has_turn(self, at: Int) -> Bool {
 
 spec fn Runtime.has_same_mail(self, before: Runtime<State, Message>) -> Bool {
   @slots.size == before.slots.size and every at, slot in before.slots {
-    identical(@slots[at].arrived(), slot.arrived()) and identical(@slots[at].handled, slot.handled)
+    identical(@slots[at].arrived(), slot.arrived())
+      and identical(@slots[at].handled, slot.handled)
+      and @slots[at].has_same_jobs(slot)
+  }
+}
+
+// The message is at the back of one mailbox, with no sender, and nothing else has changed.
+spec fn Runtime.has_gained_mail(
+  self,
+  before: Runtime<State, Message>,
+  to: ActorId,
+  message: Message,
+) -> Bool {
+  Int(to) < @slots.size and @slots.size == before.slots.size and every at, slot in before.slots {
+    posted: List<Mail<Message>> = if at == Int(to) { [Mail { sender: none, message }] } else { [] }
+    identical(@slots[at].mailbox.items(), slot.mailbox.items() + posted)
+      and identical(@slots[at], Slot { ..slot, mailbox: @slots[at].mailbox })
+  }
+}
+
+// The same for a job, and an intake.
+spec fn Runtime.has_gained_job(
+  self,
+  before: Runtime<State, Message>,
+  to: ActorId,
+  job: Message,
+) -> Bool {
+  Int(to) < @slots.size and @slots.size == before.slots.size and every at, slot in before.slots {
+    offered: List<Mail<Message>> = if at == Int(to) {
+      [Mail { sender: none, message: job }]
+    } else {
+      []
+    }
+
+    identical(@slots[at].intake.items(), slot.intake.items() + offered)
+      and identical(@slots[at], Slot { ..slot, intake: @slots[at].intake })
   }
 }
 
 spec fn Runtime.keeps_turns_but(self, before: Runtime<State, Message>, changed: Int) -> Bool {
   @slots.size == before.slots.size and every at, slot in before.slots {
     at == changed
-      or (identical(@slots[at].state, slot.state) and identical(@slots[at].lent, slot.lent))
+      or (identical(@slots[at].state, slot.state)
+        and identical(@slots[at].lent, slot.lent)
+        and identical(@slots[at].lent_jobs, slot.lent_jobs))
   }
 }
 
 // The turn has no actor and no mail, so it can be given the next actor.
 spec fn Turn.is_spare(self) -> Bool {
-  @state is none and @inbox.size == 0 and @context.recipients.size == 0 and @processed.size == 0
+  @state is none
+    and @inbox.size == 0
+    and @context.recipients.size == 0
+    and @context.offers.size == 0
+    and @processed.size == 0
 }
 
-// The turn has the mail that it was lent, less what it has handled from the front.
+// The turn has the mail and then the jobs that it was lent, less what it has handled from the
+// front.
 spec fn Runtime.is_lent_to(self, turn: Turn<State, Message>) -> Bool {
   if not @has_turn(Int(turn.actor)) { return false }
 
-  lent = @slots[Int(turn.actor)].lent
+  lent = @slots[Int(turn.actor)].all_lent()
   turn.state is not none
+    and turn.job_count == @slots[Int(turn.actor)].lent_jobs.size
     and turn.handled <= lent.size
     and identical(turn.inbox.items(), lent[turn.handled..])
     and turn.lists(turn.processed, lent[..turn.handled])
@@ -67,6 +125,7 @@ spec fn Runtime.is_lent_to(self, turn: Turn<State, Message>) -> Bool {
 spec fn Turn.has_played(self, before: Turn<State, Message>) -> Bool {
   count = @handled - before.handled
   @actor == before.actor
+    and @job_count == before.job_count
     and @state is not none
     and 0 <= count <= before.inbox.size
     and identical(@inbox.items(), before.inbox.items()[count..])
@@ -77,10 +136,12 @@ spec fn Turn.has_played(self, before: Turn<State, Message>) -> Bool {
 }
 
 spec fn Context.has_same_sends(self, other: Context<Message>) -> Bool {
-  @recipients == other.recipients and identical(@outbox.items(), other.outbox.items())
+  @recipients == other.recipients
+    and identical(@outbox.items(), other.outbox.items())
+    and identical(@offers.items(), other.offers.items())
 }
 
-// The turn has the sends that the last call of `play` left.
+// The turn has the sends and offers that the last call of `play` left.
 spec fn Turn.has_played_sends(self) -> Bool {
   last Turn<State, Message>.play(played, _) returned _ and @context.has_same_sends(played.context)
 }
@@ -117,6 +178,38 @@ spec fn mail_to<Message: Copy + Owned>(
   earlier + [Mail { sender: last.sender, message: last.message }]
 }
 
+// Says whether `all` is the mail and the jobs mixed together, with each in its own order.
+spec fn is_mix<T: Exact>(all: [T], mail: [T], jobs: [T]) -> Bool {
+  decreases all.size
+
+  last = all.last() else return mail.size == 0 and jobs.size == 0
+  earlier = all[..all.size - 1]
+  (mail.size > 0
+      and identical(mail[mail.size - 1], last)
+      and is_mix(earlier, mail[..mail.size - 1], jobs))
+    or (jobs.size > 0
+      and identical(jobs[jobs.size - 1], last)
+      and is_mix(earlier, mail, jobs[..jobs.size - 1]))
+}
+
+proof fn mix_gains_a_turn<T: Exact>(
+  all: [T],
+  mail: [T],
+  jobs: [T],
+  more_mail: [T],
+  more_jobs: [T],
+) {
+  require is_mix(all, mail, jobs)
+  decreases more_mail.size + more_jobs.size
+  claim is_mix(all + more_mail + more_jobs, mail + more_mail, jobs + more_jobs)
+
+  if more_jobs.size > 0 {
+    mix_gains_a_turn(all, mail, jobs, more_mail, more_jobs[..more_jobs.size - 1])
+  } else if more_mail.size > 0 {
+    mix_gains_a_turn(all, mail, jobs, more_mail[..more_mail.size - 1], more_jobs)
+  }
+}
+
 // Since `before`, each actor has handled just what the envelopes list for it.
 spec fn Runtime.has_handled(
   self,
@@ -124,7 +217,14 @@ spec fn Runtime.has_handled(
   envelopes: [Envelope<Message>],
 ) -> Bool {
   @slots.size == before.slots.size and every at, slot in before.slots {
-    identical(@slots[at].handled, slot.handled + mail_to(at, envelopes))
+    now = @slots[at]
+    begins_with(now.handled, slot.handled)
+      and begins_with(now.handled_jobs, slot.handled_jobs)
+      and is_mix(
+        mail_to(at, envelopes),
+        now.handled[slot.handled.size..],
+        now.handled_jobs[slot.handled_jobs.size..],
+      )
   }
 }
 
@@ -161,7 +261,12 @@ spec fn Turn.mail_for(self, at: Int, count: Int) -> List<Mail<Message>> {
   earlier + [Mail { sender: @actor, message: @context.outbox.items()[count - 1] }]
 }
 
+spec fn Turn.own_jobs(self) -> List<Mail<Message>> {
+  @context.offers.items().map(job => Mail { sender: @actor, message: job })
+}
+
 // What the turn reached is now handled, and what it sent is behind each recipient's other mail.
+// What it offered is behind its own actor's other jobs.
 spec fn Runtime.has_taken_back(
   self,
   before: Runtime<State, Message>,
@@ -169,8 +274,17 @@ spec fn Runtime.has_taken_back(
 ) -> Bool {
   @slots.size == before.slots.size and every at, slot in before.slots {
     count = if at == Int(turn.actor) { turn.handled } else { 0 }
-    count <= slot.lent.size
-      and identical(@slots[at].handled, slot.handled + slot.lent[..count])
+    mail_count = min(count, slot.lent.size)
+    count - mail_count <= slot.lent_jobs.size
+      and identical(@slots[at].handled, slot.handled + slot.lent[..mail_count])
+      and identical(
+        @slots[at].handled_jobs,
+        slot.handled_jobs + slot.lent_jobs[..count - mail_count],
+      )
+      and identical(
+        @slots[at].offered(),
+        slot.offered() + if at == Int(turn.actor) { turn.own_jobs() } else { [] },
+      )
       and identical(
         @slots[at].arrived(),
         slot.arrived() + turn.mail_for(at, turn.context.recipients.size),
@@ -180,4 +294,35 @@ spec fn Runtime.has_taken_back(
 
 spec fn Crew.is_sound(self) -> Bool {
   @runtime.is_sound() and @open_turns == @runtime.slots.count(slot => slot.state is none)
+}
+
+// The turn has handled `done` of its jobs, and the rest are in the intake again, with its own
+// behind.
+spec fn Runtime.has_settled_jobs(
+  self,
+  before: Runtime<State, Message>,
+  turn: Turn<State, Message>,
+  done: Int,
+) -> Bool {
+  @slots.size == before.slots.size and every at, slot in before.slots {
+    now = @slots[at]
+    if at != Int(turn.actor) {
+      identical(now, slot)
+    } else {
+      done == max(turn.handled - slot.lent.size, 0)
+        and done <= slot.lent_jobs.size
+        and identical(now, Slot {
+          ..slot,
+          intake: now.intake,
+          handled_jobs: now.handled_jobs,
+          lent_jobs: now.lent_jobs,
+        })
+        and now.lent_jobs.size == 0
+        and identical(now.handled_jobs, slot.handled_jobs + slot.lent_jobs[..done])
+        and identical(
+          now.intake.items(),
+          slot.lent_jobs[done..] + slot.intake.items() + turn.own_jobs(),
+        )
+    }
+  }
 }

@@ -55,7 +55,7 @@ pub unique type Runtime<State: Copy + Owned, Message: Copy + Owned> {
   claim every pub method except [state] {
     if (old self).is_at_rest() { @is_at_rest() }
   }
-  // Mail only ever joins the back of an actor's line, and is handled from the front.
+  // Mail and jobs only ever join the back of an actor's queues, and are handled from the front.
   claim every pub method except [state] {
     if (old self).is_at_rest() { @keeps_mail(old self) }
   }
@@ -81,6 +81,7 @@ pub fn Context.send(edit self, to: ActorId, take message: Message) {
   require Int(to) < @actor_count
   claim @recipients == old @recipients + [to]
   claim identical(@outbox.items(), (old @outbox).items() + [old message])
+  claim identical(@offers, old @offers)
 
   @recipients.push(to)
   @outbox.push_back(message)
@@ -88,7 +89,12 @@ pub fn Context.send(edit self, to: ActorId, take message: Message) {
 
 // Offers this actor a job, which arrives when its turn ends. This never waits or refuses, and isn't
 // counted among the turn's sends.
-pub fn Context.offer(edit self, take job: Message) { @offers.push_back(job) }
+pub fn Context.offer(edit self, take job: Message) {
+  claim identical(@offers.items(), (old @offers).items() + [old job])
+  claim @recipients == old @recipients and identical(@outbox, old @outbox)
+
+  @offers.push_back(job)
+}
 
 pub fn Runtime.new(turn_size: TurnSize = 16) -> Runtime<State, Message> {
   claim result.is_at_rest() and result.slots.is_empty()
@@ -101,6 +107,7 @@ pub fn Runtime.spawn(edit self, take state: State, limits: Limits = Limits {}) -
     Int(result) == old @slots.size
       and @slots.size == Int(result) + 1
       and @slots[Int(result)].arrived().size == 0
+      and @slots[Int(result)].offered().size == 0
   }
 
   claim every at, slot in old @slots { identical(@slots[at], slot) }
@@ -125,16 +132,7 @@ pub fn Runtime.depend(edit self, actor: ActorId, on: ActorId) {
 
 // Sends a message from outside the runtime.
 pub fn Runtime.send(edit self, to: ActorId, take message: Message) {
-  claim @slots.size == old @slots.size and every at, slot in old @slots {
-    posted: List<Mail<Message>> = if at == Int(to) {
-      [Mail { sender: none, message: old message }]
-    } else {
-      []
-    }
-
-    identical(@slots[at].mailbox.items(), slot.mailbox.items() + posted)
-      and identical(@slots[at].handled, slot.handled)
-  }
+  claim @has_gained_mail(old self, to, old message)
 
   @slots[Int(to)].mailbox.push_back(Mail { sender: none, message })
   @scheduler.add_message(to)
@@ -143,6 +141,9 @@ pub fn Runtime.send(edit self, to: ActorId, take message: Message) {
 // Offers an actor a job. It's handled after the actor's mail, in a turn that begins with the actor
 // neither overloaded nor held by an overloaded one. This never waits or refuses.
 pub fn Runtime.offer(edit self, to: ActorId, take job: Message) {
+  claim @has_gained_job(old self, to, old job)
+  claim @scheduler.has_counted_jobs(old @scheduler, to, 1)
+
   @slots[Int(to)].intake.push_back(Mail { sender: none, message: job })
   @scheduler.add_jobs(to, 1)
 }
@@ -158,7 +159,11 @@ pub fn Runtime.backlog(self, actor: ActorId) -> Size {
 pub fn Runtime.peak_backlog(self, actor: ActorId) -> Size { @scheduler.peak_backlog(actor) }
 
 // Returns how many jobs are waiting for an actor.
-pub fn Runtime.waiting_jobs(self, actor: ActorId) -> Size { @scheduler.jobs(actor) }
+pub fn Runtime.waiting_jobs(self, actor: ActorId) -> Size {
+  claim if @is_at_rest() { result == @slots[Int(actor)].intake.size }
+
+  @scheduler.jobs(actor)
+}
 
 // Returns the most jobs that have ever been waiting for an actor.
 pub fn Runtime.peak_waiting_jobs(self, actor: ActorId) -> Size { @scheduler.peak_jobs(actor) }
@@ -182,15 +187,16 @@ pub fn Runtime.run(
 ) -> Report<Message> uses tasks {
   spec was_at_rest = (old self).is_at_rest()
 
-  // Only a limit, or an interruption that's reported, leaves mail unhandled.
+  // Only a limit, or an interruption that's reported, leaves mail or jobs unhandled.
   claim if was_at_rest and options.max_messages is none and not result.was_interrupted {
-    result.waiting == 0 and every slot in @slots { slot.mailbox.size == 0 }
+    result.waiting == 0 and result.waiting_jobs == 0 and every slot in @slots { slot.is_empty() }
   }
 
-  spec has_left_mail = result.waiting > 0
-  claim result.was_interrupted == (last must_stop returned true and has_left_mail) except [handle]
+  spec has_left_work = result.waiting > 0 or result.waiting_jobs > 0
+  claim result.was_interrupted == (last must_stop returned true and has_left_work) except [handle]
 
   claim if was_at_rest { result.waiting == @slots.sum(slot => slot.mailbox.size) }
+  claim if was_at_rest { result.waiting_jobs == @slots.sum(slot => slot.intake.size) }
 
   // The report has all that each actor handled, once and in order.
   claim if was_at_rest and options.keeps_messages { @has_handled(old self, result.processed) }
@@ -216,11 +222,16 @@ pub fn Runtime.run(
 
     turn.play(handle)
     proof if was_at_rest and options.keeps_messages {
-      report_gains_a_turn(
-        run.processed,
-        turn,
-        turn.processed,
-        @slots[Int(turn.actor)].lent[..turn.handled],
+      slot = @slots[Int(turn.actor)]
+      start = (old @slots)[Int(turn.actor)]
+      mail_count = min(turn.handled, slot.lent.size)
+      report_gains_a_turn(run.processed, turn, turn.processed, slot.all_lent()[..turn.handled])
+      mix_gains_a_turn(
+        mail_to(Int(turn.actor), run.processed),
+        slot.handled[start.handled.size..],
+        slot.handled_jobs[start.handled_jobs.size..],
+        slot.lent[..mail_count],
+        slot.lent_jobs[..turn.handled - mail_count],
       )
     }
 

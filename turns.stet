@@ -14,6 +14,9 @@ type Slot<State: Owned, Message: Owned> {
   // For proofs, the mail of the turns that have ended, and the mail that an open turn took.
   handled: ProofOnly<List<Mail<Message>>> = proof_only([]),
   lent: ProofOnly<List<Mail<Message>>> = proof_only([]),
+  // The same for its jobs.
+  handled_jobs: ProofOnly<List<Mail<Message>>> = proof_only([]),
+  lent_jobs: ProofOnly<List<Mail<Message>>> = proof_only([]),
 }
 
 // What one call of `run` may still do, and what it has done.
@@ -61,7 +64,17 @@ fn Runtime.start_turn(edit self, edit run: Run<Message>, edit turn: Turn<State, 
   }
 
   claim if was_sound and not result and run.allowance != 0 {
-    (any slot in @slots { slot.state is none }) or every slot in @slots { slot.mailbox.size == 0 }
+    (any slot in @slots { slot.state is none }) or every slot in @slots { slot.is_empty() }
+  }
+
+  // A turn that begins with its actor overloaded or held is lent no job.
+  claim if was_sound and result and @scheduler.is_under_pressure(turn.actor) {
+    @slots[Int(turn.actor)].lent_jobs.size == 0
+  }
+
+  // Mail comes first, so a turn is lent all of it, and only has jobs behind that.
+  claim if was_sound and result {
+    identical(@slots[Int(turn.actor)].lent, (old @slots)[Int(turn.actor)].mailbox.items())
   }
 
   claim identical(run.processed, old run.processed) and run.keeps_messages == old run.keeps_messages
@@ -94,7 +107,19 @@ fn Runtime.start_turn(edit self, edit run: Run<Message>, edit turn: Turn<State, 
 }
 
 fn Slot.lend_jobs(edit self, edit inbox: Deque<Mail<Message>>, count: Size) {
-  for _ in 0..count {
+  require count <= @intake.size
+
+  spec jobs = (old @intake).items()
+
+  claim identical(self, Slot { ..old self, intake: @intake, lent_jobs: @lent_jobs })
+  claim identical(@lent_jobs, jobs[..count]) and identical(@intake.items(), jobs[count..])
+  claim identical(inbox.items(), (old inbox).items() + jobs[..count])
+
+  @lent_jobs = proof_only(@intake.items()[..count])
+  for done in 0..count {
+    invariant identical(@intake.items(), jobs[done..])
+    invariant identical(inbox.items(), (old inbox).items() + jobs[..done])
+
     inbox.push_back(@intake.pop_front() else panic("the intake has that many"))
   }
 }
@@ -118,7 +143,7 @@ fn Turn.play(edit self, handle: fn(edit State, take Message, edit Context<Messag
     last must_stop returned false and must_stop.calls.size == call_handler.calls.size + 1
   } except [handle]
 
-  // Only the handler changes what the turn has sent, so none of that is lost.
+  // Only the handler changes what the turn has sent and offered, so none of that is lost.
   claim before call_handler<State, Message>(_, _, _, context) {
     is_as_handler_left_it<State, Message>(context, old @context)
   } except [handle]
@@ -185,11 +210,9 @@ fn Runtime.end_turn(edit self, edit run: Run<Message>, edit turn: Turn<State, Me
   slot.lent = proof_only([])
 
   // What arrived during the turn goes behind what the turn didn't reach.
+  spec unhandled = turn.inbox.items() + slot.mailbox.items()
   while slot.mailbox.pop_front() is some(mail) {
-    invariant identical(
-      turn.inbox.items() + slot.mailbox.items(),
-      (old turn).inbox.items() + (old @slots)[Int(actor)].mailbox.items(),
-    )
+    invariant identical(turn.inbox.items() + slot.mailbox.items(), unhandled)
 
     turn.inbox.push_back(mail)
   }
@@ -222,6 +245,25 @@ fn Runtime.end_turn(edit self, edit run: Run<Message>, edit turn: Turn<State, Me
 // Puts the jobs that a turn didn't reach back at the front of the intake, and those that it offered
 // at the back. Returns how many it handled.
 fn Runtime.settle_jobs(edit self, edit turn: Turn<State, Message>) -> Size {
+  spec was_sound = (old self).is_sound() and (old self).is_lent_to(old turn)
+
+  claim identical(turn, Turn { ..old turn, inbox: turn.inbox, context: turn.context })
+  claim turn.context.recipients == old turn.context.recipients
+    and identical(turn.context.outbox, old turn.context.outbox)
+    and turn.context.offers.size == 0
+  claim @scheduler.has_counted_jobs(
+    old @scheduler,
+    turn.actor,
+    old turn.context.offers.size - result,
+  )
+  claim if was_sound {
+    @is_sound() and @has_settled_jobs(old self, old turn, result)
+  }
+
+  claim if was_sound {
+    identical(turn.inbox.items(), @slots[Int(turn.actor)].lent[turn.handled - result..])
+  }
+
   actor = turn.actor
   unreached = min(turn.job_count, turn.inbox.size)
   done = turn.job_count - unreached
@@ -229,11 +271,23 @@ fn Runtime.settle_jobs(edit self, edit turn: Turn<State, Message>) -> Size {
   @scheduler.add_jobs(actor, turn.context.offers.size)
 
   edit slot = @slots[Int(actor)]
-  for _ in 0..unreached {
+  slot.handled_jobs =
+    proof_only(slot.handled_jobs + slot.lent_jobs[..min(done, slot.lent_jobs.size)])
+  slot.lent_jobs = proof_only([])
+
+  spec inbox = turn.inbox.items()
+  spec intake = slot.intake.items()
+  for moved in 0..unreached {
+    invariant identical(turn.inbox.items(), inbox[..inbox.size - moved])
+    invariant identical(slot.intake.items(), inbox[inbox.size - moved..] + intake)
+
     slot.intake.push_front(turn.inbox.pop_back() else panic("the inbox has that many"))
   }
 
+  spec earlier = slot.intake.items()
   while turn.context.offers.pop_front() is some(job) {
+    invariant identical(slot.intake.items() + turn.own_jobs(), earlier + (old turn).own_jobs())
+
     slot.intake.push_back(Mail { sender: actor, message: job })
   }
 
@@ -247,6 +301,7 @@ fn Runtime.report(self, take run: Run<Message>) -> Report<Message> {
   }
 
   claim if @is_at_rest() { result.waiting == @slots.sum(slot => slot.mailbox.size) }
+  claim if @is_at_rest() { result.waiting_jobs == @slots.sum(slot => slot.intake.size) }
 
   Report {
     processed_count: run.processed_count,

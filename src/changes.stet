@@ -19,6 +19,27 @@ pub spec fn Scheduler.has_counted(
     }
 }
 
+// One actor has `change` more jobs, and no backlog, overload, hold or exemption is any different.
+pub spec fn Scheduler.has_counted_jobs(self, before: Scheduler, id: ActorId, change: Int) -> Bool {
+  Int(id) < @actors.size
+    and @actors.size == before.actors.size
+    and every at, earlier in before.actors {
+      actor = @actors[at]
+      actor.jobs == earlier.jobs + (if at == Int(id) { change } else { 0 })
+        and identical(actor, Actor {
+          ..earlier,
+          jobs: actor.jobs,
+          peak_jobs: actor.peak_jobs,
+          status: actor.status,
+        })
+    }
+}
+
+spec fn Scheduler.has_same_jobs(self, before: Scheduler) -> Bool {
+  @actors.size >= before.actors.size
+    and every at, actor in before.actors { @actors[at].jobs == actor.jobs }
+}
+
 // A mailbox is overloaded if it's at its limit, or if it was overloaded and hasn't recovered. Only
 // the actor whose turn has `ended` can recover.
 spec fn Scheduler.follows_limits(self, before: Scheduler, ended: Int) -> Bool {
@@ -106,12 +127,15 @@ spec fn Scheduler.keeps_mail_and_holds(self, before: Scheduler) -> Bool {
 
 spec fn Scheduler.has_same_mail(self, before: Scheduler) -> Bool { @has_same_mail_but(before, -1) }
 
-// The backlogs and limits are the same, and so are the overloads, apart from that of `changed`.
+// The backlogs, jobs and limits are the same, and so are the overloads, apart from that of
+// `changed`.
 spec fn Scheduler.has_same_mail_but(self, before: Scheduler, changed: Int) -> Bool {
   @actors.size == before.actors.size
     and @waiting == before.waiting
+    and @waiting_jobs == before.waiting_jobs
     and every at, actor in before.actors {
       @actors[at].backlog == actor.backlog
+        and @actors[at].jobs == actor.jobs
         and @actors[at].limits == actor.limits
         and (at == changed or @actors[at].overload == actor.overload)
     }

@@ -87,13 +87,22 @@ pub proof fn unmuted_actors_are_runnable(scheduler: Scheduler, id: ActorId) {
   }
 }
 
+// Nor for jobs: an actor that has one and is under no pressure is in the queue, or is running.
+pub proof fn free_actors_are_runnable(scheduler: Scheduler, id: ActorId) {
+  require scheduler.is_sound(), Int(id) < scheduler.actors.size
+  claim if scheduler.jobs(id) > 0 and not scheduler.is_under_pressure(id) {
+    scheduler.actors[id].status is :running or lists(scheduler.ready.items(), Int(id))
+  }
+}
+
 // An actor has a place in the queue just while it could be given a turn.
 pub proof fn only_runnable_actors_have_places(scheduler: Scheduler, id: ActorId) {
   require scheduler.is_sound(), Int(id) < scheduler.actors.size
 
   spec status = scheduler.actors[id].status
+  spec can_handle_mail = scheduler.backlog(id) > 0 and not scheduler.is_muted(id)
+  spec can_take_job = scheduler.jobs(id) > 0 and not scheduler.is_under_pressure(id)
 
-  claim (status is :queued(_))
-    == (scheduler.backlog(id) > 0 and not scheduler.is_muted(id) and status is not :running)
+  claim (status is :queued(_)) == ((can_handle_mail or can_take_job) and status is not :running)
   claim if status is :queued(place) { place < scheduler.first_place + scheduler.ready.size }
 }

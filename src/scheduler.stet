@@ -79,6 +79,8 @@ pub type Scheduler {
   claim every pub method {
     if (old self).is_sound() { @keeps_order(old self) }
   }
+  // Nothing else adds or removes a job.
+  claim every pub method except [add_jobs, remove_jobs] { @has_same_jobs(old self) }
   // Nothing else changes what an actor depends on.
   claim every pub method except [depend] { @has_same_helpers(old self) }
 
@@ -102,7 +104,9 @@ pub fn Scheduler.new() -> Scheduler {
 
 pub fn Scheduler.add_actor(edit self, limits: Limits = Limits {}) -> ActorId {
   claim Int(result) == old @actors.size and @actors.size == old @actors.size + 1
-  claim @actors[result].limits == limits and @actors[result].backlog == 0
+  claim @actors[result].limits == limits
+    and @actors[result].backlog == 0
+    and @actors[result].jobs == 0
   claim every at, actor in old @actors { identical(@actors[at], actor) }
 
   id = ActorId(@actors.size)
@@ -124,7 +128,11 @@ pub fn Scheduler.has_room_for_job(self, id: ActorId) -> Bool {
 }
 
 // Returns whether a turn that begins now may take jobs.
-pub fn Scheduler.is_free(self, id: ActorId) -> Bool { @actors[id].is_free() }
+pub fn Scheduler.is_free(self, id: ActorId) -> Bool {
+  claim if @is_sound() { result == not @is_under_pressure(id) }
+
+  @actors[id].is_free()
+}
 
 pub fn Scheduler.is_overloaded(self, id: ActorId) -> Bool { @actors[id].is_overloaded() }
 
@@ -184,6 +192,8 @@ pub fn Scheduler.add_message(edit self, to: ActorId) {
 
 // Counts jobs that have been put in an intake.
 pub fn Scheduler.add_jobs(edit self, to: ActorId, count: Size) {
+  claim @has_counted_jobs(old self, to, count)
+
   edit actor = @actors[to]
   actor.jobs += count
   actor.peak_jobs = max(actor.peak_jobs, actor.jobs)
@@ -194,6 +204,7 @@ pub fn Scheduler.add_jobs(edit self, to: ActorId, count: Size) {
 // Counts the jobs that an actor's turn has handled. Call it before `end_turn`.
 pub fn Scheduler.remove_jobs(edit self, id: ActorId, count: Size) {
   require @actors[id].status is :running, count <= @actors[id].jobs
+  claim @has_counted_jobs(old self, id, -count)
 
   @actors[id].jobs -= count
   @waiting_jobs -= count
@@ -223,15 +234,15 @@ pub fn Scheduler.start_turn(edit self) -> ActorId? {
     (old self).actors[id].status is not :running and @actors[id].status is :running
   }
 
-  // A worker is only sent away if every actor with mail is muted, or is with another worker.
+  // A worker is only sent away if every actor with work has to wait, or is with another worker.
   claim if (old self).is_sound() and result is none {
     every actor in @actors { actor.status is :running or not actor.is_runnable() }
   }
 
-  // Mail is never left with nobody who can run.
+  // Mail and jobs are never left with nobody who can run.
   claim if (old self).is_sound() and result is none {
     (any actor in @actors { actor.status is :running })
-      or every actor in @actors { actor.backlog == 0 }
+      or every actor in @actors { actor.backlog == 0 and actor.jobs == 0 }
   }
 
   while @ready.pop_front() is some(id) {
@@ -273,7 +284,7 @@ pub fn Scheduler.end_turn(edit self, id: ActorId, handled: Size, recipients: [Ac
   for done, to in recipients {
     invariant @has_same_helpers(old self) and if (old self).is_sound() { @keeps_places(old self) }
     invariant if (old self).is_sound() { @has_applied_pressure(old self, id, recipients[..done]) }
-    invariant @has_same_holders_but(old self, Int(id))
+    invariant @has_same_holders_but(old self, Int(id)) and @has_same_jobs(old self)
     invariant Int(id) < @actors.size and @actors[id].status is :running
     invariant @has_counted(old self, Int(id), handled, recipients[..done])
     invariant if (old self).is_sound() {

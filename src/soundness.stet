@@ -18,6 +18,17 @@ pub spec fn Scheduler.actor_count(self) -> Int { @actors.size }
 
 pub spec fn Scheduler.backlog_at(self, at: Int) -> Int { @actors.get(at)?.backlog else 0 }
 
+pub spec fn Scheduler.jobs_at(self, at: Int) -> Int { @actors.get(at)?.jobs else 0 }
+
+pub spec fn Scheduler.intake_limit_at(self, at: Int) -> Int {
+  @actors.get(at)?.limits.intake_limit else 0
+}
+
+// The actor is overloaded, or held by one that is. This doesn't share the code's own test for that.
+pub spec fn Scheduler.is_under_pressure(self, id: ActorId) -> Bool {
+  @has_overload(id) or any holder in 0..@actors.size { @holds(holder, Int(id)) }
+}
+
 pub spec fn Scheduler.has_turn(self, at: Int) -> Bool {
   0 <= at < @actors.size and @actors[at].status is :running
 }
@@ -59,9 +70,11 @@ pub spec fn Scheduler.is_listed_in(
 }
 
 spec fn Scheduler.are_counts_sound(self) -> Bool {
-  @waiting == @actors.sum(actor => actor.backlog) and every actor in @actors {
-    actor.overload is not none or actor.backlog < actor.limits.overloaded_at
-  }
+  @waiting == @actors.sum(actor => actor.backlog)
+    and @waiting_jobs == @actors.sum(actor => actor.jobs)
+    and every actor in @actors {
+      actor.overload is not none or actor.backlog < actor.limits.overloaded_at
+    }
 }
 
 spec fn Scheduler.are_overloads_distinct(self) -> Bool {
