@@ -27,6 +27,14 @@ pub port type Crew<State: Copy + Owned, Message: Copy + Owned> {
   // Once `finish` has given back the runtime, an empty one stands in for it.
   is_finished: Bool = false,
 }
+  // A crew that's closed stays closed.
+  claim every method { old @is_open or not @is_open }
+  // Nothing but these changes the runtime or the run.
+  claim every method except [trade, finish, admit_mail, admit_job] {
+    identical(@runtime, old @runtime)
+      and identical(@run, old @run)
+      and @open_turns == old @open_turns
+  }
 
 // What a worker is to do next. With a turn may come the job of waking another worker.
 internal type Order = play(tasks.Notify?) | rest | leave

@@ -24,6 +24,18 @@ pub fn post<State: Copy + Owned, Message: Copy + Owned>(
 
 internal fn Crew.admit_mail(edit self, to: ActorId, take message: Message) -> Answer<Message>
     fails UnknownActor uses tasks {
+  claim if (old self).is_sound() { @is_sound() }
+  claim identical(@run, old @run) and @is_open == old @is_open
+  claim fails == (@is_open and Int(to) >= @runtime.slots.size)
+
+  // An open crew puts the message in its mailbox, and a closed one only hands it back.
+  claim if succeeds and @is_open {
+    result is :accepted and @runtime.has_gained_mail(old @runtime, to, old message)
+  }
+
+  claim if succeeds and not @is_open { result is :refused(back) and identical(back, old message) }
+  claim if fails or not @is_open { identical(@runtime, old @runtime) }
+
   if not @is_open { return :refused(message) }
   if Int(to) >= @runtime.slots.size { fail UnknownActor {} }
 
@@ -76,6 +88,23 @@ internal fn Crew.admit_job(
   edit in_hand: Message?,
   bell: tasks.Notify?,
 ) -> Bool fails UnknownActor uses tasks {
+  spec may_go_in =
+    (old self).has_room(to) and old @is_open and (bell is not none or not (old @lines).has(to))
+
+  claim if (old self).is_sound() { @is_sound() }
+  claim identical(@run, old @run) and @is_open == old @is_open
+  claim fails == (@is_open and Int(to) >= @runtime.slots.size)
+  claim if succeeds and (old self).is_sound() { result == (may_go_in or not @is_open) }
+
+  // The job ends up either in the intake or in the caller's hand, and never in both.
+  claim if (old self).is_sound() and old in_hand is some(job) {
+    if may_go_in {
+      in_hand is none and @runtime.has_gained_job(old @runtime, to, job)
+    } else {
+      identical(in_hand, old in_hand) and identical(@runtime, old @runtime)
+    }
+  }
+
   if not @is_open { return true }
   if Int(to) >= @runtime.slots.size { fail UnknownActor {} }
   if bell is none and @lines.has(to) { return false }
@@ -113,6 +142,8 @@ fn Line.wake_first(self) uses tasks {
 // Stops accepting mail and jobs. The workers finish what's there, and return. It's harmless to
 // close a crew that's closed.
 pub fn Crew.close(edit self) uses tasks {
+  claim not @is_open and @resting.is_empty()
+
   @is_open = false
   while @resting.pop() is some(bell) { bell.wake_all() }
   for _, line in @lines { line.wake_first() }

@@ -67,9 +67,17 @@ fn Runtime.start_turn(edit self, edit run: Run<Message>, edit turn: Turn<State, 
     (any slot in @slots { slot.state is none }) or every slot in @slots { slot.is_empty() }
   }
 
-  // A turn that begins with its actor overloaded or held is lent no job.
-  claim if was_sound and result and @scheduler.is_under_pressure(turn.actor) {
-    @slots[Int(turn.actor)].lent_jobs.size == 0
+  // A turn that begins with its actor overloaded or held is lent no job. Any other is lent as many
+  // as it has room for.
+  claim if was_sound and result {
+    slot = (old @slots)[Int(turn.actor)]
+    room = min(@turn_size, (old run.allowance) else @turn_size) - slot.mailbox.size
+    @slots[Int(turn.actor)].lent_jobs.size
+      == if (old @scheduler).is_under_pressure(turn.actor) {
+        0
+      } else {
+        min(slot.intake.size, max(room, 0))
+      }
   }
 
   // Mail comes first, so a turn is lent all of it, and only has jobs behind that.
