@@ -49,6 +49,8 @@ spec fn Runtime.has_turn(self, at: Int) -> Bool {
   0 <= at < @slots.size and @slots[at].state is none
 }
 
+spec fn Runtime.turn_count(self) -> Int { @slots.count(slot => slot.state is none) }
+
 spec fn Runtime.has_same_mail(self, before: Runtime<State, Message>) -> Bool {
   @slots.size == before.slots.size and every at, slot in before.slots {
     identical(@slots[at].arrived(), slot.arrived())
@@ -298,9 +300,7 @@ spec fn Crew.has_room(self, to: ActorId) -> Bool {
     and slot.lent_jobs.size + slot.intake.size < @runtime.scheduler.intake_limit_at(Int(to))
 }
 
-spec fn Crew.is_sound(self) -> Bool {
-  @runtime.is_sound() and @open_turns == @runtime.slots.count(slot => slot.state is none)
-}
+spec fn Crew.is_sound(self) -> Bool { @runtime.is_sound() and @open_turns == @runtime.turn_count() }
 
 // The turn has handled `done` of its jobs, and the rest are in the intake again, with its own
 // behind.

@@ -59,6 +59,10 @@ fn Runtime.start_turn(edit self, edit run: Run<Message>, edit turn: Turn<State, 
     @keeps_turns_but(old self, if result { Int(turn.actor) } else { -1 })
   }
 
+  claim if was_sound {
+    @turn_count() == (old self).turn_count() + if result { 1 } else { 0 }
+  }
+
   claim if was_sound and result {
     @is_lent_to(turn) and not (old self).has_turn(Int(turn.actor))
   }
@@ -125,8 +129,9 @@ fn Slot.lend_jobs(edit self, edit inbox: Deque<Mail<Message>>, count: Size) {
 
   @lent_jobs = proof_only(@intake.items()[..count])
   for done in 0..count {
+    // Each job is in just one of the two.
     invariant identical(@intake.items(), jobs[done..])
-    invariant identical(inbox.items(), (old inbox).items() + jobs[..done])
+      and identical(inbox.items(), (old inbox).items() + jobs[..done])
 
     inbox.push_back(@intake.pop_front() else panic("the intake has that many"))
   }
@@ -195,7 +200,10 @@ fn Runtime.end_turn(edit self, edit run: Run<Message>, edit turn: Turn<State, Me
     @keeps_turns_but(old self, Int(turn.actor)) and not @has_turn(Int(turn.actor))
   }
 
-  claim if was_sound { turn.is_spare() }
+  claim if was_sound {
+    turn.is_spare() and @turn_count() == (old self).turn_count() - 1
+  }
+
   claim if was_sound {
     @scheduler.has_applied_pressure(old @scheduler, turn.actor, old turn.context.recipients)
   }
