@@ -230,6 +230,36 @@ spec fn Runtime.has_handled(
   }
 }
 
+// A report that had all that was handled before a turn ended has it after, with that turn's list.
+proof fn report_keeps_up<State: Copy + Owned, Message: Copy + Owned>(
+  start: Runtime<State, Message>,
+  before: Runtime<State, Message>,
+  after: Runtime<State, Message>,
+  earlier: [Envelope<Message>],
+  turn: Turn<State, Message>,
+) {
+  require before.has_handled(start, earlier), before.is_lent_to(turn), turn.keeps_messages
+  require after.has_taken_back(before, turn)
+  claim after.has_handled(start, earlier + turn.processed)
+
+  at = Int(turn.actor)
+  slot = before.slots[at]
+  (mail_from, jobs_from) = (start.slots[at].handled.size, start.slots[at].handled_jobs.size)
+  mail = slot.lent[..min(turn.handled, slot.lent.size)]
+  jobs = slot.lent_jobs[..turn.handled - mail.size]
+  prove identical(slot.all_lent()[..turn.handled], mail + jobs)
+  prove identical(after.slots[at].handled[mail_from..], slot.handled[mail_from..] + mail)
+  prove identical(after.slots[at].handled_jobs[jobs_from..], slot.handled_jobs[jobs_from..] + jobs)
+  report_gains_a_turn(earlier, turn, turn.processed, mail + jobs)
+  mix_gains_a_turn(
+    mail_to(at, earlier),
+    slot.handled[mail_from..],
+    slot.handled_jobs[jobs_from..],
+    mail,
+    jobs,
+  )
+}
+
 proof fn report_gains_a_turn<State: Copy + Owned, Message: Copy + Owned>(
   earlier: [Envelope<Message>],
   turn: Turn<State, Message>,

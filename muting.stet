@@ -221,21 +221,11 @@ pub fn Runtime.run(
     if run.is_interrupted or not @start_turn(edit run, edit turn) { break }
 
     turn.play(handle)
-    proof if was_at_rest and options.keeps_messages {
-      slot = @slots[Int(turn.actor)]
-      start = (old @slots)[Int(turn.actor)]
-      mail_count = min(turn.handled, slot.lent.size)
-      report_gains_a_turn(run.processed, turn, turn.processed, slot.all_lent()[..turn.handled])
-      mix_gains_a_turn(
-        mail_to(Int(turn.actor), run.processed),
-        slot.handled[start.handled.size..],
-        slot.handled_jobs[start.handled_jobs.size..],
-        slot.lent[..mail_count],
-        slot.lent_jobs[..turn.handled - mail_count],
-      )
-    }
-
+    spec (played, earlier, before) = (turn, run.processed, self)
     @end_turn(edit run, edit turn)
+    proof if was_at_rest and options.keeps_messages {
+      report_keeps_up(old self, before, self, earlier, played)
+    }
   }
 
   @report(run)
