@@ -1,7 +1,8 @@
 # muting
 An actor runtime for Stet that keeps queues small by pausing, or *muting*, the actors that send to
 swamped mailboxes. A send never waits and never drops a message. A muted actor just gets no turns,
-so its worker goes on to other actors.
+so its worker goes on to other actors. New work can be offered as [jobs](#jobs), which wait until the
+system can take them.
 
 Add it with `stet add PATH firm/muting`, where PATH is this folder. Then put `may use tasks` below its
 entry in package.stet, since a run looks for a cancel or a deadline.
@@ -51,6 +52,22 @@ helper. Build it with `stet build demo/main.stet -o tmp/demo`, and run `tmp/demo
 - Actors run in **turns** of up to `turn_size` messages (16), and a turn ends early once it has sent
   that many. Its messages arrive when it ends, and that's when the sender is muted.
 
+## Jobs
+Posting a campaign its work overloads it, and then it can't be muted. So *offer* the work, with
+`runtime.offer(campaign, message)`. A **job** is an ordinary message that waits in its actor's
+**intake** until the turn that handles it has ended. It's no part of a backlog, so it overloads nobody.
+- **A turn that begins with its actor overloaded, or held, takes no job,** even if the actor is exempt.
+  An actor is *held* from when it sends into an overload until that recovers, even if it isn't muted.
+- Any other turn handles the mail that was waiting when it began, and then, if it has room, the jobs
+  that were. Jobs are taken in the order that they arrived.
+- A job from the program has no sender. A handler can offer one to its own actor, with
+  `context.offer(message)`, and is then its sender. That job arrives when the turn ends, and isn't
+  counted among the turn's sends.
+- Otherwise a job is like any message. It counts as processed, and toward `turn_size` and
+  `max_messages`. Its sends can mute its actor, and a cancel or a deadline stops before it.
+
+To offer jobs while workers run, see [Feeding a crew](#feeding-a-crew).
+
 ## When queues stay small
 Muting can't slow an actor that is overloaded or exempt, what an actor sends to itself, or mail from
 outside. So **queues stay small only while the actors that make the work can be muted.**
@@ -58,7 +75,8 @@ outside. So **queues stay small only while the actors that make the work can be 
   `overloaded_at` by at most one turn's sends from each of them.
 - An overloaded stage of a pipeline drains into the next, which may get its whole backlog. That's
   limited too, if the sources at the top can be muted.
-- A source that is overloaded or exempt runs unchecked, and then there is no limit.
+- A source that is overloaded or exempt runs unchecked through its mail, and then there is no limit.
+  Its jobs still wait while it's overloaded or held.
 
 Replies can overload a source. Take the default limits, and three campaigns that each write 200
 letters for a message to themselves, through a drafter and a checker to a mailer. The longest queue is:
@@ -68,13 +86,23 @@ letters for a message to themselves, through a drafter and a checker to a mailer
 | With no receipts | 632 | 632 | 632 |
 | With a receipt for each letter | 2,144 | 12,736 | 54,968 |
 | With receipts, and `overloaded_at: 1000` for the campaigns | 624 | 624 | 624 |
+| With receipts, and jobs in place of the messages to themselves | 600 | 600 | 600 |
 
-So give a source an `overloaded_at` with room for its replies and for what you post to it, and don't
-name it in `depend`. It had room if its `peak_backlog` is below that limit. Don't make the limit huge,
-since one that is never reached slows nobody who sends to the source.
+So give a source its work as jobs. If it has to be mail, give the source an `overloaded_at` with room
+for its replies and for what you post to it, and don't name it in `depend`. It had room if its
+`peak_backlog` is below that limit. Don't make the limit huge, since one that is never reached slows
+nobody who sends to the source.
 
 Give `recovered_at` room too, for the retries or ticks that an actor keeps sending to itself. With more
 of those than that, an overloaded actor never recovers, and its senders stay muted.
+
+**These queues can still grow,** even with jobs:
+- A mailbox that you post to faster than it's handled, since a post never waits.
+- A mailbox that gets all that one job or message sends, however much that is. Keep each job small.
+- A mailbox that's filled by its own actor, or by an overloaded or exempt one as it handles its mail.
+- An intake that's offered jobs between runs, or by its own actor. Those offers ignore its limit.
+- The offers that are waiting for room, each in its own task, if you start such tasks without limit.
+- The report's `processed`, unless you set `keeps_messages: false`.
 
 ## Calls
 | Call | What it does |
@@ -82,17 +110,20 @@ of those than that, an overloaded actor never recovers, and its senders stay mut
 | `spawn(state, limits)` | Adds an actor, and returns its id. |
 | `depend(actor, on: helper)` | Exempts the helper from muting while the actor is overloaded. |
 | `send(to, message)` | Posts a message from outside. A handler uses `context.send`. |
-| `run(handle, options)` | Runs on this thread until no mail is left, or until `max_messages`, a cancel or a deadline. |
+| `offer(to, job)` | Offers a job between runs, and never waits. A handler uses `context.offer`. |
+| `run(handle, options)` | Runs on this thread until no mail or job is left, or until `max_messages`, a cancel or a deadline. |
 | `muting()` | Maps each overloaded actor to those that it's muting. |
 | `state(actor)` | Returns an actor's state, to read or edit. |
 | `backlog`, `peak_backlog`, `is_overloaded`, `is_muted`, `is_exempt` | Say how an actor is doing. |
+| `waiting_jobs`, `peak_waiting_jobs` | Say how many jobs an actor has waiting, and the most that it has had. |
 
-A run's report has the messages that it `processed`, the `muting` map as it ended, and how many
-messages are still `waiting`. The map is empty once all the mail is handled, so set `max_messages` to
-see it partway. For a long run set `keeps_messages: false`, and the report only counts the messages.
+A run's report has the messages that it `processed`, the `muting` map as it ended, how much mail is
+still `waiting`, and apart from that its `waiting_jobs`. The map is empty once all the mail is handled,
+so set `max_messages` to see it partway. For a long run set `keeps_messages: false`, and the report
+only counts the messages.
 
-Actors are spawned, and outside mail is posted, between runs. A handler can't fail, so it reports a
-problem in a message or in its state. An id from another runtime panics or names the wrong actor.
+Actors are spawned between runs. A handler can't fail, so it reports a problem in a message or in its
+state. An id from another runtime panics or names the wrong actor.
 States and messages have to be types that can be copied, so neither can hold a file or a connection.
 
 ## Several threads
@@ -112,11 +143,53 @@ Then replace the last two lines of `main`:
 Workers share one lock, which they take between turns and never hold during a handler. A worker
 sleeps only when there's no turn for it. Another task can call `Office.muting()` meanwhile.
 
+## Feeding a crew
+A crew that's started **open** takes mail and jobs from other tasks and threads, and its workers sleep
+when they have nothing to do. This feeds a campaign from a list of any length, and reads the list only
+as fast as the firm can take it:
+```stet
+data Refused { candidate: Text }
+
+fn feed(campaign: ActorId) {
+  io.each_stdin_line(line => {
+    // This waits while the campaign has 128 jobs.
+    answer = muting.offer(Office, campaign, line.utf8_lossy())
+    if answer is :refused(candidate) { fail Refused { candidate } }
+  })
+
+  Office.close()
+}
+```
+```stet
+  // A report that kept the messages would grow with the list.
+  with Office = Crew.new(runtime, RunOptions { keeps_messages: false }, is_open: true) {
+    // If `feed` fails, that cancels the workers, which closes the crew.
+    _ = tasks.all(() => cores.each(4, _ => muting.work(Office, handle)), () => feed(campaign))
+    (runtime, _) = Office.finish()
+  }
+```
+The whole program is demo/stream.stet. Build it with `stet build demo/stream.stet -o tmp/stream`, and
+run `seq 20000000 | tmp/stream`. It takes no more memory for that list than for one of 100,000.
+
+| Call | What it does |
+|-|-|
+| `muting.offer(Office, to, job)` | Waits while the actor has `intake_limit` jobs or more, and then puts the job in. It's refused if the crew is closed, or its task is canceled or past its deadline, before that. |
+| `muting.post(Office, to, message)` | Posts mail. It never waits, and only a closed crew refuses it. |
+| `Office.close()` | Refuses all further offers and posts, and the offers that are waiting. The workers finish what's there, and return. Closing twice is harmless. |
+
+An offer or a post returns `:accepted`, or `:refused` with what it was given. `intake_limit` is one of
+an actor's `Limits`. It's at least 1, and 128 by default.
+- A crew that wasn't started open is closed. `max_messages`, or a worker's cancel or deadline, ends
+  and closes an open one. What was accepted and not handled is in the runtime that `finish` returns.
+- An offer that waits holds up no worker, and no offer to another actor. Those for one actor take turns.
+- An actor's own jobs count toward its limit, so one that always keeps that many lets no offer in.
+- Don't call `muting.offer` from a handler, whose worker may be the one that has to make the room.
+
 ## Deadlines and panics
 Once its task is canceled or past its deadline, `run` or a worker gives the handler no further
-message. The turn ends there, like any other, and a later run carries on with the mail that's left.
-If any is left, the report has `was_interrupted`, which `max_messages` alone never sets. If only one
-worker is canceled, the others finish the turns that they have.
+message. The turn ends there, like any other, and a later run carries on with the mail and jobs
+that are left. If any are, the report has `was_interrupted`, which `max_messages` alone never sets. If
+only one worker is canceled, the others finish the turns that they have.
 
 **The message in the handler's hands counts as processed, even if its wait is cut short,** and is
 never handed out again. Give a mailer 100 letters that take a second each, and 1.5 s:
@@ -132,7 +205,7 @@ So shield a wait that mustn't be lost.
 turns, but `run` never does. So if its handler never waits either, have that call `tasks.yield_now()`.
 Since `run` uses `tasks`, it can't be called inside `cores.compute`.
 
-**A handler that panics loses its actor and that actor's mail.** Don't put each `work` in a
+**A handler that panics loses its actor, with its mail and jobs.** Don't put each `work` in a
 `tasks.isolated` of its own, since the other workers would wait forever for the lost turn. Isolate
 the risky code inside the handler.
 
@@ -147,7 +220,9 @@ only if handlers have real work to do.
 | 10,000 overloaded actors that all send to each other | 440 | 770 |
 | 1,000 such actors, with about 2 µs of work for each message | 2,040 | 810 |
 
-A deadline adds about 10 ns for each message, since the run has to read the clock.
+A deadline adds about 10 ns for each message, since the run has to read the clock. A job that's
+offered to an open crew of four threads, and makes three more messages, takes about 500 ns in all
+(test/feeding.stet).
 
 Dependencies take memory in proportion to their number. An overload or a recovery may visit all the
 helpers that its actor reaches, directly or through others, which takes about 10 ns for each.
@@ -161,9 +236,18 @@ helpers that its actor reaches, directly or through others, which takes about 10
 - The handler is given an actor's mail from the front, once each, with the right sender.
 - The scheduler's counts, `backlog` and a report's `waiting` are the sizes of the real mailboxes.
 - If `run` keeps messages, its report has just what each actor handled, in order. If it has no
-  `max_messages`, it only returns when every mailbox is empty, or with `was_interrupted`.
+  `max_messages`, it only returns when every mailbox and intake is empty, or with `was_interrupted`.
 - Before each message, `run` or a worker looks for a cancel or a deadline, and only calls the handler
-  if there is none. `run` reports `was_interrupted` just when it stopped for one with mail waiting.
+  if there is none. `run` reports `was_interrupted` just when it stopped for one with mail or
+  jobs waiting.
+
+**Jobs,** in the same files:
+- What `offer` or `context.offer` is given joins the back of its actor's intake, once, in order, and
+  with the right sender. Jobs are handled from the front, and a turn gives back those it didn't reach.
+- A turn that begins with its actor overloaded or held is given no job. Any other is given as many as
+  it has room for, behind all the mail that was waiting.
+- A job's coming or going changes no backlog, overload or hold.
+- `waiting_jobs`, of an actor or in a report, is the size of the real intakes.
 
 **Muting,** in the scheduler, after any series of calls (src/):
 - A mailbox overloads just when it reaches `overloaded_at`, and recovers just when its actor's turn
@@ -177,15 +261,23 @@ helpers that its actor reaches, directly or through others, which takes about 10
 - An actor is muted just when it's held, and is neither overloaded nor exempt. So no muter is muted,
   there is no circle, and a recovery frees every actor that nobody else holds.
 - The `muting` map has just the actors that are muting others, and gives each just those, once each.
-- An actor waits for a turn just when it has mail, isn't muted and isn't running. The one that has
-  waited longest goes next. So a muted actor gets no turn, and none has two at once.
-- If there is no turn to give and no turn is open, no mail is waiting.
+- An actor waits for a turn just when it isn't running, and either has mail and isn't muted, or has a
+  job and is neither overloaded nor held. The one that has waited longest goes next. So a muted actor
+  gets no turn, and none has two at once.
+- If there is no turn to give and no turn is open, no mail or job is waiting.
 
 **Several workers** (crew.stet). Each time that a worker hands back its turn and asks for the next,
-the same holds for the mail, and the other workers' turns are left alone. A worker only rests while
-another has a turn. A run with no limit and no cancel only ends when every mailbox is empty. Once a
-worker has reported a cancel, no worker is given another turn. The report has `was_interrupted` just
-when that ended the run, and mail is waiting.
+the same holds for the mail and jobs, and the other workers' turns are left alone. A worker only rests
+while another has a turn, or the crew is open. A run with no limit and no cancel only ends when the crew
+is closed, and every mailbox and intake is empty. Once a worker has reported a cancel, no worker is
+given another turn. The report has `was_interrupted` just when that ended the run, and mail or a job
+is waiting.
+
+**An open crew** (open_crew.stet). The end of a run closes its crew, and a closed one stays closed. An
+open crew puts a post at the back of its mailbox, and a closed one hands it back. Each time that an
+offer tries to go in, it does so just if the crew is open, the intake is below its limit, and the offer
+isn't a new one with a line ahead of it. Otherwise its job stays with the caller. That's all under the
+lock. The functions `post` and `offer`, which take the lock and do the waiting, are only tested.
 
 ### Where the proofs stop
 - They're about calls that return. That a run ends, or never panics, isn't proved.
@@ -193,7 +285,7 @@ when that ended the run, and mail is waiting.
   loop in `work`, that's proved of the outbox, and the rest is only tested. The loop in `run` is proved.
 - They don't cover `call_handler` and `call_trade`, two one-line functions that pass a call on, nor a
   handler that swaps its context for that of another runtime.
-- They were made for the types and handlers of the demo and the load script, and for `Int`.
+- They were made for the types and handlers of the demos and the scripts, and for `Int`.
 
 ## What's only tested
 - That mail gets from one handler to the next once and in order, from end to end. This is tried on
@@ -202,7 +294,10 @@ when that ended the run, and mail is waiting.
   the order of the `muting` map. The whole scheduler is also compared with a plain version.
 - That the look for a cancel or a deadline finds one, and that a worker then tells the crew.
 - That workers are woken, stop at a limit, and aren't held up by muted actors.
-- The length of a turn, `max_messages`, `processed_count`, `peak_backlog` and the defaults.
+- That an offer is woken by room or a close, takes its turn, holds up nobody else, and is refused at
+  its cancel or deadline. And that just what a caller is told was accepted is handled, once and in
+  order. This is tried with several callers at once, in simulation and on real threads.
+- The length of a turn, `max_messages`, `processed_count`, the two peaks and the defaults.
 - That `spawn` passes on its limits, that an actor keeps its state and is told its own id, and that
   `is_muted` and the like return the scheduler's answers.
 - That dependencies take memory in proportion to their number.
@@ -210,6 +305,7 @@ when that ended the run, and mail is waiting.
   that's only tested on one thread.
 
 ## What's checked at run time
-A send to an id that the runtime doesn't have panics in that call, and so does `Crew.finish` while a
-turn is open, or a second time. Other ids, arithmetic, and that `recovered_at` is below
-`overloaded_at` are checked too.
+A send or an offer to an id that the runtime doesn't have panics in that call, and so does
+`Crew.finish` while a turn is open, or a second time. An open crew is unharmed by such an id, and a
+closed one refuses without looking at it. Other ids, arithmetic, that `recovered_at` is below
+`overloaded_at`, and that `intake_limit` is at least 1 are checked too.
