@@ -247,9 +247,6 @@ proof fn report_keeps_up<State: Copy + Owned, Message: Copy + Owned>(
   (mail_from, jobs_from) = (start.slots[at].handled.size, start.slots[at].handled_jobs.size)
   mail = slot.lent[..min(turn.handled, slot.lent.size)]
   jobs = slot.lent_jobs[..turn.handled - mail.size]
-  prove identical(slot.all_lent()[..turn.handled], mail + jobs)
-  prove identical(after.slots[at].handled[mail_from..], slot.handled[mail_from..] + mail)
-  prove identical(after.slots[at].handled_jobs[jobs_from..], slot.handled_jobs[jobs_from..] + jobs)
   report_gains_a_turn(earlier, turn, turn.processed, mail + jobs)
   mix_gains_a_turn(
     mail_to(at, earlier),
