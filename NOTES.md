@@ -1,11 +1,16 @@
 # Notes
 
 ## Open questions about the spec
-None.
+**May an urgent message overtake its own sender's ordinary mail?** The ticket for urgent messages puts
+one ahead of the ordinary mail that's waiting, and makes no exception. But rule 2 keeps the order
+between two actors, and the ticket doesn't name that rule, so it stands. An urgent message takes its
+sender's waiting mail ahead with it: "your interview is moved" is prompt, and still follows "here is
+your interview". The price is that an actor with thousands of letters waiting moves them all ahead,
+and later urgent messages wait behind them. To allow overtaking, the owner has to change rule 2.
 
 ## Rules that must always hold
 1. No message is lost, and none is handled twice.
-2. Messages from one actor to another are handled in the order that they were sent.
+2. Messages from one actor to another are handled in the order that they were sent, urgent or not.
 3. An actor that sends to an overloaded one is muted, and the pressure spreads upstream.
 4. An overloaded actor is never muted, and nor is an actor that it depends on, even where queues
    then grow.
@@ -23,6 +28,9 @@ None.
 13. An offer that waits for room holds up no worker, and no offer to another actor.
 14. A program that uses no jobs and no open crew gets the same answers as it did before there were
     any, about as fast.
+15. An urgent message is no way round muting. It's counted, overloads its recipient and holds its
+    sender as any other does. It unmutes nobody, and gets its recipient a turn no sooner.
+16. A program that sends nothing urgent gets the same answers as it did before it could, about as fast.
 
 ## Other rules
 - Dependencies are declared, with `depend`, and never guessed from who sends to whom. One can't be
@@ -54,3 +62,7 @@ None.
   With a limit of 0, that's when its first worker comes.
 - A worker's cancel or deadline closes an open crew when that worker's turn has ended.
 - `finish` closes a crew that is still open.
+- The ordinary mail that an urgent message takes ahead with it is all that its sender has waiting for
+  that recipient. From then on it has the place of urgent mail, so nothing overtakes it.
+- An actor may send itself an urgent message. That takes along its mail to itself, and none of its jobs.
+- A report doesn't say which messages were urgent, and a handler isn't told.
