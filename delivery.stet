@@ -137,6 +137,18 @@ spec fn Turn.has_played(self, before: Turn<State, Message>) -> Bool {
     and @lists(@processed[before.processed.size..], before.inbox.items()[..count])
 }
 
+// The message is at the back of the outbox, and the other sends and the offers are as they were.
+spec fn Context.has_sent(
+  self,
+  before: Context<Message>,
+  to: ActorId,
+  sent: Outgoing<Message>,
+) -> Bool {
+  @recipients == before.recipients + [to]
+    and identical(@outbox.items(), before.outbox.items() + [sent])
+    and identical(@offers, before.offers)
+}
+
 spec fn Context.has_same_sends(self, other: Context<Message>) -> Bool {
   @recipients == other.recipients
     and identical(@outbox.items(), other.outbox.items())
@@ -287,7 +299,9 @@ spec fn Turn.mail_for(self, at: Int, count: Int) -> List<Mail<Message>> {
 
   earlier = @mail_for(at, count - 1)
   if Int(@context.recipients[count - 1]) != at { return earlier }
-  earlier + [Mail { sender: @actor, message: @context.outbox.items()[count - 1] }]
+
+  sent = @context.outbox.items()[count - 1]
+  earlier + [Mail { sender: @actor, message: sent.message, is_urgent: sent.is_urgent }]
 }
 
 spec fn Turn.own_jobs(self) -> List<Mail<Message>> {

@@ -10,6 +10,8 @@ part crew, delivery, open_crew, turns
 
 import semaphore { Semaphore }
 import tasks
+import ./src/lanes { Mail }
+import ./src/mailbox { Mailbox }
 import ./src/scheduler { Scheduler }
 
 // Names an actor. Use it only with the runtime that it came from.
@@ -69,22 +71,33 @@ pub unique type Context<Message: Owned> {
   actor_count: Size = 0,
   // What the turn has sent. These are two lists, since the scheduler only reads the first.
   recipients: List<ActorId> = [],
-  outbox: Deque<Message> = Deque(),
+  outbox: Deque<Outgoing<Message>> = Deque(),
   // The jobs that the turn has offered its own actor.
   offers: Deque<Message> = Deque(),
 }
   claim @recipients.size == @outbox.size
 
+type Outgoing<Message: Owned> { message: Message, is_urgent: Bool }
+
 // Sends a message, which arrives when the actor's turn ends. This never waits or refuses. If the
 // recipient is under pressure then, the sender is muted before it gets another turn.
 pub fn Context.send(edit self, to: ActorId, take message: Message) {
   require Int(to) < @actor_count
-  claim @recipients == old @recipients + [to]
-  claim identical(@outbox.items(), (old @outbox).items() + [old message])
-  claim identical(@offers, old @offers)
+  claim @has_sent(old self, to, Outgoing { message: old message, is_urgent: false })
 
   @recipients.push(to)
-  @outbox.push_back(message)
+  @outbox.push_back(Outgoing { message, is_urgent: false })
+}
+
+// Sends a message as `send` does, but it goes ahead of the recipient's ordinary mail, and behind
+// its urgent mail. Any mail that this actor has waiting there goes ahead with it, and so stays in
+// order. A steady stream of urgent messages can keep ordinary mail waiting for as long as it lasts.
+pub fn Context.send_urgent(edit self, to: ActorId, take message: Message) {
+  require Int(to) < @actor_count
+  claim @has_sent(old self, to, Outgoing { message: old message, is_urgent: true })
+
+  @recipients.push(to)
+  @outbox.push_back(Outgoing { message, is_urgent: true })
 }
 
 // Offers this actor a job, which arrives when its turn ends. This never waits or refuses, and isn't

@@ -3,13 +3,11 @@
 
 part of muting
 
-type Mail<Message: Owned> { sender: ActorId?, message: Message }
-
 // During a turn, the state is none and the mailbox has only what has arrived since the turn began.
 // The intake lacks just the jobs that the turn has room for.
 type Slot<State: Owned, Message: Owned> {
   state: State?,
-  mailbox: Deque<Mail<Message>> = Deque(),
+  mailbox: Mailbox<Message> = Mailbox.new(),
   intake: Deque<Mail<Message>> = Deque(),
   // For proofs, the mail of the turns that have ended, and the mail that an open turn took.
   handled: ProofOnly<List<Mail<Message>>> = proof_only([]),
@@ -36,7 +34,7 @@ type Turn<State: Copy + Owned, Message: Copy + Owned> {
   actor: ActorId = ActorId(0),
   state: State? = none,
   // This starts with all the actor's mail, and behind that `job_count` of its jobs.
-  inbox: Deque<Mail<Message>> = Deque(),
+  inbox: Mailbox<Message> = Mailbox.new(),
   job_count: Size = 0,
   context: Context<Message> = Context {},
   max_handled: Size = 0,
@@ -99,6 +97,10 @@ fn Runtime.start_turn(edit self, edit run: Run<Message>, edit turn: Turn<State, 
   edit slot = @slots[Int(actor)]
   turn.actor = actor
   turn.state = slot.state.take()
+
+  // Urgent mail only moves ahead here, since only now are the mail that the last turn left and the
+  // mail that arrived during it all in one mailbox.
+  slot.mailbox.sort()
   slot.lent = proof_only(slot.mailbox.items())
   swap(edit turn.inbox, edit slot.mailbox)
   turn.context.me = actor
@@ -118,7 +120,7 @@ fn Runtime.start_turn(edit self, edit run: Run<Message>, edit turn: Turn<State, 
   true
 }
 
-fn Slot.lend_jobs(edit self, edit inbox: Deque<Mail<Message>>, count: Size) {
+fn Slot.lend_jobs(edit self, edit inbox: Mailbox<Message>, count: Size) {
   require count <= @intake.size
 
   spec jobs = (old @intake).items()
@@ -169,7 +171,7 @@ fn Turn.play(edit self, handle: fn(edit State, take Message, edit Context<Messag
     invariant must_stop.calls.size == call_handler.calls.size
     invariant is_as_handler_left_it<State, Message>(@context, old @context)
 
-    Mail { sender, message } = @inbox.pop_front() else panic("max_handled fits the inbox")
+    Mail { sender, message, .. } = @inbox.pop_front() else panic("max_handled fits the inbox")
     if @keeps_messages { @processed.push(Envelope { sender, to: @actor, message }) }
 
     @context.sender = sender
@@ -246,8 +248,9 @@ fn Runtime.end_turn(edit self, edit run: Run<Message>, edit turn: Turn<State, Me
         )
     }
 
-    message = turn.context.outbox.pop_front() else panic("each recipient has a message")
-    @slots[Int(to)].mailbox.push_back(Mail { sender: actor, message })
+    Outgoing { message, is_urgent } =
+      turn.context.outbox.pop_front() else panic("each recipient has a message")
+    @slots[Int(to)].mailbox.push_back(Mail { sender: actor, message, is_urgent })
   }
 
   @scheduler.end_turn(actor, mail_handled, turn.context.recipients)

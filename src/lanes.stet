@@ -20,6 +20,10 @@ pub type Lanes<Message: Owned> {
   next_place: Place = 0,
 }
 
+pub spec fn Lanes.items(self) -> List<Mail<Message>> {
+  @urgent.items() + @ordinary.entries().map(entry => entry.value)
+}
+
 pub fn Lanes.new() -> Lanes<Message> { Lanes {} }
 
 // Puts mail at the back of its lane.

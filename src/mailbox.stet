@@ -12,6 +12,10 @@ pub type Mailbox<Message: Owned> {
   pub readonly size: Size = 0,
 }
 
+pub spec fn Mailbox.items(self) -> List<Mail<Message>> {
+  (if @lanes is some(lanes) { lanes.items() } else { [] }) + @unsorted.items()
+}
+
 pub fn Mailbox.new() -> Mailbox<Message> { Mailbox {} }
 
 pub fn Mailbox.push_back(edit self, take mail: Mail<Message>) {

@@ -14,11 +14,12 @@ fn panic_of(mistake: concurrent fn()) -> Text? {
 
 // If the send were accepted, the panic would come later, while a worker holds the crew's lock.
 test "a handler can't send to an actor that its runtime doesn't have" {
+  is_urgent = each(false, true)
   kind = panic_of(() => {
     var runtime = Runtime<Int, Int>.new()
     runtime.send(runtime.spawn(0), 0)
     _ = runtime.run((edit _, take _, edit context) => {
-      context.send(ActorId(1), 0)
+      if is_urgent { context.send_urgent(ActorId(1), 0) } else { context.send(ActorId(1), 0) }
       panic("the send was accepted")
     })
   })

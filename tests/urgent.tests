@@ -1,0 +1,137 @@
+// Shows where urgent messages go, both with `run` and with a crew of one.
+
+import cores
+import muting { ActorId, Context, Envelope, Limits, Report, RunOptions, Runtime }
+import sim
+import tasks
+
+type Message = note(Int) | letter(Int) | notice(Int)
+
+// An actor spends `pause` on each message. On a note, it then sends all its `sends` to one actor.
+// Notices are urgent, and letters aren't.
+data Clerk { to: ActorId = ActorId(0), sends: List<Message> = [], pause: Duration = 0s }
+
+type Firm = Runtime<Clerk, Message>
+
+fn handle(edit clerk: Clerk, take message: Message, edit context: Context<Message>) {
+  if clerk.pause > 0s { _ = tasks.sleep(clerk.pause) }
+  if message is not :note(_) { return }
+  for sent in clerk.sends {
+    if sent is :notice(_) {
+      context.send_urgent(clerk.to, sent)
+    } else {
+      context.send(clerk.to, sent)
+    }
+  }
+}
+
+locked port Workers = muting.Crew<Clerk, Message>
+
+type Runner = run | crew_of_one | crew_of_two
+
+const on_one_thread: List<Runner> = [:run, :crew_of_one]
+
+fn Runner.handle_all(self, edit runtime: Firm, max_messages: Size? = none) -> Report<Message> {
+  options = RunOptions { max_messages }
+  if self is :run { return runtime.run(handle, options) }
+  with Workers = muting.Crew.new(replace(edit runtime, Runtime.new()), options) {
+    cores.each(if self is :crew_of_two { 2 } else { 1 }, _ => muting.work(Workers, handle))
+    (finished, report) = Workers.finish()
+    runtime = finished
+    report
+  }
+}
+
+fn messages_of(report: Report<Message>) -> List<Message> {
+  report.processed.map(envelope => envelope.message)
+}
+
+fn messages_to(actor: ActorId, report: Report<Message>) -> List<Message> {
+  report.processed.filter(envelope => envelope.to == actor).map(envelope => envelope.message)
+}
+
+fn letters(first: Int, last: Int) -> List<Message> {
+  List.filled_by(last - first + 1, at => Message.letter(first + at))
+}
+
+fn post(edit runtime: Firm, to: ActorId, messages: [Message]) {
+  for message in messages { runtime.send(to, message) }
+}
+
+test "an urgent message goes ahead of the ordinary mail that's waiting" {
+  var runtime = Firm.new()
+  mailer = runtime.spawn(Clerk {})
+  desk = runtime.spawn(Clerk { to: mailer, sends: [:notice(1)] })
+  runtime.send(desk, :note(1))
+  post(edit runtime, mailer, letters(1, 5))
+
+  report = each(on_one_thread).handle_all(edit runtime)
+  expect messages_to(mailer, report) == [Message.notice(1)] + letters(1, 5)
+  expect report.processed[1] == Envelope { sender: desk, to: mailer, message: :notice(1) }
+  expect report.processed_count == 7
+}
+
+test "it goes behind the urgent mail that's already there" {
+  var runtime = Firm.new()
+  mailer = runtime.spawn(Clerk {})
+  campaign = runtime.spawn(Clerk { to: mailer, sends: letters(1, 3) })
+  desk_a = runtime.spawn(Clerk { to: mailer, sends: [:notice(11), :notice(12), :letter(13)] })
+  desk_b = runtime.spawn(Clerk { to: mailer, sends: [:notice(21)] })
+  for actor in [campaign, desk_a, desk_b] { runtime.send(actor, :note(1)) }
+
+  expect messages_to(mailer, each(on_one_thread).handle_all(edit runtime))
+    == [:notice(11), :notice(12), :notice(21), :letter(1), :letter(2), :letter(3), :letter(13)]
+}
+
+test "it can overload its recipient, and then its sender is muted" {
+  runner = each(on_one_thread)
+  var runtime = Firm.new(turn_size: 1)
+  mailer = runtime.spawn(Clerk {}, Limits { overloaded_at: 4, recovered_at: 0 })
+  desk = runtime.spawn(Clerk { to: mailer, sends: [:notice(1)] })
+  post(edit runtime, desk, [:note(1), :note(2)])
+  post(edit runtime, mailer, letters(1, 3))
+
+  first = runner.handle_all(edit runtime, max_messages: 1)
+  expect runtime.backlog(mailer) == 4 and first.muting == Map.of_pairs([(mailer, [desk].list())])
+  expect messages_of(runner.handle_all(edit runtime))
+    == [:notice(1), :letter(1), :letter(2), :letter(3), :note(2), :notice(1)]
+}
+
+test "it doesn't unmute its recipient" {
+  runner = each(on_one_thread)
+  var runtime = Firm.new(turn_size: 1)
+  mailer = runtime.spawn(Clerk {}, Limits { overloaded_at: 2, recovered_at: 0 })
+  drafter = runtime.spawn(Clerk { to: mailer, sends: letters(1, 2) })
+  desk = runtime.spawn(Clerk { to: drafter, sends: [:notice(1)] })
+  post(edit runtime, drafter, [:note(1), :note(2)])
+  runtime.send(desk, :note(3))
+
+  first = runner.handle_all(edit runtime, max_messages: 2)
+  expect first.muting == Map.of_pairs([(mailer, [drafter, desk].list())])
+  expect messages_of(runner.handle_all(edit runtime))
+    == [:letter(1), :letter(2), :notice(1), :note(2), :letter(1), :letter(2)]
+}
+
+test "a job can send one, which is reported as mail" {
+  runner = each(on_one_thread)
+  var runtime = Firm.new()
+  mailer = runtime.spawn(Clerk {})
+  runtime.offer(runtime.spawn(Clerk { to: mailer, sends: [:notice(1)] }), :note(1))
+  post(edit runtime, mailer, letters(1, 3))
+  runtime.offer(mailer, :letter(4))
+
+  first = runner.handle_all(edit runtime, max_messages: 1)
+  expect first.waiting == 4 and first.waiting_jobs == 1
+  expect messages_of(runner.handle_all(edit runtime)) == [Message.notice(1)] + letters(1, 4)
+}
+
+test "a turn that has begun is played to its end, and the urgent message is next" {
+  sim.set_max_delay(0ms)
+  var runtime = Firm.new(turn_size: 4)
+  mailer = runtime.spawn(Clerk { pause: 1s })
+  post(edit runtime, mailer, letters(1, 10))
+  runtime.send(runtime.spawn(Clerk { to: mailer, sends: [:notice(1)], pause: 1.5s }), :note(1))
+
+  expect messages_to(mailer, Runner.crew_of_two.handle_all(edit runtime))
+    == letters(1, 4) + [Message.notice(1)] + letters(5, 10)
+}
