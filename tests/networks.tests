@@ -17,6 +17,8 @@ type Gossip {
   sent: Map<ActorId, Int> = Map(),
   received: Map<ActorId, Int> = Map(),
   misordered: Int = 0,
+  // Whether it sends some of its notes as urgent.
+  is_hasty: Bool,
 }
 
 fn gossip(edit state: Gossip, take note: Note, edit context: Context<Note>) {
@@ -28,17 +30,23 @@ fn gossip(edit state: Gossip, take note: Note, edit context: Context<Note>) {
   if note.hops_left == 0 { return }
   for _ in 0..1 + state.rng.below(2) {
     to = state.everyone[state.rng.below(state.everyone.size)]
-    context.send(to, Note { number: state.sent.get(to) else 0, hops_left: note.hops_left - 1 })
+    next = Note { number: state.sent.get(to) else 0, hops_left: note.hops_left - 1 }
+    if state.is_hasty and state.rng.below(3) == 0 {
+      context.send_urgent(to, next)
+    } else {
+      context.send(to, next)
+    }
+
     state.sent.increment(to)
   }
 }
 
-fn gossips(seed: u32, hops: Int) -> (Runtime<Gossip, Note>, List<ActorId>) {
+fn gossips(seed: u32, hops: Int, is_hasty: Bool) -> (Runtime<Gossip, Note>, List<ActorId>) {
   var rng = random.new(seed), runtime = Runtime<Gossip, Note>.new(1 + rng.below(4))
   everyone = List.filled_by(2 + rng.below(6), _ => {
     overloaded_at = 1 + rng.below(6)
     limits = Limits { overloaded_at, recovered_at: rng.below(overloaded_at) }
-    runtime.spawn(Gossip { rng: random.new(rng.below(1 << 30)) }, limits)
+    runtime.spawn(Gossip { rng: random.new(rng.below(1 << 30)), is_hasty }, limits)
   })
 
   for actor in everyone {
@@ -67,7 +75,7 @@ fn expect_all_delivered(runtime: Runtime<Gossip, Note>, everyone: [ActorId], pro
 }
 
 test "every message is handled once and in order, and no muter is muted" (seed: u32, pause: u8) {
-  var (runtime, everyone) = gossips(seed, 6)
+  var (runtime, everyone) = gossips(seed, 6, each(false, true))
   var processed = 0
   loop {
     limit = 1 + Int(pause) % 8
@@ -108,13 +116,13 @@ fn slow_gossip(edit state: Gossip, take note: Note, edit context: Context<Note>)
 }
 
 test "every message is handled once and in order, however the workers interleave" {
-  var (runtime, everyone) = gossips(each(1, 2, 3), 2)
+  var (runtime, everyone) = gossips(each(1, 2, 3), 2, each(false, true))
   report = simulate(only: [], () => run_on_threads(edit runtime, 3, slow_gossip))
   expect_all_delivered(runtime, everyone, report.processed.size)
 }
 
 test "several workers stop at exactly the limit, and lose nothing" (seed: u32, pause: u8) {
-  var (runtime, everyone) = gossips(seed, 4)
+  var (runtime, everyone) = gossips(seed, 4, each(false, true))
   var processed = 0
   loop {
     limit = 1 + Int(pause) % 32
@@ -128,7 +136,7 @@ test "several workers stop at exactly the limit, and lose nothing" (seed: u32, p
 }
 
 test "a deadline ends a run early, and loses nothing" {
-  var (runtime, everyone) = gossips(1, 8)
+  var (runtime, everyone) = gossips(1, 8, each(false, true))
   first =
     tasks.limit_waits(1ms * each(0, 1, 5, 12), () => run_on_threads(edit runtime, 3, slow_gossip))
   expect first.waiting > 0
@@ -163,7 +171,7 @@ test "however runs are stopped, no message is given out late, lost, repeated or 
   attempts: Attempts,
 ) {
   sim.set_max_delay(0ms)
-  var (runtime, everyone) = gossips(seed, 4)
+  var (runtime, everyone) = gossips(seed, 4, each(false, true))
   var processed = 0
   for attempt in attempts {
     options = RunOptions { max_messages: attempt.limit }
