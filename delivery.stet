@@ -2,7 +2,8 @@
 
 part of muting
 
-// All the mail that has ever arrived for the actor, in order. It's handled from the front.
+// All the mail that has ever arrived for the actor. It's handled from the front, and is in the
+// order of its arrival, but for the sorting of urgent mail when a turn starts.
 spec fn Slot.arrived(self) -> List<Mail<Message>> { @handled + @lent + @mailbox.items() }
 
 // The same for its jobs.
@@ -34,15 +35,26 @@ spec fn Runtime.is_at_rest(self) -> Bool {
 
 spec fn Runtime.keeps_mail(self, before: Runtime<State, Message>) -> Bool {
   @slots.size >= before.slots.size and every at, slot in before.slots {
-    begins_with(@slots[at].arrived(), slot.arrived())
+    has_grown_from(@slots[at].arrived(), slot.arrived())
       and begins_with(@slots[at].handled, slot.handled)
       and begins_with(@slots[at].offered(), slot.offered())
       and begins_with(@slots[at].handled_jobs, slot.handled_jobs)
   }
 }
 
-spec fn begins_with<T: Exact>(items: [T], start: [T]) -> Bool {
-  start.size <= items.size and identical(items[..start.size], start)
+proof fn mail_is_still_kept<State: Copy + Owned, Message: Copy + Owned>(
+  start: Runtime<State, Message>,
+  before: Runtime<State, Message>,
+  after: Runtime<State, Message>,
+) {
+  require before.keeps_mail(start), after.keeps_mail(before)
+  claim after.keeps_mail(start)
+
+  prove every at, slot in start.slots {
+    has_grown_from(after.slots[at].arrived(), slot.arrived())
+  } by {
+    growth_adds_up(slot.arrived(), before.slots[at].arrived(), after.slots[at].arrived())
+  }
 }
 
 spec fn Runtime.has_turn(self, at: Int) -> Bool {
@@ -53,7 +65,7 @@ spec fn Runtime.turn_count(self) -> Int { @slots.count(slot => slot.state is non
 
 spec fn Runtime.has_same_mail(self, before: Runtime<State, Message>) -> Bool {
   @slots.size == before.slots.size and every at, slot in before.slots {
-    identical(@slots[at].arrived(), slot.arrived())
+    is_same_mail(@slots[at].arrived(), slot.arrived())
       and identical(@slots[at].handled, slot.handled)
       and @slots[at].has_same_jobs(slot)
   }
@@ -192,6 +204,11 @@ spec fn mail_to<Message: Copy + Owned>(
   earlier + [Mail { sender: last.sender, message: last.message }]
 }
 
+// A report doesn't say which mail was urgent.
+spec fn as_reported<Message: Copy + Owned>(all: [Mail<Message>]) -> List<Mail<Message>> {
+  all.map(mail => Mail { sender: mail.sender, message: mail.message })
+}
+
 // Says whether `all` is the mail and the jobs mixed together, with each in its own order.
 spec fn is_mix<T: Exact>(all: [T], mail: [T], jobs: [T]) -> Bool {
   decreases all.size
@@ -236,8 +253,8 @@ spec fn Runtime.has_handled(
       and begins_with(now.handled_jobs, slot.handled_jobs)
       and is_mix(
         mail_to(at, envelopes),
-        now.handled[slot.handled.size..],
-        now.handled_jobs[slot.handled_jobs.size..],
+        as_reported(now.handled[slot.handled.size..]),
+        as_reported(now.handled_jobs[slot.handled_jobs.size..]),
       )
   }
 }
@@ -262,10 +279,10 @@ proof fn report_keeps_up<State: Copy + Owned, Message: Copy + Owned>(
   report_gains_a_turn(earlier, turn, turn.processed, mail + jobs)
   mix_gains_a_turn(
     mail_to(at, earlier),
-    slot.handled[mail_from..],
-    slot.handled_jobs[jobs_from..],
-    mail,
-    jobs,
+    as_reported(slot.handled[mail_from..]),
+    as_reported(slot.handled_jobs[jobs_from..]),
+    as_reported(mail),
+    as_reported(jobs),
   )
 }
 
@@ -280,7 +297,7 @@ proof fn report_gains_a_turn<State: Copy + Owned, Message: Copy + Owned>(
   claim every at: Int {
     identical(
       mail_to(at, earlier + envelopes),
-      mail_to(at, earlier) + if at == Int(turn.actor) { mail } else { [] },
+      mail_to(at, earlier) + if at == Int(turn.actor) { as_reported(mail) } else { [] },
     )
   }
 
@@ -308,8 +325,8 @@ spec fn Turn.own_jobs(self) -> List<Mail<Message>> {
   @context.offers.items().map(job => Mail { sender: @actor, message: job })
 }
 
-// What the turn reached is now handled, and what it sent is behind each recipient's other mail.
-// What it offered is behind its own actor's other jobs.
+// What the turn reached is now handled, and what it sent is behind each recipient's other mail,
+// unless that has since been sorted. What it offered is behind its own actor's other jobs.
 spec fn Runtime.has_taken_back(
   self,
   before: Runtime<State, Message>,
@@ -328,10 +345,24 @@ spec fn Runtime.has_taken_back(
         @slots[at].offered(),
         slot.offered() + if at == Int(turn.actor) { turn.own_jobs() } else { [] },
       )
-      and identical(
+      and is_same_mail(
         @slots[at].arrived(),
         slot.arrived() + turn.mail_for(at, turn.context.recipients.size),
       )
+  }
+}
+
+// No mail has moved, and what the turn sent is at the back, even if it's urgent.
+spec fn Runtime.has_delivered(
+  self,
+  before: Runtime<State, Message>,
+  turn: Turn<State, Message>,
+) -> Bool {
+  @slots.size == before.slots.size and every at, slot in before.slots {
+    identical(
+      @slots[at].arrived(),
+      slot.arrived() + turn.mail_for(at, turn.context.recipients.size),
+    )
   }
 }
 

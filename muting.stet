@@ -11,7 +11,9 @@ part crew, delivery, open_crew, turns
 import semaphore { Semaphore }
 import tasks
 import ./src/lanes { Mail }
-import ./src/mailbox { Mailbox }
+import ./src/mailbox {
+  Mailbox, begins_with, growth_adds_up, has_grown_from, is_same_mail, same_mail_behind,
+}
 import ./src/scheduler { Scheduler }
 
 // Names an actor. Use it only with the runtime that it came from.
@@ -58,6 +60,7 @@ pub unique type Runtime<State: Copy + Owned, Message: Copy + Owned> {
     if (old self).is_at_rest() { @is_at_rest() }
   }
   // Mail and jobs only ever join the back of an actor's queues, and are handled from the front.
+  // Only urgent mail changes that order, and never among one sender's mail.
   claim every pub method except [state] {
     if (old self).is_at_rest() { @keeps_mail(old self) }
   }
@@ -231,11 +234,17 @@ pub fn Runtime.run(
 
     // `play` would stop by itself, but the turn's actor would have lost its place.
     run.is_interrupted = must_stop()
+    spec at_rest = self
     if run.is_interrupted or not @start_turn(edit run, edit turn) { break }
 
     turn.play(handle)
     spec (played, earlier, before) = (turn, run.processed, self)
     @end_turn(edit run, edit turn)
+    proof if was_at_rest {
+      mail_is_still_kept(old self, at_rest, before)
+      mail_is_still_kept(old self, before, self)
+    }
+
     proof if was_at_rest and options.keeps_messages {
       report_keeps_up(old self, before, self, earlier, played)
     }

@@ -52,7 +52,14 @@ fn Run.new(options: RunOptions) -> Run<Message> {
 fn Runtime.start_turn(edit self, edit run: Run<Message>, edit turn: Turn<State, Message>) -> Bool {
   spec was_sound = (old self).is_sound() and (old turn).is_spare()
 
-  claim if was_sound { @is_sound() and @has_same_mail(old self) }
+  claim if was_sound {
+    @is_sound() and @has_same_mail(old self) and @keeps_mail(old self)
+  }
+
+  claim @slots.size == old @slots.size and every at, slot in old @slots {
+    (result and at == Int(turn.actor)) or identical(@slots[at], slot)
+  }
+
   claim if was_sound {
     @keeps_turns_but(old self, if result { Int(turn.actor) } else { -1 })
   }
@@ -82,9 +89,13 @@ fn Runtime.start_turn(edit self, edit run: Run<Message>, edit turn: Turn<State, 
       }
   }
 
-  // Mail comes first, so a turn is lent all of it, and only has jobs behind that.
+  // Mail comes first, so a turn is lent all of it, with the urgent lane in front, and only has jobs
+  // behind that.
   claim if was_sound and result {
-    identical(@slots[Int(turn.actor)].lent, (old @slots)[Int(turn.actor)].mailbox.items())
+    identical(
+      @slots[Int(turn.actor)].lent,
+      (old @slots)[Int(turn.actor)].mailbox.when_sorted().items(),
+    )
   }
 
   claim identical(run.processed, old run.processed) and run.keeps_messages == old run.keeps_messages
@@ -100,7 +111,9 @@ fn Runtime.start_turn(edit self, edit run: Run<Message>, edit turn: Turn<State, 
 
   // Urgent mail only moves ahead here, since only now are the mail that the last turn left and the
   // mail that arrived during it all in one mailbox.
+  spec unsorted = slot.mailbox.items()
   slot.mailbox.sort()
+  proof same_mail_behind(slot.handled, slot.mailbox.items(), unsorted)
   slot.lent = proof_only(slot.mailbox.items())
   swap(edit turn.inbox, edit slot.mailbox)
   turn.context.me = actor
@@ -198,6 +211,7 @@ fn Runtime.end_turn(edit self, edit run: Run<Message>, edit turn: Turn<State, Me
   spec was_sound = (old self).is_sound() and (old self).is_lent_to(old turn)
 
   claim if was_sound { @is_sound() and @has_taken_back(old self, old turn) }
+  claim if was_sound { @has_delivered(old self, old turn) }
   claim if was_sound {
     @keeps_turns_but(old self, Int(turn.actor)) and not @has_turn(Int(turn.actor))
   }

@@ -3,7 +3,9 @@
 // Mail from one sender must stay in order, so an urgent message can't overtake its own sender's
 // ordinary mail. It takes that along into the urgent lane instead.
 
-import sorted { SortedMap }
+part lane_laws
+
+import sorted { Entry, SortedMap }
 import ./scheduler { ActorId }
 
 pub data Mail<Message: Owned> { sender: ActorId?, message: Message, is_urgent: Bool = false }
@@ -19,19 +21,26 @@ pub type Lanes<Message: Owned> {
   places: Map<ActorId?, Deque<Place>> = Map(),
   next_place: Place = 0,
 }
+  claim @ordinary.is_valid() and every entry in @ordinary.entries() { entry.key < @next_place }
+  claim every sender: ActorId? {
+    listed(@places, sender) == places_in(@ordinary.entries(), sender)
+  }
 
-pub spec fn Lanes.items(self) -> List<Mail<Message>> {
-  @urgent.items() + @ordinary.entries().map(entry => entry.value)
+pub fn Lanes.new() -> Lanes<Message> {
+  claim result.contents().urgent.size == 0 and result.contents().ordinary.size == 0
+
+  Lanes {}
 }
-
-pub fn Lanes.new() -> Lanes<Message> { Lanes {} }
 
 // Puts mail at the back of its lane.
 pub fn Lanes.add(edit self, take mail: Mail<Message>) {
+  claim identical(@contents(), (old self).contents().with_mail(old mail))
+
   if mail.is_urgent {
     @take_along(mail.sender)
     @urgent.push_back(mail)
   } else {
+    proof new_place_is_last(@ordinary.entries(), Entry { key: @next_place, value: mail })
     @places.get_or_insert(mail.sender, Deque()).push_back(@next_place)
     _ = @ordinary.put(@next_place, mail)
     @next_place += 1
@@ -40,14 +49,47 @@ pub fn Lanes.add(edit self, take mail: Mail<Message>) {
 
 // Moves all of a sender's ordinary mail to the back of the urgent lane.
 fn Lanes.take_along(edit self, sender: ActorId?) {
+  spec before = (old self).contents()
+
+  claim identical(@contents().urgent, before.urgent + sent_by(before.ordinary, sender))
+  claim identical(@contents().ordinary, not_sent_by(before.ordinary, sender))
+
+  proof no_place_means_no_mail(@ordinary.entries(), sender)
   places = @places.swap_remove(sender) else return
-  for place in places {
+  for done, place in places {
+    invariant @ordinary.is_valid()
+      and every entry in @ordinary.entries() { entry.key < @next_place }
+    invariant every other: ActorId? {
+      places_in(@ordinary.entries(), other)
+        == if other == sender { places.items()[done..] } else { listed(@places, other) }
+    }
+
+    // Each of the sender's messages is in just one of the lanes, and no other has moved.
+    invariant identical(
+      @urgent.items() + sent_by(mail_in(@ordinary.entries()), sender),
+      before.urgent + sent_by(before.ordinary, sender),
+    )
+
+    invariant identical(
+      not_sent_by(mail_in(@ordinary.entries()), sender),
+      not_sent_by(before.ordinary, sender),
+    )
+
+    proof first_place_is_removed(@ordinary.entries(), sender, place)
     @urgent.push_back(@ordinary.remove(place) else panic("a place that's listed has mail"))
   }
+
+  proof no_place_means_no_mail(@ordinary.entries(), sender)
 }
 
 // Removes the first mail in the urgent lane, or if that's empty, the first in the ordinary one.
 pub fn Lanes.pop_front(edit self) -> Mail<Message>? {
+  spec before = (old self).contents()
+
+  claim (result is none) == (before.items().size == 0)
+  claim if result is some(mail) { identical(before.items(), [mail] + @contents().items()) }
+  claim identical(@contents(), before.without_first())
+
   if @urgent.pop_front() is some(mail) { return mail }
 
   first = try @ordinary.pop_first()
