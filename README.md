@@ -2,7 +2,7 @@
 An actor runtime for Stet that keeps queues small by pausing, or *muting*, the actors that send to
 swamped mailboxes. A send never waits and never drops a message. A muted actor just gets no turns,
 so its worker goes on to other actors. New work can be offered as [jobs](#jobs), which wait until the
-system can take them.
+system can take them, and a message that can't wait can be sent as [urgent](#urgent-messages).
 
 Add it with `stet add PATH firm/muting`, where PATH is this folder. Then put `may use tasks` below its
 entry in package.stet, since a run looks for a cancel or a deadline.
@@ -51,6 +51,45 @@ helper. Build it with `stet build demo/main.stet -o tmp/demo`, and run `tmp/demo
   others, which you declare with `depend`. These keep running, but still pass pressure upstream.
 - Actors run in **turns** of up to `turn_size` messages (16), and a turn ends early once it has sent
   that many. Its messages arrive when it ends, and that's when the sender is muted.
+
+## Urgent messages
+A handler can send a message past a long backlog, with `context.send_urgent`:
+```stet
+import firm/muting { ActorId, Context, Runtime }
+
+type Role = desk(ActorId) | mailer
+
+fn handle(edit role: Role, take message: Text, edit context: Context<Text>) {
+  match role {
+    :desk(mailer) => context.send_urgent(mailer, "notice: {message}")
+    :mailer => Console.print(message)
+  }
+}
+
+fn main() {
+  var runtime = Runtime<Role, Text>.new()
+  mailer = runtime.spawn(:mailer)
+  runtime.send(runtime.spawn(:desk(mailer)), "the interview has moved")
+  for number in 1..=2 { runtime.send(mailer, "letter {number}") }
+  _ = runtime.run(handle)
+}
+```
+```text
+notice: the interview has moved
+letter 1
+letter 2
+```
+- It arrives when its sender's turn ends. It then goes ahead of the ordinary mail that's waiting, and
+  behind the urgent mail. A turn that the recipient has already begun is played to its end first.
+- **It never overtakes its own sender's mail.** Whatever that actor has waiting for the recipient goes
+  ahead with it, so a notice still follows the invitation that it's about. Send urgent messages from
+  an actor that sends little else, since a campaign would take all its letters along.
+- Otherwise it's like any message. It counts toward the backlog, the turn's sends and the report, and
+  can get its sender muted. It doesn't unmute its recipient, or get it a turn any sooner.
+- Posts from the program, and jobs, can't be urgent.
+
+**A steady stream of urgent messages can keep ordinary mail waiting** for as long as it lasts, and the
+jobs behind that mail too. Muting only slows the stream if the mailbox overloads.
 
 ## Jobs
 Posting a campaign its work overloads it, and then it can't be muted. So *offer* the work, with
@@ -109,7 +148,7 @@ of those than that, an overloaded actor never recovers, and its senders stay mut
 |-|-|
 | `spawn(state, limits)` | Adds an actor, and returns its id. |
 | `depend(actor, on: helper)` | Exempts the helper from muting while the actor is overloaded. |
-| `send(to, message)` | Posts a message from outside. A handler uses `context.send`. |
+| `send(to, message)` | Posts a message from outside. A handler uses `context.send` or `context.send_urgent`. |
 | `offer(to, job)` | Offers a job between runs, and never waits. A handler uses `context.offer`. |
 | `run(handle, options)` | Runs on this thread until no mail or job is left, or until `max_messages`, a cancel or a deadline. |
 | `muting()` | Maps each overloaded actor to those that it's muting. |
@@ -215,14 +254,18 @@ only if handlers have real work to do.
 
 | Network | `run` | 4 threads |
 |-|-:|-:|
-| 32 senders and a pipeline of 3 | 18 | 80 |
-| 1,000,000 senders and one recipient | 45 | 95 |
-| 10,000 overloaded actors that all send to each other | 440 | 770 |
-| 1,000 such actors, with about 2 µs of work for each message | 2,040 | 810 |
+| 32 senders and a pipeline of 3 | 21 | 100 |
+| 1,000,000 senders and one recipient | 58 | 140 |
+| 10,000 overloaded actors that all send to each other | 360 | 500 |
+| 1,000 such actors, with about 2 µs of work for each message | 1,930 | 660 |
 
 A deadline adds about 10 ns for each message, since the run has to read the clock. A job that's
 offered to an open crew of four threads, and makes three more messages, takes about 500 ns in all
 (test/feeding.stet).
+
+An urgent message takes about 100 ns for each letter that it overtakes, but no letter is paid for
+twice. So 100,000 of them pass 1,000,000 letters in about 150 ms (test/overtaking.stet). In a crew,
+that work is done under the lock.
 
 Dependencies take memory in proportion to their number. An overload or a recovery may visit all the
 helpers that its actor reaches, directly or through others, which takes about 10 ns for each.
@@ -230,9 +273,11 @@ helpers that its actor reaches, directly or through others, which takes about 10
 ## What's proved
 **Mail,** for queues of any length (muting.stet, turns.stet and delivery.stet):
 - What `send` posts, and what a turn has in its outbox when it ends, joins the back of its recipient's
-  mail, once and in the order that it was sent. Starting or ending a turn loses and reorders nothing.
+  mail, once and in the order that it was sent. Starting or ending a turn loses and repeats nothing,
+  and keeps each sender's mail in order. It reorders nothing for an actor that has had no urgent mail.
 - Between the handler's calls, and from the last of them to the end of the turn, nothing changes the
-  outbox, however long the turn is. `context.send` adds to the back of it.
+  outbox, however long the turn is. `context.send` adds to the back of it, and so does
+  `context.send_urgent`. A message arrives marked as urgent just if it was sent that way.
 - The handler is given an actor's mail from the front, once each, with the right sender.
 - The scheduler's counts, `backlog` and a report's `waiting` are the sizes of the real mailboxes.
 - If `run` keeps messages, its report has just what each actor handled, in order. If it has no
@@ -241,7 +286,13 @@ helpers that its actor reaches, directly or through others, which takes about 10
   if there is none. `run` reports `was_interrupted` just when it stopped for one with mail or
   jobs waiting.
 
-**Jobs,** in the same files:
+**Urgent messages** (src/lanes.stet and src/mailbox.stet):
+- A turn is given its actor's mailbox sorted. Each urgent message is behind the urgent mail that came
+  before it, with what that took along, and behind its own sender's earlier mail. It's ahead of all the
+  other ordinary mail, which keeps its order.
+- The scheduler is told of an urgent message as of any other, so all that's proved of muting covers it.
+
+**Jobs,** in the same files as mail:
 - What `offer` or `context.offer` is given joins the back of its actor's intake, once, in order, and
   with the right sender. Jobs are handled from the front, and a turn gives back those it didn't reach.
 - A turn that begins with its actor overloaded or held is given no job. Any other is given as many as
@@ -289,7 +340,11 @@ lock. The functions `post` and `offer`, which take the lock and do the waiting, 
 
 ## What's only tested
 - That mail gets from one handler to the next once and in order, from end to end. This is tried on
-  random networks and on queues of thousands, with one worker and with several.
+  random networks, with and without urgent mail, and on queues of thousands, with one worker and with
+  several.
+- That urgent mail which a turn leaves stays ahead of urgent mail that comes later, and that an urgent
+  message which arrives during a turn overtakes the ordinary mail that the turn leaves. The mailbox is
+  also compared with a plain version, and timed with a million letters.
 - Which of an actor's holders is the oldest, the order of actors that become runnable together, and
   the order of the `muting` map. The whole scheduler is also compared with a plain version.
 - That the look for a cancel or a deadline finds one, and that a worker then tells the crew.
