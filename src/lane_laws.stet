@@ -106,7 +106,6 @@ proof fn first_place_is_removed<Message: Owned>(
   } else {
     prove places_in(later, sender) == places_in(entries, sender)
     first_place_is_removed(later, sender, place)
-    prove sorted.lookup(later, place) is not none
     prove first.key < place
     prove sorted.count_below(entries, place) == 1 + sorted.count_below(later, place)
     prove sorted.count_up_to(entries, place) == 1 + sorted.count_up_to(later, place)

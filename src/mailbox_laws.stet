@@ -129,14 +129,4 @@ pub proof fn growth_adds_up<Message: Owned>(
 ) {
   require has_grown_from(second, first), has_grown_from(third, second)
   claim has_grown_from(third, first)
-
-  growth_is_for_each_sender(second, first)
-  growth_is_for_each_sender(third, second)
-}
-
-proof fn growth_is_for_each_sender<Message: Owned>(now: [Mail<Message>], before: [Mail<Message>]) {
-  require has_grown_from(now, before)
-  claim has_grown_for_each_sender(now, before)
-
-  if begins_with(now, before) { prove identical(now, before + now[before.size..]) }
 }
