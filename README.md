@@ -275,11 +275,10 @@ helpers that its actor reaches, directly or through others, which takes about 10
 - What `send` posts, and what a turn has in its outbox when it ends, joins the back of its recipient's
   mail, once and in the order that it was sent. Starting or ending a turn loses and repeats nothing,
   and keeps each sender's mail in order. It reorders nothing for an actor that has had no urgent mail.
-- Between the handler's calls, and from the last of them to the end of the turn, nothing changes the
-  outbox, however long the turn is. `context.send` adds to the back of it, and so does
-  `context.send_urgent`. A message arrives marked as urgent just if it was sent that way.
+- `context.send` and `context.send_urgent` add to the back of the outbox, and only the second marks its
+  message as urgent. During a turn of any length, nothing but the handler changes the outbox.
 - The handler is given an actor's mail from the front, once each, with the right sender.
-- The scheduler's counts, `backlog` and a report's `waiting` are the sizes of the real mailboxes.
+- `backlog`, and `waiting` in the report of `run`, are the sizes of the real mailboxes.
 - If `run` keeps messages, its report has just what each actor handled, in order. If it has no
   `max_messages`, it only returns when every mailbox and intake is empty, or with `was_interrupted`.
 - Before each message, `run` or a worker looks for a cancel or a deadline, and only calls the handler
@@ -287,9 +286,9 @@ helpers that its actor reaches, directly or through others, which takes about 10
   jobs waiting.
 
 **Urgent messages** (src/lanes.stet and src/mailbox.stet):
-- A turn is given its actor's mailbox sorted. Each urgent message is behind the urgent mail that came
-  before it, with what that took along, and behind its own sender's earlier mail. It's ahead of all the
-  other ordinary mail, which keeps its order.
+- When a turn starts, its actor's mail is sorted. Each urgent message goes behind the earlier urgent
+  mail, and takes its own sender's earlier mail with it. The other ordinary mail follows, in order.
+  That's proved of each sorting. That mail keeps its place from one turn to the next is only tested.
 - The scheduler is told of an urgent message as of any other, so all that's proved of muting covers it.
 
 **Jobs,** in the same files as mail:
@@ -298,7 +297,7 @@ helpers that its actor reaches, directly or through others, which takes about 10
 - A turn that begins with its actor overloaded or held is given no job. Any other is given as many as
   it has room for, behind all the mail that was waiting.
 - A job's coming or going changes no backlog, overload or hold.
-- `waiting_jobs`, of an actor or in a report, is the size of the real intakes.
+- `waiting_jobs`, of an actor or in the report of `run`, is the size of the real intakes.
 
 **Muting,** in the scheduler, after any series of calls (src/):
 - A mailbox overloads just when it reaches `overloaded_at`, and recovers just when its actor's turn
@@ -311,27 +310,35 @@ helpers that its actor reaches, directly or through others, which takes about 10
 - An actor is exempt just when an overloaded one depends on it, directly or through others.
 - An actor is muted just when it's held, and is neither overloaded nor exempt. So no muter is muted,
   there is no circle, and a recovery frees every actor that nobody else holds.
-- The `muting` map has just the actors that are muting others, and gives each just those, once each.
+- The scheduler's `muting` map lists just who is muting whom, once each. That `muting()` and a report
+  pass it on is only tested.
 - An actor waits for a turn just when it isn't running, and either has mail and isn't muted, or has a
   job and is neither overloaded nor held. The one that has waited longest goes next. So a muted actor
   gets no turn, and none has two at once.
 - If there is no turn to give and no turn is open, no mail or job is waiting.
 
-**Several workers** (crew.stet). Each time that a worker hands back its turn and asks for the next,
-the same holds for the mail and jobs, and the other workers' turns are left alone. A worker only rests
-while another has a turn, or the crew is open. A run with no limit and no cancel only ends when the crew
-is closed, and every mailbox and intake is empty. Once a worker has reported a cancel, no worker is
-given another turn. The report has `was_interrupted` just when that ended the run, and mail or a job
-is waiting.
+**Several workers** (crew.stet), each time that a worker hands back its turn and asks for the next:
+- No mail or job is lost or repeated, each sender's mail keeps its order, and the other workers' turns
+  are left alone.
+- The worker only rests if another has a turn, or the crew is open.
+- With no limit and no cancel, the worker only ends the run if the crew is closed, and every mailbox
+  and intake is empty. That nothing else ends it early, such as `close`, is only tested.
+- If the worker reports a cancel, that ends the run. No worker is given a turn once the run has ended.
 
-**An open crew** (open_crew.stet). The end of a run closes its crew, and a closed one stays closed. An
-open crew puts a post at the back of its mailbox, and a closed one hands it back. Each time that an
-offer tries to go in, it does so just if the crew is open, the intake is below its limit, and the offer
-isn't a new one with a line ahead of it. Otherwise its job stays with the caller. That's all under the
-lock. The functions `post` and `offer`, which take the lock and do the waiting, are only tested.
+`finish` gives back the runtime with all the mail and jobs that are left. Its report's `waiting`,
+`waiting_jobs` and `was_interrupted` are only tested.
+
+**An open crew** (open_crew.stet):
+- The end of a run closes its crew, and a closed one stays closed.
+- An open crew puts a post at the back of its mailbox, and a closed one hands it back.
+- Each time that an offer tries to go in, it does so just if the crew is open, the intake is below its
+  limit, and it isn't a new offer while others are waiting. Otherwise its job stays with the caller.
+
+That all happens under the lock. The functions `post` and `offer`, which take the lock and do the
+waiting, are only tested.
 
 ### Where the proofs stop
-- They're about calls that return. That a run ends, or never panics, isn't proved.
+- They're about calls that return. That a run ends, is fast, or never panics isn't proved.
 - They suppose that a worker hands back the turn that it was given, changed only by playing it. For the
   loop in `work`, that's proved of the outbox, and the rest is only tested. The loop in `run` is proved.
 - They don't cover `call_handler` and `call_trade`, two one-line functions that pass a call on, nor a
@@ -348,7 +355,8 @@ lock. The functions `post` and `offer`, which take the lock and do the waiting, 
 - Which of an actor's holders is the oldest, the order of actors that become runnable together, and
   the order of the `muting` map. The whole scheduler is also compared with a plain version.
 - That the look for a cancel or a deadline finds one, and that a worker then tells the crew.
-- That workers are woken, stop at a limit, and aren't held up by muted actors.
+- That workers are woken, take a turn whenever there is one, stop at a limit, and aren't held up by
+  muted actors.
 - That an offer is woken by room or a close, takes its turn, holds up nobody else, and is refused at
   its cancel or deadline. And that just what a caller is told was accepted is handled, once and in
   order. This is tried with several callers at once, in simulation and on real threads.
