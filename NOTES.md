@@ -1,12 +1,7 @@
 # Notes
 
 ## Open questions about the spec
-**May an urgent message overtake its own sender's ordinary mail?** The ticket for urgent messages puts
-one ahead of the ordinary mail that's waiting, and makes no exception. But rule 2 keeps the order
-between two actors, and the ticket doesn't name that rule, so it stands. An urgent message takes its
-sender's waiting mail ahead with it: "your interview is moved" is prompt, and still follows "here is
-your interview". The price is that an actor with thousands of letters waiting moves them all ahead,
-and later urgent messages wait behind them. To allow overtaking, the owner has to change rule 2.
+None.
 
 ## Rules that must always hold
 1. No message is lost, and none is handled twice.
