@@ -20,7 +20,9 @@ None.
 11. Whatever was accepted is handled once, or is still waiting. One task's jobs for one actor keep
     their order, and so does its mail. Nothing refused is ever handled.
 12. Waiting jobs overload nobody, and delay no recovery.
-13. An offer that waits for room holds up no worker, and no offer to another actor.
+13. An offer that waits for room holds up no worker, and no offer to another actor. Waiting offers take
+    turns, so none is kept out for good. One that doesn't get in is refused at about its deadline,
+    however many are waiting.
 14. A program that uses no jobs and no open crew gets the same answers as it did before there were
     any, about as fast.
 15. An urgent message is no way round muting. It's counted, overloads its recipient and holds its
@@ -51,8 +53,11 @@ None.
 - A job counts toward its intake, and so toward the intake limit, until the turn that handles it has
   ended. That turn's own offers arrive after those jobs have left, and ahead of any offer that is
   waiting for room.
-- Offers that wait for one actor go in in the order that they began to wait, and a new offer goes
-  behind them. One that is close to its deadline may let the others go first.
+- Offers that wait for one actor are given room in the order that they began to wait, and a new offer
+  goes behind those that have none yet. The room is kept until the offer's task next runs. If the
+  actor's own jobs have filled the intake by then, the offer waits again, in its old place.
+- Offers from one unit of work (a thread, or an isolated task with all that it starts) also go in in
+  that order. One from another unit may pass them, but only into room that isn't kept for them.
 - An open crew has reached its run's limit when the turn that handled the last message has ended.
   With a limit of 0, that's when its first worker comes.
 - A worker's cancel or deadline closes an open crew when that worker's turn has ended.

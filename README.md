@@ -221,6 +221,9 @@ an actor's `Limits`. It's at least 1, and 128 by default.
 - A crew that wasn't started open is closed. `max_messages`, or a worker's cancel or deadline, ends
   and closes an open one. What was accepted and not handled is in the runtime that `finish` returns.
 - An offer that waits holds up no worker, and no offer to another actor. Those for one actor take turns.
+- When its turn comes, room for one job is kept for it until its task next runs. Offers from other
+  threads use the rest meanwhile. A busy worker lets its thread's other tasks run about once a
+  millisecond, so a very small `intake_limit` slows the feeders that share a thread with one.
 - An actor's own jobs count toward its limit, so one that always keeps that many lets no offer in.
 - Don't call `muting.offer` from a handler, whose worker may be the one that has to make the room.
 

@@ -132,7 +132,7 @@ internal fn Crew.trade(
   if turn.state is not none {
     @runtime.end_turn(edit @run, edit turn)
     @open_turns -= 1
-    if @is_open { @wake_next_offer(turn.actor) }
+    if @is_open { @call_offers(turn.actor) }
   }
 
   if is_canceled and not @is_over {

@@ -8,9 +8,9 @@ pub module
 
 part crew, delivery, open_crew, turns
 
-import semaphore { Semaphore }
-import tasks
+import tasks { UnitId }
 import ./src/lanes { Mail }
+import ./src/lines { Line, Ticket }
 import ./src/mailbox {
   Mailbox, begins_with, growth_adds_up, has_grown_from, is_same_mail, same_mail_behind,
 }

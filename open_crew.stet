@@ -5,11 +5,6 @@ part of muting
 // What became of a message or a job that was given to a crew. One that's refused is handed back.
 pub type Answer<Message: Owned> = accepted | refused(Message)
 
-// The offers that are waiting for room in one actor's intake. Only the first looks for room, or a
-// task that never ran out of jobs could keep the others out for good. They take turns by a
-// semaphore, since that lets the next one through even if a panic stops the first one's task.
-type Line { turnstile: Semaphore, bell_of_first: tasks.Notify? = none }
-
 // The caller panics over this once it has let go of the lock, or that would end the whole process.
 internal data UnknownActor {}
 
@@ -69,32 +64,38 @@ fn admit_when_room<State: Copy + Owned, Message: Copy + Owned>(
   to: ActorId,
   edit in_hand: Message?,
 ) fails UnknownActor uses tasks {
-  if crew.admit_job(to, edit in_hand, none) { return }
+  unit = tasks.current_unit()
+  var ticket: Ticket? = none
+  while crew.admit_job(to, edit in_hand, ticket, unit) is some(wait) {
+    ticket = wait.ticket
+    if not wait.is_over { wait.ticket.wait() }
+    if must_stop() {
+      crew.withdraw(to, wait.ticket)
+      break
+    }
+  }
 
-  bell = tasks.Notify.new()
-  semaphore.with_permit_from(
-    request => crew.pass_to_line(to, request),
-    () => {
-      while not must_stop() and not crew.admit_job(to, edit in_hand, bell) { _ = bell.wait() }
-    },
-  ) catch tasks.CancelReason(_) {}
+  if ticket is some(used) { used.discard() }
 }
 
-// Takes the job out of the caller's hand if it may go in now. Returns false if it has to wait. Only
-// the offer that's first in line has a bell, which is then rung when it should try again.
+// A wait is over at once if joining the line is what frees room that was kept for a stopped offer.
+internal data Wait { ticket: Ticket, is_over: Bool }
+
+// Takes the job out of the caller's hand if it may go in now. If it has to wait, it's given a
+// ticket, which the caller brings when it tries again.
 internal fn Crew.admit_job(
   edit self,
   to: ActorId,
   edit in_hand: Message?,
-  bell: tasks.Notify?,
-) -> Bool fails UnknownActor uses tasks {
-  spec may_go_in =
-    (old self).has_room(to) and old @is_open and (bell is not none or not (old @lines).has(to))
+  ticket: Ticket?,
+  unit: UnitId,
+) -> Wait? fails UnknownActor uses tasks {
+  spec may_go_in = (old self).has_room(to) and old @is_open and (old self).lets_in(to, ticket, unit)
 
   claim if (old self).is_sound() { @is_sound() }
   claim identical(@run, old @run) and @is_open == old @is_open
   claim fails == (@is_open and Int(to) >= @runtime.slots.size)
-  claim if succeeds and (old self).is_sound() { result == (may_go_in or not @is_open) }
+  claim if succeeds and (old self).is_sound() { (result is none) == (may_go_in or not @is_open) }
 
   // The job ends up either in the intake or in the caller's hand, and never in both.
   claim if (old self).is_sound() and old in_hand is some(job) {
@@ -105,38 +106,47 @@ internal fn Crew.admit_job(
     }
   }
 
-  if not @is_open { return true }
+  if not @is_open { return none }
   if Int(to) >= @runtime.slots.size { fail UnknownActor {} }
-  if bell is none and @lines.has(to) { return false }
-  if not @runtime.scheduler.has_room_for_job(to) {
-    if edit @lines.get(to) is some(line) { line.bell_of_first = bell }
-    return false
+  if @runtime.scheduler.room_for_jobs(to) <= 0 or not @lets_in(to, ticket, unit) {
+    return @keep_waiting(to, ticket, unit)
   }
 
   @runtime.offer(to, in_hand.take() else panic("a job that has gone in isn't offered again"))
+  if ticket is some(used) { @withdraw(to, used) }
   if @worker_to_wake() is some(worker) { worker.wake_all() }
-  true
+  none
 }
 
-internal fn Crew.pass_to_line(
-  edit self,
-  to: ActorId,
-  request: semaphore.Request,
-) -> semaphore.Response uses tasks {
-  edit line = @lines.get_or_insert_by(to, () => Line { turnstile: Semaphore.new(1) })
-  response = line.turnstile.handle(request)
-  if line.turnstile.is_idle() { _ = @lines.swap_remove(to) }
-  response
-}
-
-fn Crew.wake_next_offer(self, actor: ActorId) uses tasks {
-  if @lines.get(actor) is some(line) and @runtime.scheduler.has_room_for_job(actor) {
-    line.wake_first()
+// Returns whether the other offers that are waiting let this one go in.
+fn Crew.lets_in(self, to: ActorId, ticket: Ticket?, unit: UnitId) -> Bool {
+  line = @lines.get(to) else return true
+  if ticket is some(held) {
+    line.is_next(held)
+  } else {
+    line.lets_pass(unit, @runtime.scheduler.room_for_jobs(to))
   }
 }
 
-fn Line.wake_first(self) uses tasks {
-  if @bell_of_first is some(bell) { bell.wake_all() }
+fn Crew.keep_waiting(edit self, to: ActorId, ticket: Ticket?, unit: UnitId) -> Wait uses tasks {
+  edit line = @lines.get_or_insert_by(to, () => Line.new())
+  held = ticket else line.join(unit)
+
+  // The actor's own jobs have taken the room that was kept for it.
+  if line.is_next(held) { line.step_back(held) }
+  @call_offers(to)
+  Wait { ticket: held, is_over: @lets_in(to, held, unit) }
+}
+
+internal fn Crew.withdraw(edit self, to: ActorId, ticket: Ticket) uses tasks {
+  if edit @lines.get(to) is some(line) { line.leave(ticket) }
+  @call_offers(to)
+}
+
+fn Crew.call_offers(edit self, actor: ActorId) uses tasks {
+  edit line = @lines.get(actor) else return
+  line.call(@runtime.scheduler.room_for_jobs(actor))
+  if line.is_empty() { _ = @lines.swap_remove(actor) }
 }
 
 // Stops accepting mail and jobs. The workers finish what's there, and return. It's harmless to
@@ -146,5 +156,5 @@ pub fn Crew.close(edit self) uses tasks {
 
   @is_open = false
   while @resting.pop() is some(bell) { bell.wake_all() }
-  for _, line in @lines { line.wake_first() }
+  for _, line in replace(edit @lines, Map()) { line.dismiss() }
 }

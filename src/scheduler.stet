@@ -123,8 +123,9 @@ pub fn Scheduler.jobs(self, id: ActorId) -> Size { @actors[id].jobs }
 
 pub fn Scheduler.peak_jobs(self, id: ActorId) -> Size { @actors[id].peak_jobs }
 
-pub fn Scheduler.has_room_for_job(self, id: ActorId) -> Bool {
-  @actors[id].jobs < @actors[id].limits.intake_limit
+// This is below 0 if offers that ignore the intake's limit have taken it past that.
+pub fn Scheduler.room_for_jobs(self, id: ActorId) -> Int {
+  @actors[id].limits.intake_limit - @actors[id].jobs
 }
 
 // Returns whether a turn that begins now may take jobs.

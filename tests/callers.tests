@@ -89,8 +89,13 @@ fn try_callers(seed: u32, ending: Ending, items_each: Int) {
         muting.work(Office, handle)
       }),
       () => {
-        lists =
-          tasks.map_index(3, caller => give(caller, seed, items_each, ending is not :when_done))
+        // Two of the callers share a unit of work, and the third has its own.
+        lists = tasks.map_index(3, caller => if caller < 2 {
+          give(caller, seed, items_each, ending is not :when_done)
+        } else {
+          tasks.isolated(() => give(caller, seed, items_each, ending is not :when_done))
+        })
+
         Office.close()
         lists.flatten()
       },

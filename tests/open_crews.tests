@@ -267,7 +267,8 @@ test "an offer that gives up, or whose task is stopped, lets the one behind it t
   sim.allow_panics(1)
   mishap = each(Mishap.all)
   var runtime = Firm.new()
-  mailer = hire_mailer(edit runtime, 4)
+  mailer = runtime.spawn([], Limits { intake_limit: each(4, 1) })
+  for job in 1..=4 { runtime.offer(mailer, job) }
   with Office = Crew.new(runtime, is_open: true) {
     _ = tasks.all(
       () => work_on_threads(1),
@@ -291,6 +292,109 @@ test "an offer that gives up, or whose task is stopped, lets the one behind it t
       () => {
         _ = tasks.sleep(1s)
         expect timed(() => { expect muting.offer(Office, mailer, 5) is :accepted }) == 3s
+        Office.close()
+      },
+    )
+
+    expect Office.finish().0.state(mailer) == numbers_from(1, 5)
+  }
+}
+
+// At 2 s there is room for two offers. The first goes in, and panics before the second has come.
+test "room that was kept for an offer goes to the next, if a panic stops it" {
+  sim.set_max_delay(0ms)
+  sim.allow_panics(1)
+  next_comes_at = each(1s, 2.5s)
+  var runtime = Firm.new()
+  mailer = runtime.spawn([], Limits { intake_limit: 2 })
+  for job in 1..=2 { runtime.offer(mailer, job) }
+  with Office = Crew.new(runtime, is_open: true) {
+    _ = tasks.all(
+      () => work_on_threads(1),
+      () => tasks.isolated(() => tasks.each_index(2, _ => {
+        if muting.offer(Office, mailer, 3) is :accepted { panic("this stops the other offer too") }
+      })) catch tasks.StopReport(_) {},
+      () => {
+        _ = tasks.sleep(next_comes_at)
+        took = timed(() => { expect muting.offer(Office, mailer, 4) is :accepted })
+        expect took == max(2s - next_comes_at, 0s)
+        Office.close()
+      },
+    )
+
+    expect Office.finish().0.state(mailer) == numbers_from(1, 4)
+  }
+}
+
+test "offers from separate units of work go in in the order that they began to wait" {
+  sim.set_max_delay(0ms)
+  var runtime = Firm.new(turn_size: each(1, 16))
+  mailer = hire_mailer(edit runtime, 4)
+  with Office = Crew.new(runtime, is_open: true) {
+    _ = tasks.all(
+      () => work_on_threads(1),
+      () => {
+        tasks.each_index(8, at => {
+          _ = tasks.sleep(100ms * at)
+          expect tasks.isolated(() => muting.offer(Office, mailer, 5 + at)) is :accepted
+        })
+
+        Office.close()
+      },
+    )
+
+    expect Office.finish().0.state(mailer) == numbers_from(1, 12)
+  }
+}
+
+// The first turn makes room for two offers. The second takes no time, and fills the intake before
+// both have come.
+test "offers whose room is taken by the actor's own jobs wait again, and keep their order" {
+  sim.set_max_delay(0ms)
+  var runtime = Firm.new(turn_size: 2)
+  mailer = hire_mailer(edit runtime, 4)
+  with Office = Crew.new(runtime, is_open: true) {
+    _ = tasks.all(
+      () => muting.work(Office, (edit handled, take job, edit context) => {
+        handled.push(job)
+        if job == 1 or job == 5 { _ = tasks.sleep(1s) }
+        if job == 3 {
+          for own in 5..=8 { context.offer(own) }
+        }
+      }),
+      () => {
+        tasks.each_index(3, at => {
+          _ = tasks.sleep(100ms * at)
+          took = timed(() => { expect muting.offer(Office, mailer, 9 + at) is :accepted })
+          expect at == 0 or took == 2s - 100ms * at
+        })
+
+        Office.close()
+      },
+    )
+
+    expect Office.finish().0.state(mailer).filter(job => job >= 9) == [9, 10, 11]
+  }
+}
+
+unique type Farewell { to: ActorId } cleanup offer_farewell(to)
+
+fn offer_farewell(to: ActorId) { _ = muting.offer(Office, to, 5) }
+
+test "the cleanup of a task that has panicked can wait for room" {
+  sim.set_max_delay(0ms)
+  sim.allow_panics(1)
+  var runtime = Firm.new()
+  mailer = hire_mailer(edit runtime, 4)
+  with Office = Crew.new(runtime, is_open: true) {
+    _ = tasks.all(
+      () => work_on_threads(1),
+      () => {
+        tasks.isolated(() => {
+          _farewell = Farewell { to: mailer }
+          if tasks.sleep(1s) is :woke { panic("this leaves the cleanup to run") }
+        }) catch tasks.StopReport(_) {}
+
         Office.close()
       },
     )

@@ -1,0 +1,115 @@
+// The offers that are waiting for room in one actor's intake.
+//
+// As room is made, the offers that have waited longest are *called*. Room is then kept for each,
+// until its own task comes to put its job in. That task's thread may be busy, so nobody waits for
+// it who could use the room that's left over. Only the offers of one unit of work, which share a
+// thread, go in strictly one after another. Otherwise the first to wake would take all that room.
+
+import sorted { SortedMap }
+import tasks { Notify, UnitId }
+
+// Tickets are numbered in the order that they're taken.
+type Number = Size
+
+// One offer's place in a line. Its bell is rung when the offer is next.
+pub type Ticket {
+  number: Number,
+  unit: UnitId,
+  bell: Notify,
+  alarm: Notify,
+  alarm_at_stop: tasks.EndWake,
+}
+
+// An offer can leave from anywhere in a line, which mustn't cost as much as the line is long.
+type Tickets = SortedMap<Number, Ticket>
+
+pub type Line {
+  uncalled: Tickets = SortedMap.new(),
+  called: Map<UnitId, Tickets> = Map(),
+  // How many offers have room kept for them.
+  called_count: Size = 0,
+  next_number: Number = 0,
+  // This wakes offers that aren't next, if the line is dismissed or a panic has stopped one in it.
+  alarm: Notify,
+  ends_seen: Int = 0,
+}
+
+pub fn Line.new() -> Line { Line { alarm: Notify.new() } }
+
+pub fn Line.is_empty(self) -> Bool { @uncalled.is_empty() and @called.is_empty() }
+
+// Returns whether a new offer may go straight in. `room` is how many more jobs the intake may have.
+pub fn Line.lets_pass(self, unit: UnitId, room: Int) -> Bool {
+  // It passes no offer that's yet to be called, and takes no room that's kept for another.
+  claim if result { @uncalled.is_empty() and room > @called_count }
+
+  @uncalled.is_empty() and room > @called_count and not @called.has(unit)
+}
+
+pub fn Line.is_next(self, ticket: Ticket) -> Bool {
+  @called.get(ticket.unit)?.first()?.key == ticket.number
+}
+
+pub fn Line.join(edit self, unit: UnitId) -> Ticket {
+  ticket = Ticket {
+    number: @next_number,
+    unit,
+    bell: Notify.new(),
+    alarm: @alarm,
+    alarm_at_stop: @alarm.wake_one_at_end(),
+  }
+
+  @next_number += 1
+  _ = @uncalled.put(ticket.number, ticket)
+  ticket
+}
+
+pub fn Line.leave(edit self, ticket: Ticket) {
+  if @uncalled.remove(ticket.number) is not none { return }
+
+  was_next = @is_next(ticket)
+  edit own = @called.get(ticket.unit) else return
+  if own.remove(ticket.number) is not none { @called_count -= 1 }
+  if own.first() is some(first) {
+    if was_next { first.value.bell.wake_all() }
+  } else {
+    _ = @called.swap_remove(ticket.unit)
+  }
+}
+
+// An offer that was called keeps its number if it finds that the room has gone.
+pub fn Line.step_back(edit self, ticket: Ticket) {
+  @leave(ticket)
+  _ = @uncalled.put(ticket.number, ticket)
+}
+
+// Calls as many more offers as there is room for.
+pub fn Line.call(edit self, room: Int) {
+  @forget_stopped_offers()
+  while @called_count < room and @uncalled.pop_first() is some(first) {
+    ticket = first.value
+    if ticket.unit.has_ended() { continue }
+
+    _ = @called.get_or_insert_by(ticket.unit, () => SortedMap.new()).put(ticket.number, ticket)
+    @called_count += 1
+    if @is_next(ticket) { ticket.bell.wake_all() }
+  }
+}
+
+// An offer that a panic has stopped will never come for its room.
+fn Line.forget_stopped_offers(edit self) {
+  ends = tasks.end_wake_count()
+  if replace(edit @ends_seen, ends) == ends { return }
+
+  @called.retain((unit, _) => not unit.has_ended())
+  @called_count = @called.map((_, own) => own.size).sum()
+}
+
+// Wakes every offer.
+pub fn Line.dismiss(self) { @alarm.wake_all() }
+
+// Waits until the offer should try again, or this task is canceled or past its deadline.
+pub fn Ticket.wait(self) { _ = tasks.cancel_on_wake(@alarm, () => @bell.wait()) }
+
+// Call this once the offer has left its line, in the task that joined it.
+pub fn Ticket.discard(self) { @alarm_at_stop.cancel() }
