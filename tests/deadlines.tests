@@ -7,18 +7,19 @@ import tasks
 
 data Clerk {
   is_shielded: Bool = false,
+  pause: Duration = 1s,
   next: ActorId? = none,
   given: List<Int> = [],
   sent: Int = 0,
 }
 
-// A letter takes a second to send, and isn't sent if that wait is cut short.
+// A letter takes the clerk's pause to send, and isn't sent if that wait is cut short.
 fn mail(edit clerk: Clerk, take letter: Int, edit context: Context<Int>) {
   clerk.given.push(letter)
   wait = if clerk.is_shielded {
-    tasks.uncanceled(5s, () => tasks.sleep(1s))
+    tasks.uncanceled(5s, () => tasks.sleep(clerk.pause))
   } else {
-    tasks.sleep(1s)
+    tasks.sleep(clerk.pause)
   }
 
   if wait is :woke { clerk.sent += 1 }
@@ -181,4 +182,71 @@ test "a cancel stops a run as a deadline does" {
 
   expect report.processed_count == 2 and report.waiting == 98 and runtime.state(mailer).sent == 1
   expect report.was_interrupted
+}
+
+type Stop = deadline | cancel
+
+// Gives a mailer one letter, as mail or as a job.
+fn hire_for_one_letter(
+  edit runtime: Runtime<Clerk, Int>,
+  is_job: Bool,
+  is_shielded: Bool,
+) -> ActorId {
+  mailer = runtime.spawn(Clerk { is_shielded, pause: 200ms })
+  if is_job { runtime.offer(mailer, 1) } else { runtime.send(mailer, 1) }
+  mailer
+}
+
+test "a stop during the last letter is reported, though nothing is left waiting" {
+  sim.set_max_delay(0ms)
+  (runner, is_shielded) = (each(Runner.run, :crew(1)), each(false, true))
+  var runtime = Runtime<Clerk, Int>.new()
+  mailer = hire_for_one_letter(edit runtime, each(false, true), is_shielded)
+  first = match each(Stop.all) {
+    :deadline => runner.run_for(50ms, edit runtime)
+    :cancel => tasks.cancel_when(
+      () => runner.run_mail(edit runtime, RunOptions {}),
+      () => { _ = tasks.sleep(50ms) },
+    )
+  }
+
+  expect first.processed_count == 1 and first.waiting == 0 and first.waiting_jobs == 0
+  expect first.was_interrupted and runtime.state(mailer).sent == if is_shielded { 1 } else { 0 }
+  expect runner.run_mail(edit runtime, RunOptions {}) == Report<Int> {}
+}
+
+test "a deadline that comes after the last letter, or finds no mail, isn't an interruption" {
+  runner = each(Runner.run, :crew(1))
+  var runtime = Runtime<Clerk, Int>.new()
+  _ = hire_for_one_letter(edit runtime, is_job: false, is_shielded: false)
+  first = runner.run_for(1s, edit runtime)
+  expect first.processed_count == 1 and not first.was_interrupted
+  expect runner.run_for(0s, edit runtime) == Report<Int> {}
+}
+
+test "nor is one that finds an open crew's worker asleep" {
+  sim.set_max_delay(0ms)
+  var runtime = Runtime<Clerk, Int>.new()
+  _ = hire_for_one_letter(edit runtime, is_job: false, is_shielded: false)
+  with Workers = muting.Crew.new(runtime, is_open: true) {
+    tasks.limit_waits(1s, () => muting.work(Workers, mail))
+    (_, report) = Workers.finish()
+    expect report.processed_count == 1 and not report.was_interrupted
+  }
+}
+
+test "one worker's deadline is reported if it cuts off a letter, though the other's is sent" {
+  sim.set_max_delay(0ms)
+  var runtime = Runtime<Clerk, Int>.new()
+  mailers = List.filled_by(2, _ => hire_for_one_letter(edit runtime, false, false))
+  with Workers = muting.Crew.new(runtime) {
+    _ = tasks.all(
+      () => tasks.limit_waits(50ms, () => muting.work(Workers, mail)),
+      () => muting.work(Workers, mail),
+    )
+
+    (finished, report) = Workers.finish()
+    expect mailers.sum(mailer => finished.state(mailer).sent) == 1
+    expect report.processed_count == 2 and report.waiting == 0 and report.was_interrupted
+  }
 }
