@@ -13,11 +13,18 @@ const actor_count = 3
 data Item { caller: Int, number: Int, to: ActorId, is_job: Bool }
 type Message = given(Item) | echo
 
-data Actor { rng: random.Rng, given: List<Item> = [], echoes_made: Int = 0, echoes_heard: Int = 0 }
+data Actor {
+  rng: random.Rng,
+  given: List<Item> = [],
+  echoes_made: Int = 0,
+  echoes_heard: Int = 0,
+  was_cut_short: Bool = false,
+}
 
 // The sends overload other actors, so that this one is often held.
 fn handle(edit actor: Actor, take message: Message, edit context: Context<Message>) {
   _ = tasks.sleep(1ms * actor.rng.below(3))
+  if tasks.is_canceled() { actor.was_cut_short = true }
   :given(item) = message else {
     actor.echoes_heard += 1
     return
@@ -107,7 +114,10 @@ fn try_callers(seed: u32, ending: Ending, items_each: Int) {
 
     var (runtime, report) = Office.finish()
     left = report.waiting + report.waiting_jobs
-    expect report.was_interrupted == (ending is :deadline and left > 0)
+    was_cut_short = List
+      .filled_by(actor_count, at => ActorId(at))
+      .any(actor => runtime.state(actor).was_cut_short)
+    expect report.was_interrupted == (ending is :deadline and (left > 0 or was_cut_short))
     expect left == 0 or report.was_interrupted or report.processed_count == options.max_messages
 
     rest = runtime.run(handle)

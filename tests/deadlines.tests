@@ -135,12 +135,12 @@ test "a run stops at `max_messages` if its deadline is later" {
   expect not report.was_interrupted
 }
 
-test "a deadline that passes during the last message is only reported if mail is waiting" {
+test "a deadline that passes during the last message is reported, even if no mail is waiting" {
   letters = each(2, 3)
   var runtime = Runtime<Clerk, Int>.new()
   _ = hire(edit runtime, letters)
   report = each(Runner.run, :crew(1)).run_for(1.5s, edit runtime, RunOptions { max_messages: 2 })
-  expect report.processed_count == 2 and report.was_interrupted == (letters > 2)
+  expect report.processed_count == 2 and report.was_interrupted
 }
 
 test "a worker that comes late to a run that reached its limit doesn't interrupt it" {

@@ -17,6 +17,8 @@ type Gossip {
   sent: Map<ActorId, Int> = Map(),
   received: Map<ActorId, Int> = Map(),
   misordered: Int = 0,
+  // How often its task was stopped before its handler had returned.
+  cut_short: Int = 0,
   // Whether it sends some of its notes as urgent.
   is_hasty: Bool,
 }
@@ -149,11 +151,16 @@ test "a deadline ends a run early, and loses nothing" {
 fn timely_gossip(edit state: Gossip, take note: Note, edit context: Context<Note>) {
   expect not tasks.is_canceled()
   slow_gossip(edit state, note, edit context)
+  if tasks.is_canceled() { state.cut_short += 1 }
+}
+
+fn handlers_cut_short(runtime: Runtime<Gossip, Note>, everyone: [ActorId]) -> Int {
+  everyone.sum(actor => runtime.state(actor).cut_short)
 }
 
 type Stop = deadline | cancel
 
-fn Stop.after(self, time: Duration, run: fn() -> muting.Report<Note>) -> muting.Report<Note> {
+fn Stop.after<T>(self, time: Duration, run: fn() -> T) -> T {
   match self {
     :deadline => tasks.limit_waits(time, run)
     :cancel => tasks.cancel_when(run, () => { _ = tasks.sleep(time) })
@@ -175,6 +182,7 @@ test "however runs are stopped, no message is given out late, lost, repeated or 
   var processed = 0
   for attempt in attempts {
     options = RunOptions { max_messages: attempt.limit }
+    cut_earlier = handlers_cut_short(runtime, everyone)
     report = attempt.stop.after(500us * attempt.half_milliseconds, () => if attempt.workers == 0 {
       runtime.run(timely_gossip, options)
     } else {
@@ -183,13 +191,42 @@ test "however runs are stopped, no message is given out late, lost, repeated or 
 
     processed += report.processed.size
     expect report.waiting == everyone.sum(actor => runtime.backlog(actor))
-    if report.processed_count != attempt.limit {
+    if handlers_cut_short(runtime, everyone) > cut_earlier {
+      expect report.was_interrupted
+    } else if report.processed_count != attempt.limit {
       expect report.was_interrupted == (report.waiting > 0)
     }
   }
 
   processed += runtime.run(gossip).processed_count
   expect_all_delivered(runtime, everyone, processed)
+}
+
+data Shift { stop: Stop, half_milliseconds: Int where 0 <= it <= 12 }
+type Shifts = List<Shift> where 1 <= it.size <= 4
+
+// There is so little mail that a stop often finds the last of it in the handlers' hands, and one
+// worker's stop may have ended the run before another's comes.
+test "whichever workers are stopped, a report hides no handler that was cut short" (
+  seed: u32,
+  shifts: Shifts,
+  is_open: Bool,
+  limit: Few?,
+) {
+  sim.set_max_delay(0ms)
+  (runtime, everyone) = gossips(seed, each(0, 1), false)
+  with Workers = muting.Crew.new(runtime, RunOptions { max_messages: limit }, is_open) {
+    _ = tasks.map(shifts, shift => {
+      shift.stop.after(500us * shift.half_milliseconds, () => muting.work(Workers, timely_gossip))
+    })
+
+    (finished, report) = Workers.finish()
+    if handlers_cut_short(finished, everyone) > 0 {
+      expect report.was_interrupted
+    } else if report.waiting == 0 {
+      expect not report.was_interrupted
+    }
+  }
 }
 
 type Job = write | letter(ActorId) | chore | receipt
