@@ -28,6 +28,9 @@ None.
 15. An urgent message is no way round muting. It's counted, overloads its recipient and holds its
     sender as any other does. It unmutes nobody, and gets its recipient a turn no sooner.
 16. A program that sends nothing urgent gets the same answers as it did before it could, about as fast.
+17. If a task's cancel or deadline comes before its handler has returned, the report has
+    `was_interrupted`, even with nothing left waiting. A stop that finds nothing in a handler's hands
+    and nothing waiting is no interruption, and nor is `max_messages` alone.
 
 ## Other rules
 - Dependencies are declared, with `depend`, and never guessed from who sends to whom. One can't be
@@ -47,8 +50,8 @@ None.
   released, and then its own actor.
 - A run that begins after a cancel or a deadline costs no actor its place. An actor whose turn is cut
   short goes to the back, as after any turn.
-- If a deadline or a cancel comes during the last message that `max_messages` allows, and mail or a
-  job is waiting, the report has `was_interrupted`, since that message's wait may have been cut short.
+- If one worker is stopped while only another has a message in hand, that's no interruption, unless
+  mail or a job is left waiting.
 - A message counts toward a backlog until the turn that handles it has ended.
 - A job counts toward its intake, and so toward the intake limit, until the turn that handles it has
   ended. That turn's own offers arrive after those jobs have left, and ahead of any offer that is

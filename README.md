@@ -230,8 +230,11 @@ an actor's `Limits`. It's at least 1, and 128 by default.
 ## Deadlines and panics
 Once its task is canceled or past its deadline, `run` or a worker gives the handler no further
 message. The turn ends there, like any other, and a later run carries on with the mail and jobs
-that are left. If any are, the report has `was_interrupted`, which `max_messages` alone never sets. If
-only one worker is canceled, the others finish the turns that they have.
+that are left. If only one worker is canceled, the others finish the turns that they have.
+
+The report has `was_interrupted` if the stop left mail or jobs waiting, or came before that task's
+handler had returned, even from a shielded wait. `max_messages` alone never sets it. So if it isn't
+set, no cancel or deadline of the run or of a worker cut a handler short.
 
 **The message in the handler's hands counts as processed, even if its wait is cut short,** and is
 never handed out again. Give a mailer 100 letters that take a second each, and 1.5 s:

@@ -49,6 +49,7 @@ pub fn Crew.new(
   claim if (old runtime).is_at_rest() { result.is_sound() }
   claim identical(result.runtime, old runtime)
     and not result.run.is_interrupted
+    and not result.run.has_cut_handler_short
     and result.is_open == is_open
 
   Crew { runtime, run: Run<Message>.new(options), is_open }
@@ -63,7 +64,8 @@ pub fn Crew.finish(edit self) -> (Runtime<State, Message>, Report<Message>) uses
   claim identical(result.0, old @runtime) and identical(result.1.processed, old @run.processed)
   claim if (old self).is_sound() { result.0.is_at_rest() }
   claim result.1.was_interrupted
-    == (old @run.is_interrupted and (result.1.waiting > 0 or result.1.waiting_jobs > 0))
+    == (old @run.has_cut_handler_short
+      or (old @run.is_interrupted and (result.1.waiting > 0 or result.1.waiting_jobs > 0)))
   claim not @is_open
 
   @close()
@@ -120,6 +122,10 @@ internal fn Crew.trade(
 
   // A cancel is recorded just when it's what ends the run.
   claim @run.is_interrupted == (old @run.is_interrupted or (is_canceled and not old @is_over))
+
+  // A handler that was cut short is always recorded, even if the run was already over.
+  claim @run.has_cut_handler_short
+    == (old @run.has_cut_handler_short or (had_turn and old turn.has_cut_handler_short))
 
   // The end of the run closes the crew, and a worker never does otherwise.
   claim @is_open == (old @is_open and not @is_over)

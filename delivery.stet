@@ -172,6 +172,10 @@ spec fn Turn.has_played_sends(self) -> Bool {
   last Turn<State, Message>.play(played, _) returned _ and @context.has_same_sends(played.context)
 }
 
+spec fn has_cut_any_handler_short<State: Copy + Owned, Message: Copy + Owned>() -> Bool {
+  any Turn<State, Message>.play(played, _) returned _ { played.has_cut_handler_short }
+}
+
 // The sends are those that the handler's last call left, or those of `start` if there was no call.
 spec fn is_as_handler_left_it<State: Copy + Owned, Message: Copy + Owned>(
   context: Context<Message>,

@@ -46,7 +46,8 @@ pub data Report<Message: Owned> {
   waiting: Size = 0,
   // The same for the jobs that are still in intakes.
   waiting_jobs: Size = 0,
-  // Whether a cancel or a deadline stopped the run with mail or jobs still waiting.
+  // Whether a cancel or a deadline came before a handler had returned, or stopped the run with mail
+  // or jobs still waiting.
   was_interrupted: Bool = false,
 }
 
@@ -209,7 +210,9 @@ pub fn Runtime.run(
   }
 
   spec has_left_work = result.waiting > 0 or result.waiting_jobs > 0
-  claim result.was_interrupted == (last must_stop returned true and has_left_work) except [handle]
+  claim result.was_interrupted
+    == (has_cut_any_handler_short<State, Message>()
+      or (last must_stop returned true and has_left_work)) except [handle]
 
   claim if was_at_rest { result.waiting == @slots.sum(slot => slot.mailbox.size) }
   claim if was_at_rest { result.waiting_jobs == @slots.sum(slot => slot.intake.size) }
@@ -231,6 +234,7 @@ pub fn Runtime.run(
     invariant (run.allowance is none) == (options.max_messages is none)
       and run.keeps_messages == options.keeps_messages
     invariant if was_at_rest and options.keeps_messages { @has_handled(old self, run.processed) }
+    invariant run.has_cut_handler_short == has_cut_any_handler_short<State, Message>()
 
     // `play` would stop by itself, but the turn's actor would have lost its place.
     run.is_interrupted = must_stop()

@@ -26,6 +26,8 @@ type Run<Message: Owned> {
   processed_count: Size = 0,
   // A cancel or a deadline was noticed before the run was over.
   is_interrupted: Bool = false,
+  // One came before a handler had returned, even if that was after the run was over.
+  has_cut_handler_short: Bool = false,
 }
 
 // A worker reuses one of these for all its turns, so that a turn seldom allocates.
@@ -42,6 +44,9 @@ type Turn<State: Copy + Owned, Message: Copy + Owned> {
   handled: Size = 0,
   keeps_messages: Bool = false,
   processed: List<Envelope<Message>> = [],
+  // Its task's cancel or deadline came before a handler had returned, so it's that task's last
+  // turn.
+  has_cut_handler_short: Bool = false,
 }
 
 fn Run.new(options: RunOptions) -> Run<Message> {
@@ -171,6 +176,12 @@ fn Turn.play(edit self, handle: fn(edit State, take Message, edit Context<Messag
     last must_stop returned false and must_stop.calls.size == call_handler.calls.size + 1
   } except [handle]
 
+  // It looks again after the last, and records it if that finds one.
+  claim must_stop.calls.size == call_handler.calls.size + 1 except [handle]
+  claim @has_cut_handler_short
+    == (old @has_cut_handler_short
+      or (call_handler called and last must_stop returned true)) except [handle]
+
   // Only the handler changes what the turn has sent and offered, so none of that is lost.
   claim before call_handler<State, Message>(_, _, _, context) {
     is_as_handler_left_it<State, Message>(context, old @context)
@@ -179,9 +190,14 @@ fn Turn.play(edit self, handle: fn(edit State, take Message, edit Context<Messag
   claim is_as_handler_left_it<State, Message>(@context, old @context) except [handle]
 
   edit state = @state else panic("a turn that has started has its actor's state")
-  while @handled < @max_handled and @context.recipients.size < @max_sent and not must_stop() {
+  var is_stopped = must_stop()
+  while @handled < @max_handled and @context.recipients.size < @max_sent and not is_stopped {
     invariant @has_played(old self) and call_handler.calls.size == @handled - old @handled
-    invariant must_stop.calls.size == call_handler.calls.size
+    invariant must_stop.calls.size == call_handler.calls.size + 1
+      and last must_stop returned found
+      and found == is_stopped
+    invariant @has_cut_handler_short
+      == (old @has_cut_handler_short or (call_handler called and is_stopped))
     invariant is_as_handler_left_it<State, Message>(@context, old @context)
 
     Mail { sender, message, .. } = @inbox.pop_front() else panic("max_handled fits the inbox")
@@ -190,6 +206,8 @@ fn Turn.play(edit self, handle: fn(edit State, take Message, edit Context<Messag
     @context.sender = sender
     @handled += 1
     call_handler(handle, edit state, message, edit @context)
+    is_stopped = must_stop()
+    if is_stopped { @has_cut_handler_short = true }
   }
 }
 
@@ -230,6 +248,8 @@ fn Runtime.end_turn(edit self, edit run: Run<Message>, edit turn: Turn<State, Me
 
   claim turn.actor == old turn.actor and run.keeps_messages == old run.keeps_messages
   claim (run.allowance is none) == (old run.allowance is none)
+  claim run.has_cut_handler_short
+    == (old run.has_cut_handler_short or old turn.has_cut_handler_short)
 
   // A turn that has nothing to do with jobs doesn't pay for them.
   has_jobs = turn.job_count > 0 or not turn.context.offers.is_empty()
@@ -272,6 +292,7 @@ fn Runtime.end_turn(edit self, edit run: Run<Message>, edit turn: Turn<State, Me
 
   if edit run.allowance is some(allowance) { allowance += turn.max_handled - turn.handled }
   run.processed_count += turn.handled
+  if turn.has_cut_handler_short { run.has_cut_handler_short = true }
   if turn.keeps_messages { run.processed.append(replace(edit turn.processed, [])) }
 }
 
@@ -336,12 +357,13 @@ fn Runtime.report(self, take run: Run<Message>) -> Report<Message> {
   claim if @is_at_rest() { result.waiting == @slots.sum(slot => slot.mailbox.size) }
   claim if @is_at_rest() { result.waiting_jobs == @slots.sum(slot => slot.intake.size) }
 
+  has_left_work = @scheduler.waiting > 0 or @scheduler.waiting_jobs > 0
   Report {
     processed_count: run.processed_count,
     processed: take run.processed,
     muting: @scheduler.muting(),
     waiting: @scheduler.waiting,
     waiting_jobs: @scheduler.waiting_jobs,
-    was_interrupted: run.is_interrupted and (@scheduler.waiting > 0 or @scheduler.waiting_jobs > 0),
+    was_interrupted: run.has_cut_handler_short or (run.is_interrupted and has_left_work),
   }
 }
