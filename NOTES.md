@@ -31,6 +31,8 @@ None.
 17. If a task's cancel or deadline comes before its handler has returned, the report has
     `was_interrupted`, even with nothing left waiting. A stop that finds nothing in a handler's hands
     and nothing waiting is no interruption, and nor is `max_messages` alone.
+18. No turn waits for a busy thread while a worker sleeps on a free one, unless a worker already has
+    it. A crew with nothing to do uses next to no processor time.
 
 ## Other rules
 - Dependencies are declared, with `depend`, and never guessed from who sends to whom. One can't be

@@ -180,7 +180,9 @@ Then replace the last two lines of `main`:
   }
 ```
 Workers share one lock, which they take between turns and never hold during a handler. A worker
-sleeps only when there's no turn for it. Another task can call `Office.muting()` meanwhile.
+sleeps only when there's no turn for it, and new work wakes one on each thread, so it goes to a thread
+that's free. But a turn that a worker already has waits while another task computes on its thread.
+Another task can call `Office.muting()` meanwhile.
 
 ## Feeding a crew
 A crew that's started **open** takes mail and jobs from other tasks and threads, and its workers sleep

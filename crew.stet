@@ -19,8 +19,12 @@ pub port type Crew<State: Copy + Owned, Message: Copy + Owned> {
   open_turns: Size = 0,
   // Whether it accepts mail and jobs from other tasks.
   is_open: Bool,
-  // The bells of the workers that found nothing to do, and haven't been woken.
-  resting: List<tasks.Notify> = [],
+  // Workers that have nothing to do wait for this. Ringing it wakes one on each thread, since
+  // there's no telling which threads are too busy to run theirs.
+  bell: tasks.Notify? = none,
+  // This is false from a ring until a worker answers it, when more rings would reach no more
+  // threads.
+  may_ring: Bool = false,
   // Only the actors that offers are waiting for have a line.
   lines: Map<ActorId, Line> = Map(),
   is_over: Bool = false,
@@ -36,8 +40,8 @@ pub port type Crew<State: Copy + Owned, Message: Copy + Owned> {
       and @open_turns == old @open_turns
   }
 
-// What a worker is to do next. With a turn may come the job of waking another worker.
-internal type Order = play(tasks.Notify?) | rest | leave
+// What a worker is to do next. With a turn may come the job of ringing the bell.
+internal type Order = play(tasks.Notify?) | rest(tasks.Notify) | leave
 
 // An open crew accepts mail and jobs while its workers run, and they don't return until it's
 // closed.
@@ -75,12 +79,8 @@ pub fn Crew.finish(edit self) -> (Runtime<State, Message>, Report<Message>) uses
 }
 
 // Takes back the worker's turn, if it has one, and gives it the next.
-internal fn Crew.trade(
-  edit self,
-  edit turn: Turn<State, Message>,
-  bell: tasks.Notify,
-  is_canceled: Bool,
-) -> Order uses tasks {
+internal fn Crew.trade(edit self, edit turn: Turn<State, Message>, is_canceled: Bool) -> Order
+    uses tasks {
   spec had_turn = (old turn).state is not none
   spec was_sound = (old self).is_sound()
     and if had_turn { (old @runtime).is_lent_to(old turn) } else { (old turn).is_spare() }
@@ -132,13 +132,18 @@ internal fn Crew.trade(
 
   // A worker only rests while another has a turn or more may come, and none is left resting at the
   // end.
-  claim if result is :rest { @open_turns > 0 or (@is_open and @run.allowance != 0) }
-  claim (result is :leave) == @is_over and (not @is_over or @resting.is_empty())
+  claim if result is :rest(_) {
+    @may_ring and (@open_turns > 0 or (@is_open and @run.allowance != 0))
+  }
+
+  claim (result is :leave) == @is_over and (not @is_over or not @may_ring)
 
   if turn.state is not none {
     @runtime.end_turn(edit @run, edit turn)
     @open_turns -= 1
     if @is_open { @call_offers(turn.actor) }
+  } else {
+    @may_ring = true
   }
 
   if is_canceled and not @is_over {
@@ -149,8 +154,8 @@ internal fn Crew.trade(
   if not @is_over and @runtime.start_turn(edit @run, edit turn) {
     @open_turns += 1
 
-    // Each worker that's woken wakes the next in the same way, for as long as there is work.
-    return :play(@worker_to_wake())
+    // Each worker that's woken wakes more in the same way, for as long as there is work.
+    return :play(@bell_to_ring())
   }
 
   // Only the end of a turn can make more work for a closed crew, or give back some of the
@@ -161,15 +166,18 @@ internal fn Crew.trade(
     return :leave
   }
 
-  @resting.push(bell)
-  :rest
+  bell = @bell else tasks.Notify.new()
+  @bell = bell
+  @may_ring = true
+  :rest(bell)
 }
 
-fn Crew.worker_to_wake(edit self) -> tasks.Notify? {
-  if @runtime.scheduler.has_queued() { @resting.pop() } else { none }
-}
+fn Crew.bell_to_ring(edit self) -> tasks.Notify? {
+  if not @may_ring or not @runtime.scheduler.has_queued() { return none }
 
-internal fn Crew.is_resting(self, bell: tasks.Notify) -> Bool { @resting.has(bell) }
+  @may_ring = false
+  @bell
+}
 
 // Works as one of a crew until it's closed and has no mail or job left, or `max_messages` is
 // reached. An actor is only ever with one worker at a time. A worker that is canceled or past its
@@ -179,34 +187,39 @@ pub fn work<State: Copy + Owned, Message: Copy + Owned>(
   handle: fn(edit State, take Message, edit Context<Message>),
 ) uses tasks {
   // A turn is handed back with all that its handler sent.
-  claim before call_trade<State, Message>(_, traded, _, _) {
+  claim before call_trade<State, Message>(_, traded, _) {
     if last call_trade<State, Message> returned :play(_) { traded.has_played_sends() }
   } except [handle]
 
-  bell = tasks.Notify.new()
   var turn = Turn<State, Message> {}
   loop {
     invariant if last call_trade<State, Message> returned :play(_) { turn.has_played_sends() }
 
     is_canceled = not tasks.yield_now()
-    match call_trade(crew, edit turn, bell, is_canceled) {
-      :play(to_wake) => {
-        if to_wake is some(other) { other.wake_all() }
+    match call_trade(crew, edit turn, is_canceled) {
+      :play(to_ring) => {
+        if to_ring is some(bell) { bell.wake_one() }
         turn.play(handle)
       }
       // If a cancel ends this wait, the next pass sees it.
-      :rest => _ = bell.wait_until(() => not crew.is_resting(bell))
+      :rest(bell) => rest(bell)
       :leave => return
     }
   }
+}
+
+fn rest(bell: tasks.Notify) uses tasks {
+  // If a panic stops this worker before it answers a ring, another answers in its place.
+  stand_in = bell.wake_one_at_end()
+  _ = bell.wait()
+  stand_in.cancel()
 }
 
 // A claim can't ask about the calls of a port that is a parameter, so `work` trades through this.
 fn call_trade<State: Copy + Owned, Message: Copy + Owned>(
   crew: port Crew<State, Message>,
   edit turn: Turn<State, Message>,
-  bell: tasks.Notify,
   is_canceled: Bool,
 ) -> Order {
-  crew.trade(edit turn, bell, is_canceled)
+  crew.trade(edit turn, is_canceled)
 }

@@ -35,7 +35,7 @@ internal fn Crew.admit_mail(edit self, to: ActorId, take message: Message) -> An
   if Int(to) >= @runtime.slots.size { fail UnknownActor {} }
 
   @runtime.send(to, message)
-  if @worker_to_wake() is some(worker) { worker.wake_all() }
+  if @bell_to_ring() is some(bell) { bell.wake_one() }
   :accepted
 }
 
@@ -114,7 +114,7 @@ internal fn Crew.admit_job(
 
   @runtime.offer(to, in_hand.take() else panic("a job that has gone in isn't offered again"))
   if ticket is some(used) { @withdraw(to, used) }
-  if @worker_to_wake() is some(worker) { worker.wake_all() }
+  if @bell_to_ring() is some(bell) { bell.wake_one() }
   none
 }
 
@@ -152,9 +152,10 @@ fn Crew.call_offers(edit self, actor: ActorId) uses tasks {
 // Stops accepting mail and jobs. The workers finish what's there, and return. It's harmless to
 // close a crew that's closed.
 pub fn Crew.close(edit self) uses tasks {
-  claim not @is_open and @resting.is_empty()
+  claim not @is_open and not @may_ring
 
   @is_open = false
-  while @resting.pop() is some(bell) { bell.wake_all() }
+  @may_ring = false
+  if @bell is some(bell) { bell.wake_all() }
   for _, line in replace(edit @lines, Map()) { line.dismiss() }
 }

@@ -402,3 +402,26 @@ test "the cleanup of a task that has panicked can wait for room" {
     expect Office.finish().0.state(mailer) == numbers_from(1, 5)
   }
 }
+
+test "if a panic stops a worker that was woken for a post, another handles it" {
+  sim.set_max_delay(0ms)
+  sim.allow_panics(1)
+  doomed_starts_at = each(0s, 200ms)
+  var runtime = Firm.new()
+  mailer = runtime.spawn([])
+  with Office = Crew.new(runtime, is_open: true) {
+    _ = tasks.all(
+      () => if tasks.sleep(100ms) is :woke { tasks.limit_waits(1m, () => work_on_threads(1)) },
+      () => tasks.isolated(() => {
+        _ = tasks.all(
+          () => if tasks.sleep(doomed_starts_at) is :woke { muting.work(Office, handle) },
+          () => if tasks.sleep(1s) is :woke and muting.post(Office, mailer, 1) is :accepted {
+            panic("this stops the worker's task too")
+          },
+        )
+      }) catch tasks.StopReport(_) {},
+    )
+
+    expect Office.finish().0.state(mailer) == [1]
+  }
+}
