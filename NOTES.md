@@ -62,7 +62,8 @@ None.
   goes behind those that have none yet. The room is kept until the offer's task next runs. If the
   actor's own jobs have filled the intake by then, the offer waits again, in its old place.
 - Offers from one unit of work (a thread, or an isolated task with all that it starts) also go in in
-  that order. One from another unit may pass them, but only into room that isn't kept for them.
+  that order. A new offer may pass them, but only into room that isn't kept for them. If it's from
+  their own unit, there must be more than `turn_size` of that.
 - An open crew has reached its run's limit when the turn that handled the last message has ended.
   With a limit of 0, that's when its first worker comes.
 - A worker's cancel or deadline closes an open crew when that worker's turn has ended.

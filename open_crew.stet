@@ -124,7 +124,7 @@ fn Crew.lets_in(self, to: ActorId, ticket: Ticket?, unit: UnitId) -> Bool {
   if ticket is some(held) {
     line.is_next(held)
   } else {
-    line.lets_pass(unit, @runtime.scheduler.room_for_jobs(to))
+    line.lets_pass(unit, @runtime.scheduler.room_for_jobs(to), @runtime.turn_size)
   }
 }
 

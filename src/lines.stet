@@ -3,7 +3,7 @@
 // As room is made, the offers that have waited longest are *called*. Room is then kept for each,
 // until its own task comes to put its job in. That task's thread may be busy, so nobody waits for
 // it who could use the room that's left over. Only the offers of one unit of work, which share a
-// thread, go in strictly one after another. Otherwise the first to wake would take all that room.
+// thread, go in one after another. Otherwise the first to wake would take all that room.
 
 import sorted { SortedMap }
 import tasks { Notify, UnitId }
@@ -39,11 +39,14 @@ pub fn Line.new() -> Line { Line { alarm: Notify.new() } }
 pub fn Line.is_empty(self) -> Bool { @uncalled.is_empty() and @called.is_empty() }
 
 // Returns whether a new offer may go straight in. `room` is how many more jobs the intake may have.
-pub fn Line.lets_pass(self, unit: UnitId, room: Int) -> Bool {
+// If more is left over than one turn can make, the actor is outrunning the offers, and going one
+// after another would only slow them.
+pub fn Line.lets_pass(self, unit: UnitId, room: Int, turn_size: Size) -> Bool {
   // It passes no offer that's yet to be called, and takes no room that's kept for another.
   claim if result { @uncalled.is_empty() and room > @called_count }
 
-  @uncalled.is_empty() and room > @called_count and not @called.has(unit)
+  left_over = room - @called_count
+  @uncalled.is_empty() and left_over > if @called.has(unit) { turn_size } else { 0 }
 }
 
 pub fn Line.is_next(self, ticket: Ticket) -> Bool {

@@ -242,7 +242,9 @@ test "a handler's own offers go in above the limit, and after the crew is closed
 
 test "tasks that offer jobs to one actor take turns" {
   var runtime = Firm.new()
-  mailer = hire_mailer(edit runtime, 4)
+  intake_limit = each(4, 128)
+  mailer = runtime.spawn([], Limits { intake_limit })
+  for job in 1..=intake_limit { runtime.offer(mailer, job) }
   with Office = Crew.new(runtime, is_open: true) {
     _ = tasks.all(
       () => work_on_threads(1),
@@ -256,7 +258,7 @@ test "tasks that offer jobs to one actor take turns" {
       },
     )
 
-    expect Office.finish().0.state(mailer)[4..] == List.filled_by(30, at => at % 3)
+    expect Office.finish().0.state(mailer)[intake_limit..] == List.filled_by(30, at => at % 3)
   }
 }
 
