@@ -31,6 +31,14 @@ pub spec fn Contents.without_first(self) -> Contents<Message> {
   Contents { urgent: [], ordinary: @ordinary[min(1, @ordinary.size)..] }
 }
 
+pub spec fn Contents.with_first(self, mail: Mail<Message>) -> Contents<Message> {
+  if mail.is_urgent or @urgent.size > 0 {
+    return Contents { urgent: [mail] + @urgent, ordinary: @ordinary }
+  }
+
+  Contents { urgent: [], ordinary: [mail] + @ordinary }
+}
+
 pub spec fn sent_by<Message: Owned>(all: [Mail<Message>], sender: ActorId?) -> List<Mail<Message>> {
   all.filter(mail => mail.sender == sender)
 }

@@ -10,8 +10,8 @@ import ./scheduler { ActorId }
 
 pub data Mail<Message: Owned> { sender: ActorId?, message: Message, is_urgent: Bool = false }
 
-// Places in the ordinary lane are numbered in the order that they're taken.
-type Place = Size
+// Places in the ordinary lane are numbered in the order of its mail.
+type Place = Int
 
 pub type Lanes<Message: Owned> {
   urgent: Deque<Mail<Message>> = Deque(),
@@ -97,4 +97,18 @@ pub fn Lanes.pop_front(edit self) -> Mail<Message>? {
   places.pop_front()
   if places.is_empty() { _ = @places.swap_remove(first.value.sender) }
   take first.value
+}
+
+// Undoes `pop_front`. The urgent lane always ends with an urgent message, so mail came from there
+// just if it's urgent, or there is still mail there.
+pub fn Lanes.push_front(edit self, take mail: Mail<Message>) {
+  claim identical(@contents(), (old self).contents().with_first(old mail))
+
+  if mail.is_urgent or not @urgent.is_empty() {
+    @urgent.push_front(mail)
+  } else {
+    place = (@ordinary.first()?.key else @next_place) - 1
+    @places.get_or_insert(mail.sender, Deque()).push_front(place)
+    _ = @ordinary.put(place, mail)
+  }
 }

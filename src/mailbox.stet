@@ -54,6 +54,20 @@ pub fn Mailbox.pop_front(edit self) -> Mail<Message>? {
   mail
 }
 
+// Undoes `pop_front`, for a mailbox that was sorted just before that, and hasn't been since.
+pub fn Mailbox.push_front(edit self, take mail: Mail<Message>) {
+  claim identical(@items(), [old mail] + (old self).items())
+
+  @size += 1
+  if @lanes is none and not mail.is_urgent {
+    @unsorted.push_front(mail)
+  } else {
+    var lanes = @lanes.take() else Box.of(Lanes<Message>.new())
+    lanes.push_front(mail)
+    @lanes = lanes
+  }
+}
+
 // Takes back the last mail that was pushed. Returns none if that has been sorted.
 pub fn Mailbox.pop_back(edit self) -> Mail<Message>? {
   claim if result is some(mail) { identical((old self).items(), @items() + [mail]) }
