@@ -33,6 +33,8 @@ None.
     and nothing waiting is no interruption, and nor is `max_messages` alone.
 18. No turn waits for a busy thread while a worker sleeps on a free one, unless a worker already has
     it. A crew with nothing to do uses next to no processor time.
+19. A worker takes time in proportion to the messages that it handles, however many are waiting, even
+    if it's isolated.
 
 ## Other rules
 - Dependencies are declared, with `depend`, and never guessed from who sends to whom. One can't be

@@ -256,6 +256,12 @@ Since `run` uses `tasks`, it can't be called inside `cores.compute`.
 `tasks.isolated` of its own, since the other workers would wait forever for the lost turn. Isolate
 the risky code inside the handler.
 
+One `tasks.isolated` may go around all the workers. If the crew is made outside it, **each turn then
+copies its actor's state,** and its messages and sends, in and out of that task. The mail that's
+waiting isn't copied. So keep states small, and put large data that seldom changes in a `Frozen`. A
+state that grows with each message takes time in the square of their number: about 6 s for a list of
+100,000 short texts. Workers that are in the same isolated task as the crew's `with` copy nothing.
+
 ## Speed
 These are nanoseconds for each message, from test/load.stet on a machine with four cores. Threads pay
 only if handlers have real work to do.

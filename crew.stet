@@ -40,6 +40,10 @@ pub port type Crew<State: Copy + Owned, Message: Copy + Owned> {
       and @open_turns == old @open_turns
   }
 
+// A turn's buffers stay as large as they have ever had to be, and an isolated worker would copy
+// them at each trade. So they're dropped after a turn with more messages and sends than this.
+const largest_turn_to_reuse = 256
+
 // What a worker is to do next. With a turn may come the job of ringing the bell.
 internal type Order = play(tasks.Notify?) | rest(tasks.Notify) | leave
 
@@ -96,6 +100,9 @@ internal fn Crew.trade(edit self, edit turn: Turn<State, Message>, is_canceled: 
     if result is :play(_) { @runtime.is_lent_to(turn) } else { turn.is_spare() }
   }
 
+  // However long a backlog is, no more than one turn's mail passes through the lock.
+  claim if was_sound and result is :play(_) { turn.inbox.size <= @runtime.turn_size }
+
   // Another worker's turn is left as it was, and its actor isn't given to this worker.
   claim if was_sound {
     every at, slot in old @runtime.slots {
@@ -139,9 +146,11 @@ internal fn Crew.trade(edit self, edit turn: Turn<State, Message>, is_canceled: 
   claim (result is :leave) == @is_over and (not @is_over or not @may_ring)
 
   if turn.state is not none {
-    @runtime.end_turn(edit @run, edit turn)
+    size = turn.max_handled + turn.context.recipients.size + turn.context.offers.size
+    @runtime.end_turn(edit @run, edit turn, :mail_that_fits)
     @open_turns -= 1
     if @is_open { @call_offers(turn.actor) }
+    if size > largest_turn_to_reuse { turn = Turn<State, Message> {} }
   } else {
     @may_ring = true
   }
@@ -151,7 +160,7 @@ internal fn Crew.trade(edit self, edit turn: Turn<State, Message>, is_canceled: 
     @is_over = true
   }
 
-  if not @is_over and @runtime.start_turn(edit @run, edit turn) {
+  if not @is_over and @runtime.start_turn(edit @run, edit turn, :mail_that_fits) {
     @open_turns += 1
 
     // Each worker that's woken wakes more in the same way, for as long as there is work.

@@ -221,7 +221,7 @@ pub fn Runtime.run(
   claim if was_at_rest and options.keeps_messages { @has_handled(old self, result.processed) }
 
   // A turn ends with all that its handler sent.
-  claim before Runtime<State, Message>.end_turn(_, _, ending_turn) {
+  claim before Runtime<State, Message>.end_turn(_, _, ending_turn, _) {
     ending_turn.has_played_sends()
   } except [handle]
 
@@ -239,11 +239,11 @@ pub fn Runtime.run(
     // `play` would stop by itself, but the turn's actor would have lost its place.
     run.is_interrupted = must_stop()
     spec at_rest = self
-    if run.is_interrupted or not @start_turn(edit run, edit turn) { break }
+    if run.is_interrupted or not @start_turn(edit run, edit turn, :whole_mailbox) { break }
 
     turn.play(handle)
     spec (played, earlier, before) = (turn, run.processed, self)
-    @end_turn(edit run, edit turn)
+    @end_turn(edit run, edit turn, :whole_mailbox)
     proof if was_at_rest {
       mail_is_still_kept(old self, at_rest, before)
       mail_is_still_kept(old self, before, self)

@@ -1,10 +1,9 @@
-// A turn lends one actor to a worker. Its state and mailbox move out of the runtime, the worker
+// A turn lends one actor to a worker. Its state and mail move out of the runtime, the worker
 // handles a few messages without touching anything shared, and then it all moves back.
 
 part of muting
 
-// During a turn, the state is none and the mailbox has only what has arrived since the turn began.
-// The intake lacks just the jobs that the turn has room for.
+// During a turn, the state is none, and the mailbox and the intake lack what the turn was lent.
 type Slot<State: Owned, Message: Owned> {
   state: State?,
   mailbox: Mailbox<Message> = Mailbox.new(),
@@ -35,7 +34,7 @@ type Turn<State: Copy + Owned, Message: Copy + Owned> {
   // The context has this too, but is in the handler's hands.
   actor: ActorId = ActorId(0),
   state: State? = none,
-  // This starts with all the actor's mail, and behind that `job_count` of its jobs.
+  // This starts with the actor's mail, and behind that `job_count` of its jobs.
   inbox: Mailbox<Message> = Mailbox.new(),
   job_count: Size = 0,
   context: Context<Message> = Context {},
@@ -49,12 +48,21 @@ type Turn<State: Copy + Owned, Message: Copy + Owned> {
   has_cut_handler_short: Bool = false,
 }
 
+// What a turn is lent of its actor's mail. It's quickest to lend the mailbox itself. But a crew's
+// turn passes through a lock, which copies it, spare room and all, if its worker is isolated.
+type Loan = whole_mailbox | mail_that_fits
+
 fn Run.new(options: RunOptions) -> Run<Message> {
   Run { allowance: options.max_messages, keeps_messages: options.keeps_messages }
 }
 
 // Moves the next runnable actor into `turn`. Returns false if the run has no turn to give.
-fn Runtime.start_turn(edit self, edit run: Run<Message>, edit turn: Turn<State, Message>) -> Bool {
+fn Runtime.start_turn(
+  edit self,
+  edit run: Run<Message>,
+  edit turn: Turn<State, Message>,
+  loan: Loan,
+) -> Bool {
   spec was_sound = (old self).is_sound() and (old turn).is_spare()
 
   claim if was_sound {
@@ -94,14 +102,16 @@ fn Runtime.start_turn(edit self, edit run: Run<Message>, edit turn: Turn<State, 
       }
   }
 
-  // Mail comes first, so a turn is lent all of it, with the urgent lane in front, and only has jobs
-  // behind that.
+  // Mail comes first, so a turn is lent all of it or all that fits, with the urgent lane in front.
   claim if was_sound and result {
-    identical(
-      @slots[Int(turn.actor)].lent,
-      (old @slots)[Int(turn.actor)].mailbox.when_sorted().items(),
-    )
+    sorted = (old @slots)[Int(turn.actor)].mailbox.when_sorted().items()
+    room = min(@turn_size, (old run.allowance) else @turn_size)
+    count = if loan is :whole_mailbox { sorted.size } else { min(sorted.size, room) }
+    identical(@slots[Int(turn.actor)].lent, sorted[..count])
+      and identical(@slots[Int(turn.actor)].mailbox.items(), sorted[count..])
   }
+
+  claim if was_sound and result and loan is :mail_that_fits { turn.inbox.size <= @turn_size }
 
   claim identical(run.processed, old run.processed) and run.keeps_messages == old run.keeps_messages
   claim (run.allowance is none) == (old run.allowance is none)
@@ -119,23 +129,47 @@ fn Runtime.start_turn(edit self, edit run: Run<Message>, edit turn: Turn<State, 
   spec unsorted = slot.mailbox.items()
   slot.mailbox.sort()
   proof same_mail_behind(slot.handled, slot.mailbox.items(), unsorted)
-  slot.lent = proof_only(slot.mailbox.items())
-  swap(edit turn.inbox, edit slot.mailbox)
   turn.context.me = actor
   turn.context.actor_count = @slots.size
   turn.keeps_messages = run.keeps_messages
   turn.handled = 0
   turn.max_sent = @turn_size
   jobs = if not slot.intake.is_empty() and @scheduler.is_free(actor) { slot.intake.size } else { 0 }
-  turn.max_handled = min(turn.inbox.size + jobs, @turn_size)
+  turn.max_handled = min(slot.mailbox.size + jobs, @turn_size)
   if edit run.allowance is some(allowance) {
     turn.max_handled = min(turn.max_handled, allowance)
     allowance -= turn.max_handled
   }
 
+  match loan {
+    :whole_mailbox => {
+      slot.lent = proof_only(slot.mailbox.items())
+      swap(edit turn.inbox, edit slot.mailbox)
+    }
+    :mail_that_fits => slot.lend_mail(edit turn.inbox, min(slot.mailbox.size, turn.max_handled))
+  }
+
   turn.job_count = max(turn.max_handled - turn.inbox.size, 0)
   if turn.job_count > 0 { slot.lend_jobs(edit turn.inbox, turn.job_count) }
   true
+}
+
+fn Slot.lend_mail(edit self, edit inbox: Mailbox<Message>, count: Size) {
+  require count <= @mailbox.size
+
+  spec mail = (old @mailbox).items()
+
+  claim identical(self, Slot { ..old self, mailbox: @mailbox, lent: @lent })
+  claim identical(@lent, mail[..count]) and identical(@mailbox.items(), mail[count..])
+  claim identical(inbox.items(), (old inbox).items() + mail[..count])
+
+  @lent = proof_only(@mailbox.items()[..count])
+  for done in 0..count {
+    invariant identical(@mailbox.items(), mail[done..])
+      and identical(inbox.items(), (old inbox).items() + mail[..done])
+
+    inbox.push_back(@mailbox.pop_front() else panic("the mailbox has that many"))
+  }
 }
 
 fn Slot.lend_jobs(edit self, edit inbox: Mailbox<Message>, count: Size) {
@@ -225,7 +259,12 @@ fn call_handler<State, Message: Owned>(
 }
 
 // Moves the actor back, and delivers what it sent and offered.
-fn Runtime.end_turn(edit self, edit run: Run<Message>, edit turn: Turn<State, Message>) {
+fn Runtime.end_turn(
+  edit self,
+  edit run: Run<Message>,
+  edit turn: Turn<State, Message>,
+  loan: Loan,
+) {
   spec was_sound = (old self).is_sound() and (old self).is_lent_to(old turn)
 
   claim if was_sound { @is_sound() and @has_taken_back(old self, old turn) }
@@ -261,15 +300,7 @@ fn Runtime.end_turn(edit self, edit run: Run<Message>, edit turn: Turn<State, Me
   slot.handled = proof_only(slot.handled + slot.lent[..min(turn.handled, slot.lent.size)])
   slot.lent = proof_only([])
 
-  // What arrived during the turn goes behind what the turn didn't reach.
-  spec unhandled = turn.inbox.items() + slot.mailbox.items()
-  while slot.mailbox.pop_front() is some(mail) {
-    invariant identical(turn.inbox.items() + slot.mailbox.items(), unhandled)
-
-    turn.inbox.push_back(mail)
-  }
-
-  swap(edit turn.inbox, edit slot.mailbox)
+  slot.take_back_mail(edit turn.inbox, loan)
 
   spec returned = @slots
   for done, to in turn.context.recipients {
@@ -294,6 +325,30 @@ fn Runtime.end_turn(edit self, edit run: Run<Message>, edit turn: Turn<State, Me
   run.processed_count += turn.handled
   if turn.has_cut_handler_short { run.has_cut_handler_short = true }
   if turn.keeps_messages { run.processed.append(replace(edit turn.processed, [])) }
+}
+
+// Puts the mail that a turn didn't reach ahead of the rest.
+fn Slot.take_back_mail(edit self, edit inbox: Mailbox<Message>, loan: Loan) {
+  spec unhandled = (old inbox).items() + (old @mailbox).items()
+
+  claim identical(self, Slot { ..old self, mailbox: @mailbox })
+  claim identical(@mailbox.items(), unhandled) and inbox.size == 0
+
+  if loan is :mail_that_fits {
+    while inbox.size > 0 {
+      invariant identical(inbox.items() + @mailbox.items(), unhandled)
+
+      @mailbox.push_front(inbox.pop_back() else panic("an inbox isn't sorted"))
+    }
+  } else {
+    while @mailbox.pop_front() is some(mail) {
+      invariant identical(inbox.items() + @mailbox.items(), unhandled)
+
+      inbox.push_back(mail)
+    }
+
+    swap(edit inbox, edit @mailbox)
+  }
 }
 
 // Puts the jobs that a turn didn't reach back at the front of the intake, and those that it offered

@@ -8,7 +8,7 @@ const letters = 400_000
 const notice = "The interview has moved"
 
 // A mailer that has an `archive` now and then sends it enough copies to end its turn early.
-type Role = mailer(Mailer) | desk(ActorId) | archive
+type Role = mailer(Mailer) | desk(ActorId) | archive | campaign(ActorId) | ticker(Int)
 data Mailer { count: Int = 0, archive: ActorId? = none }
 
 locked port Office = Crew<Role, Text>
@@ -26,10 +26,23 @@ fn handle(edit role: Role, take message: Text, edit context: Context<Text>) {
     }
     :desk(mailer) => context.send_urgent(mailer, notice)
     :archive => {}
+    :campaign(mailer) => for number in 0..letters { context.send(mailer, letter(number)) }
+    :ticker(left) => if message == "tick" and left > 0 {
+      left -= 1
+      context.send(context.me, message)
+    }
   }
 }
 
-type Backlog = mail | jobs | overtaken_mail | mail_with_short_turns | mail_of_many_actors
+type Backlog =
+  | mail
+  | jobs
+  | overtaken_mail
+  | mail_with_short_turns
+  | mail_of_many_actors
+  // These two leave behind an outbox and a mailbox with a great deal of spare room.
+  | mail_from_one_turn
+  | mail_and_then_ticks
 
 // Returns the mailers, which share the letters equally.
 fn Backlog.build(self, edit runtime: Runtime<Role, Text>) -> List<ActorId> {
@@ -37,6 +50,17 @@ fn Backlog.build(self, edit runtime: Runtime<Role, Text>) -> List<ActorId> {
   count = if self is :mail_of_many_actors { 20 } else { 1 }
   mailers = List.filled_by(count, _ => runtime.spawn(:mailer(Mailer { archive })))
   if self is :overtaken_mail { runtime.send(runtime.spawn(:desk(mailers[0])), "") }
+  if self is :mail_and_then_ticks {
+    ticker = runtime.spawn(:ticker(letters / 4))
+    for _ in 0..letters { runtime.send(ticker, "") }
+    runtime.send(ticker, "tick")
+  }
+
+  if self is :mail_from_one_turn {
+    runtime.send(runtime.spawn(:campaign(mailers[0])), "")
+    return mailers
+  }
+
   for mailer in mailers {
     for number in 0..letters / count {
       if self is :jobs {

@@ -111,6 +111,13 @@ fn run_on_threads(
   }
 }
 
+// Only the crew's turns take mail out of a mailbox, and put back what they don't reach.
+test "a crew of one handles mail in just the order that `run` does" (seed: u32) {
+  var (for_run, _) = gossips(seed, 6, true)
+  var (for_crew, _) = gossips(seed, 6, true)
+  expect run_on_threads(edit for_crew, 1, gossip) == for_run.run(gossip)
+}
+
 // The sleep lets other workers start and end turns in the middle of this one.
 fn slow_gossip(edit state: Gossip, take note: Note, edit context: Context<Note>) {
   _ = tasks.sleep(1ms * state.rng.below(3))
