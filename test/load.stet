@@ -22,6 +22,8 @@ data Network {
   max_queue: Int,
   // A tighter limit for one thread, where no stage falls behind because its thread was paused.
   max_queue_alone: Int? = none,
+  // An actor that's allowed this many on several threads, since an overloaded one drains into it.
+  downstream: (ActorId, Int)? = none,
   messages: Int,
 }
 
@@ -66,6 +68,8 @@ fn funnel(sources: Size, relays: Size, letters_each: Int) -> Network {
     watched: everyone,
     max_queue: sources + 2000,
     max_queue_alone: sources + 127,
+    // While the sink's thread is paused, each source can send once more before the sink mutes it.
+    downstream: (everyone[0], 2 * sources),
     messages,
   }
 }
@@ -122,7 +126,18 @@ fn time(name: Str, build: fn() -> Network) {
     nanoseconds = (Clock.monotonic() - start).micros() * 1000 / network.messages
     if report.processed_count != network.messages { panic("a message was lost or repeated") }
     peak = network.watched.map(actor => runtime.peak_backlog(actor)).max() else panic("no actors")
-    if peak > network.max_queue { panic("a queue grew to {peak}") }
+    for actor in network.watched {
+      allowed = if network.downstream is some((lagging, most)) and lagging == actor {
+        most
+      } else {
+        0
+      }
+
+      if runtime.peak_backlog(actor) > max(network.max_queue, allowed) {
+        panic("a queue grew to {runtime.peak_backlog(actor)}")
+      }
+    }
+
     if workers == 1 and network.max_queue_alone is some(limit) and peak > limit {
       panic("a queue grew to {peak} on one thread")
     }
