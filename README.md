@@ -223,9 +223,10 @@ an actor's `Limits`. It's at least 1, and 128 by default.
 - A crew that wasn't started open is closed. `max_messages`, or a worker's cancel or deadline, ends
   and closes an open one. What was accepted and not handled is in the runtime that `finish` returns.
 - An offer that waits holds up no worker, and no offer to another actor. Those for one actor take turns.
-- When its turn comes, room for one job is kept for it until its task next runs. Offers from other
-  threads use the rest meanwhile. A busy worker lets its thread's other tasks run about once a
-  millisecond, so a very small `intake_limit` slows the feeders that share a thread with one.
+- When an offer's turn comes, room for one job is kept for it until its task next runs. Other offers
+  use the rest meanwhile, so a thread that computes for long only keeps them out if its own waiting
+  offers have all the room. A busy worker lets its thread's other tasks run about once a millisecond,
+  so a very small `intake_limit` slows the feeders that share a thread with one.
 - An actor's own jobs count toward its limit, so one that always keeps that many lets no offer in.
 - Don't call `muting.offer` from a handler, whose worker may be the one that has to make the room.
 
@@ -274,12 +275,13 @@ only if handlers have real work to do.
 | 1,000 such actors, with about 2 µs of work for each message | 1,930 | 660 |
 
 A deadline adds about 10 ns for each message, since the run has to read the clock. A job that's
-offered to an open crew of four threads, and makes three more messages, takes about 500 ns in all
+offered to an open crew of four threads, and makes three more messages, takes about 700 ns in all
 (test/feeding.stet).
 
-An urgent message takes about 100 ns for each letter that it overtakes, but no letter is paid for
+An urgent message takes about 100 ns for each letter that it overtakes, but no letter is sorted
 twice. So 100,000 of them pass 1,000,000 letters in about 150 ms (test/overtaking.stet). In a crew,
-that work is done under the lock.
+that work is done under the lock, and a turn that ends early pays about as much again for each such
+letter that it puts back.
 
 Dependencies take memory in proportion to their number. An overload or a recovery may visit all the
 helpers that its actor reaches, directly or through others, which takes about 10 ns for each.
@@ -296,7 +298,8 @@ helpers that its actor reaches, directly or through others, which takes about 10
 - If `run` keeps messages, its report has just what each actor handled, in order. If it has no
   `max_messages`, it only returns when every mailbox and intake is empty, or with `was_interrupted`.
 - Before each message, `run` or a worker looks for a cancel or a deadline, and only calls the handler
-  if there is none. `run` reports `was_interrupted` just when it stopped for one with mail or
+  if there is none. It looks again after a turn's last message, and notes any that it finds after
+  one. `run` reports `was_interrupted` just when a turn noted one, or it stopped for one with mail or
   jobs waiting.
 
 **Urgent messages** (src/lanes.stet and src/mailbox.stet):
@@ -334,6 +337,9 @@ helpers that its actor reaches, directly or through others, which takes about 10
 **Several workers** (crew.stet), each time that a worker hands back its turn and asks for the next:
 - No mail or job is lost or repeated, each sender's mail keeps its order, and the other workers' turns
   are left alone.
+- The worker is given no more than `turn_size` messages and jobs, however many are waiting.
+- If the turn noted a cancel or a deadline after a message, the crew keeps that for its report, even
+  if the run had already ended.
 - The worker only rests if another has a turn, or the crew is open.
 - With no limit and no cancel, the worker only ends the run if the crew is closed, and every mailbox
   and intake is empty. That nothing else ends it early, such as `close`, is only tested.
@@ -345,8 +351,10 @@ helpers that its actor reaches, directly or through others, which takes about 10
 **An open crew** (open_crew.stet):
 - The end of a run closes its crew, and a closed one stays closed.
 - An open crew puts a post at the back of its mailbox, and a closed one hands it back.
-- Each time that an offer tries to go in, it does so just if the crew is open, the intake is below its
-  limit, and it isn't a new offer while others are waiting. Otherwise its job stays with the caller.
+- Each time that an offer tries to go in, it only does so if the crew is open and the intake is below
+  its limit. Otherwise its job stays with the caller. If no offer is waiting for that actor, nothing
+  else keeps it out. A new offer never passes one that has yet to be given room.
+  Which waiting offer goes next, and how much room is kept for them, is only tested.
 
 That all happens under the lock. The functions `post` and `offer`, which take the lock and do the
 waiting, are only tested.
@@ -370,7 +378,11 @@ waiting, are only tested.
   the order of the `muting` map. The whole scheduler is also compared with a plain version.
 - That the look for a cancel or a deadline finds one, and that a worker then tells the crew.
 - That workers are woken, take a turn whenever there is one, stop at a limit, and aren't held up by
-  muted actors.
+  muted actors. That work goes to a free thread while others are busy, and that idle workers use next
+  to no processor time (test/waking.stet).
+- That a crew of one handles urgent and ordinary mail in just the order that `run` does.
+- That isolated workers are quick on a long backlog (test/isolating.stet), and offers from busy threads
+  (test/offering.stet), and that 200,000 waiting offers are refused on time (test/refusing.stet).
 - That an offer is woken by room or a close, takes its turn, holds up nobody else, and is refused at
   its cancel or deadline. And that just what a caller is told was accepted is handled, once and in
   order. This is tried with several callers at once, in simulation and on real threads.

@@ -97,6 +97,24 @@ internal fn Crew.admit_job(
   claim fails == (@is_open and Int(to) >= @runtime.slots.size)
   claim if succeeds and (old self).is_sound() { (result is none) == (may_go_in or not @is_open) }
 
+  // Whatever a line's rule is, an offer that has no other waiting before it only waits for room.
+  claim if succeeds
+      and (old self).is_sound()
+      and (old self).has_room(to)
+      and not (old @lines).has(to) {
+    result is none
+  }
+
+  // A new offer never passes one that is still waiting for room, or takes the room that's kept for
+  // one.
+  claim if succeeds
+      and @is_open
+      and ticket is none
+      and result is none
+      and (old @lines).get(to) is some(line) {
+    line.leaves_room((old @runtime).scheduler.room_for_jobs(to))
+  }
+
   // The job ends up either in the intake or in the caller's hand, and never in both.
   claim if (old self).is_sound() and old in_hand is some(job) {
     if may_go_in {

@@ -38,13 +38,15 @@ pub fn Line.new() -> Line { Line { alarm: Notify.new() } }
 
 pub fn Line.is_empty(self) -> Bool { @uncalled.is_empty() and @called.is_empty() }
 
+// Every offer in the line has been called, and there is room for one more besides.
+pub spec fn Line.leaves_room(self, room: Int) -> Bool {
+  @uncalled.is_empty() and room > @called_count
+}
+
 // Returns whether a new offer may go straight in. `room` is how many more jobs the intake may have.
 // If more is left over than one turn can make, the actor is outrunning the offers, and going one
 // after another would only slow them.
 pub fn Line.lets_pass(self, unit: UnitId, room: Int, turn_size: Size) -> Bool {
-  // It passes no offer that's yet to be called, and takes no room that's kept for another.
-  claim if result { @uncalled.is_empty() and room > @called_count }
-
   left_over = room - @called_count
   @uncalled.is_empty() and left_over > if @called.has(unit) { turn_size } else { 0 }
 }
