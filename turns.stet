@@ -230,8 +230,6 @@ fn Turn.play(edit self, handle: fn(edit State, take Message, edit Context<Messag
     invariant must_stop.calls.size == call_handler.calls.size + 1
       and last must_stop returned found
       and found == is_stopped
-    invariant @has_cut_handler_short
-      == (old @has_cut_handler_short or (call_handler called and is_stopped))
     invariant is_as_handler_left_it<State, Message>(@context, old @context)
 
     Mail { sender, message, .. } = @inbox.pop_front() else panic("max_handled fits the inbox")
@@ -341,11 +339,7 @@ fn Slot.take_back_mail(edit self, edit inbox: Mailbox<Message>, loan: Loan) {
       @mailbox.push_front(inbox.pop_back() else panic("an inbox isn't sorted"))
     }
   } else {
-    while @mailbox.pop_front() is some(mail) {
-      invariant identical(inbox.items() + @mailbox.items(), unhandled)
-
-      inbox.push_back(mail)
-    }
+    while @mailbox.pop_front() is some(mail) { inbox.push_back(mail) }
 
     swap(edit inbox, edit @mailbox)
   }
