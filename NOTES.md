@@ -4,36 +4,33 @@
 None.
 
 ## Rules that must always hold
-1. No message is lost, and none is handled twice.
-2. Messages from one actor to another are handled in the order that they were sent, urgent or not.
-3. An actor that sends to an overloaded one is muted, and the pressure spreads upstream.
+1. Whatever was accepted, as mail or as a job, is handled once or is still waiting. Nothing refused is
+   ever handled.
+2. Messages from one actor to another are handled in the order that they were sent, urgent or not. One
+   task's mail for one actor keeps its order too, and so do its jobs.
+3. An actor that sends to an overloaded one is muted, and the pressure spreads upstream. An urgent
+   message is counted, overloads its recipient and holds its sender as any other does. It unmutes
+   nobody, and gets its recipient a turn no sooner.
 4. An overloaded actor is never muted, and nor is an actor that it depends on, even where queues
    then grow.
 5. No circle of actors stays muted on each other: while mail or a job is waiting, some actor can run.
+   So a run with no `max_messages` empties every mailbox and every intake, unless its report has
+   `was_interrupted`.
 6. When a mailbox recovers, every actor muted solely because of it becomes runnable.
 7. A muted actor is given no turn, and never holds up a worker.
 8. Once its task is canceled or past its deadline, `run` or a worker gives the handler no further
-   message or job. That loses nothing that's waiting, repeats nothing, and changes no order.
-9. A run with no `max_messages` empties every mailbox and every intake, unless its report has
-   `was_interrupted`.
+   message or job. Rules 1 and 2 still hold after such a stop.
+9. If a task's stop comes before its handler has returned, the report has `was_interrupted`, even with
+   nothing left waiting. A stop that finds nothing in a handler's hands and nothing waiting is no
+   interruption, and nor is `max_messages` alone.
 10. No job is taken in a turn that began with its actor overloaded or held, even if it's exempt.
-11. Whatever was accepted is handled once, or is still waiting. One task's jobs for one actor keep
-    their order, and so does its mail. Nothing refused is ever handled.
-12. Waiting jobs overload nobody, and delay no recovery.
-13. An offer that waits for room holds up no worker, and no offer to another actor. Waiting offers take
+    Waiting jobs overload nobody, and delay no recovery.
+11. An offer that waits for room holds up no worker, and no offer to another actor. Waiting offers take
     turns, so none is kept out for good. One that doesn't get in is refused at about its deadline,
     however many are waiting.
-14. A program that uses no jobs and no open crew gets the same answers as it did before there were
-    any, about as fast.
-15. An urgent message is no way round muting. It's counted, overloads its recipient and holds its
-    sender as any other does. It unmutes nobody, and gets its recipient a turn no sooner.
-16. A program that sends nothing urgent gets the same answers as it did before it could, about as fast.
-17. If a task's cancel or deadline comes before its handler has returned, the report has
-    `was_interrupted`, even with nothing left waiting. A stop that finds nothing in a handler's hands
-    and nothing waiting is no interruption, and nor is `max_messages` alone.
-18. No turn waits for a busy thread while a worker sleeps on a free one, unless a worker already has
+12. No turn waits for a busy thread while a worker sleeps on a free one, unless a worker already has
     it. A crew with nothing to do uses next to no processor time.
-19. A worker takes time in proportion to the messages that it handles, however many are waiting, even
+13. A worker takes time in proportion to the messages that it handles, however many are waiting, even
     if it's isolated.
 
 ## Other rules
