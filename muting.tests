@@ -1,5 +1,6 @@
 import cores
 import sim
+import /test/helpers/runners { Runner, work_and_finish }
 
 // Records each number, and passes it on if it has somewhere to.
 data Relay { next: ActorId? = none, seen: List<Int> = [] }
@@ -129,18 +130,15 @@ test "a helper keeps answering an overloaded actor only if it was declared" {
 
 locked port Workers = Crew<Relay, Int>
 
-fn run_on_threads(
+fn Runner.handle_all(
+  self,
   edit runtime: Runtime<Relay, Int>,
-  workers: Int,
   handle: concurrent fn(edit Relay, take Int, edit Context<Int>),
   options: RunOptions = RunOptions {},
 ) -> Report<Int> {
-  with Workers = Crew.new(replace(edit runtime, Runtime.new()), options) {
-    cores.each(workers, _ => work(Workers, handle))
-    (finished, report) = Workers.finish()
-    runtime = finished
-    report
-  }
+  @drive(edit runtime, handle, options, (take crew, workers) => {
+    with Workers = crew { work_and_finish(Workers, workers, handle) }
+  })
 }
 
 // An actor with nowhere to pass a number on to takes a second over it.
@@ -151,7 +149,7 @@ fn slow_relay(edit state: Relay, take number: Int, edit context: Context<Int>) {
 
 test "workers with nothing to do leave at once" {
   var runtime = Runtime<Relay, Int>.new()
-  expect run_on_threads(edit runtime, each(1, 4), slow_relay) == Report<Int> {}
+  expect Runner.crew(each(1, 4)).handle_all(edit runtime, slow_relay) == Report<Int> {}
 }
 
 test "resting workers are woken when there is work for them" {
@@ -162,7 +160,7 @@ test "resting workers are woken when there is work for them" {
   runtime.send(first, 1)
 
   start = Clock.monotonic()
-  _ = run_on_threads(edit runtime, 4, (edit state, take number, edit context) => {
+  _ = Runner.crew(4).handle_all(edit runtime, (edit state, take number, edit context) => {
     slow_relay(edit state, number, edit context)
     if context.me == first {
       for to in others { context.send(to, number) }
@@ -184,7 +182,7 @@ test "muted actors leave their workers free for others" {
 
   // Each sender gets one turn. Then one worker serves the slow actor, and the other the bystander.
   start = Clock.monotonic()
-  report = run_on_threads(edit runtime, 2, slow_relay, RunOptions { max_messages: 7 })
+  report = Runner.crew(2).handle_all(edit runtime, slow_relay, RunOptions { max_messages: 7 })
   expect Clock.monotonic() - start == 2s
   expect runtime.state(slow).seen.size == 2 and runtime.state(bystander).seen.size == 2
   expect report.muting == Map.of_pairs([(slow, senders)])

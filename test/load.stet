@@ -1,8 +1,8 @@
 // Times the runtime on large networks, in the shapes that are hardest for it. It panics if one of
 // them loses a message, or lets a queue grow.
 
-import cores
 import muting { ActorId, Context, Limits, RunOptions, Runtime }
+import ./helpers/runners { Runner, work_and_finish }
 
 // A message is a number of hops still to go.
 type Node =
@@ -108,20 +108,13 @@ fn mesh_of_helpers(size: Size, hops: Int) -> Network {
 
 fn time(name: Str, build: fn() -> Network) {
   options = RunOptions { keeps_messages: false }
-  for workers in [1, 4] {
+  for runner in [Runner.run, :crew(4)] {
     var network = build()
     var runtime = take network.runtime
     start = Clock.monotonic()
-    report = if workers == 1 {
-      runtime.run(handle, options)
-    } else {
-      with Workers = muting.Crew.new(runtime, options) {
-        cores.each(workers, _ => muting.work(Workers, handle))
-        (finished, report) = Workers.finish()
-        runtime = finished
-        report
-      }
-    }
+    report = runner.drive(edit runtime, handle, options, (take crew, workers) => {
+      with Workers = crew { work_and_finish(Workers, workers, handle) }
+    })
 
     nanoseconds = (Clock.monotonic() - start).micros() * 1000 / network.messages
     if report.processed_count != network.messages { panic("a message was lost or repeated") }
@@ -138,12 +131,12 @@ fn time(name: Str, build: fn() -> Network) {
       }
     }
 
-    if workers == 1 and network.max_queue_alone is some(limit) and peak > limit {
+    if runner is :run and network.max_queue_alone is some(limit) and peak > limit {
       panic("a queue grew to {peak} on one thread")
     }
 
     Console.print(
-      "{name}, {workers.with_noun("thread", "threads")}: {network.messages.with_commas()} messages, "
+      "{name}, {runner}: {network.messages.with_commas()} messages, "
         + "{nanoseconds} ns each, longest queue {peak}"
     )
   }

@@ -2,6 +2,7 @@
 // place, or if a run takes as long as it would if each had to search the mailbox.
 
 import muting { ActorId, Context, Limits, RunOptions, Runtime }
+import ./helpers/runners { on_one_thread, work_and_finish }
 
 const letters = 1_000_000
 const notices = 100_000
@@ -78,17 +79,12 @@ fn one_from_each_desk() -> Firm {
 
 fn time(name: Str, build: fn() -> Firm, expected: [Message], longest_queue: Int) {
   options = RunOptions { keeps_messages: false }
-  for uses_crew in [false, true] {
+  for runner in on_one_thread {
     var runtime = build()
     start = Clock.monotonic()
-    if uses_crew {
-      with Workers = muting.Crew.new(runtime, options) {
-        muting.work(Workers, handle)
-        runtime = Workers.finish().0
-      }
-    } else {
-      _ = runtime.run(handle, options)
-    }
+    _ = runner.drive(edit runtime, handle, options, (take crew, workers) => {
+      with Workers = crew { work_and_finish(Workers, workers, handle) }
+    })
 
     took = Clock.monotonic() - start
     :mailer(handled) = runtime.state(mailer) else panic("the first actor is the mailer")
@@ -96,7 +92,7 @@ fn time(name: Str, build: fn() -> Firm, expected: [Message], longest_queue: Int)
     peak = runtime.peak_backlog(mailer)
     if peak != longest_queue { panic("{name}: the longest queue was {peak}") }
     if took > 5s { panic("{name}: the run took {took}") }
-    Console.print("{name}, {if uses_crew { "a crew of one" } else { "a run" }}: {took.ms()} ms")
+    Console.print("{name}, {runner}: {took.ms()} ms")
   }
 }
 

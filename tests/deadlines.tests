@@ -1,9 +1,9 @@
 // Shows what a cancel or a deadline does to a handler that waits. README.md quotes these numbers.
 
-import cores
 import muting { ActorId, Context, Limits, Report, RunOptions, Runtime }
 import sim
 import tasks
+import /test/helpers/runners { Runner, on_one_thread, work_and_finish }
 
 data Clerk {
   is_shielded: Bool = false,
@@ -39,16 +39,14 @@ fn letters_from(first: Int, last: Int) -> List<Int> {
 
 locked port Workers = muting.Crew<Clerk, Int>
 
-type Runner = run | crew(Int)
-
-fn Runner.run_mail(self, edit runtime: Runtime<Clerk, Int>, options: RunOptions) -> Report<Int> {
-  :crew(workers) = self else return runtime.run(mail, options)
-  with Workers = muting.Crew.new(replace(edit runtime, Runtime.new()), options) {
-    cores.each(workers, _ => muting.work(Workers, mail))
-    (finished, report) = Workers.finish()
-    runtime = finished
-    report
-  }
+fn Runner.handle_all(
+  self,
+  edit runtime: Runtime<Clerk, Int>,
+  options: RunOptions = RunOptions {},
+) -> Report<Int> {
+  @drive(edit runtime, mail, options, (take crew, workers) => {
+    with Workers = crew { work_and_finish(Workers, workers, mail) }
+  })
 }
 
 fn Runner.run_for(
@@ -58,11 +56,11 @@ fn Runner.run_for(
   options: RunOptions = RunOptions {},
 ) -> Report<Int> {
   sim.set_max_delay(0ms)
-  tasks.limit_waits(time, () => @run_mail(edit runtime, options))
+  tasks.limit_waits(time, () => @handle_all(edit runtime, options))
 }
 
 test "a deadline leaves the letters that weren't reached for the next run" {
-  runner = each(Runner.run, :crew(1))
+  runner = each(on_one_thread)
   var runtime = Runtime<Clerk, Int>.new()
   mailer = hire(edit runtime, 100)
 
@@ -71,7 +69,7 @@ test "a deadline leaves the letters that weren't reached for the next run" {
   expect first.processed_count == 2 and first.waiting == 98 and runtime.state(mailer).sent == 1
   expect first.was_interrupted
 
-  second = runner.run_mail(edit runtime, RunOptions {})
+  second = runner.handle_all(edit runtime)
   expect second.processed.map(envelope => envelope.message) == letters_from(3, 100)
   expect second.waiting == 0 and runtime.state(mailer).sent == 99 and not second.was_interrupted
   expect runtime.state(mailer).given == letters_from(1, 100)
@@ -80,12 +78,12 @@ test "a deadline leaves the letters that weren't reached for the next run" {
 test "a handler that shields its wait sends every letter that is processed" {
   var runtime = Runtime<Clerk, Int>.new()
   mailer = hire(edit runtime, 100, Clerk { is_shielded: true })
-  report = each(Runner.run, :crew(1)).run_for(1.5s, edit runtime)
+  report = each(on_one_thread).run_for(1.5s, edit runtime)
   expect report.processed_count == 2 and report.waiting == 98 and runtime.state(mailer).sent == 2
 }
 
 test "a run that begins after its deadline handles nothing, and costs nobody their place" {
-  runner = each(Runner.run, :crew(1))
+  runner = each(on_one_thread)
   var runtime = Runtime<Clerk, Int>.new()
   mailer = hire(edit runtime, 100)
   report = runner.run_for(0s, edit runtime)
@@ -94,21 +92,21 @@ test "a run that begins after its deadline handles nothing, and costs nobody the
 
   _ = hire(edit runtime, 1)
   _ = runner.run_for(0s, edit runtime)
-  expect runner.run_mail(edit runtime, RunOptions {}).processed[0].to == mailer
+  expect runner.handle_all(edit runtime).processed[0].to == mailer
 }
 
 test "a turn that is cut short delivers its sends, and its actor is muted" {
   var runtime = Runtime<Clerk, Int>.new()
   mailer = runtime.spawn(Clerk {}, Limits { overloaded_at: 2, recovered_at: 0 })
   drafter = hire(edit runtime, 10, Clerk { next: mailer })
-  report = each(Runner.run, :crew(1)).run_for(2.5s, edit runtime)
+  report = each(on_one_thread).run_for(2.5s, edit runtime)
   expect report.processed_count == 3 and report.waiting == 10
   expect runtime.backlog(drafter) == 7 and runtime.backlog(mailer) == 3
   expect report.muting == Map.of_pairs([(mailer, [drafter].list())])
 }
 
 test "a turn that is cut short can bring a recovery" {
-  runner = each(Runner.run, :crew(1))
+  runner = each(on_one_thread)
   var runtime = Runtime<Clerk, Int>.new()
   mailer = runtime.spawn(Clerk {}, Limits { overloaded_at: 5, recovered_at: 3 })
   drafter = hire(edit runtime, 10, Clerk { next: mailer })
@@ -130,7 +128,7 @@ test "a deadline stops each of two workers in mid-turn" {
 test "a run stops at `max_messages` if its deadline is later" {
   var runtime = Runtime<Clerk, Int>.new()
   mailer = hire(edit runtime, 100)
-  report = each(Runner.run, :crew(1)).run_for(60s, edit runtime, RunOptions { max_messages: 5 })
+  report = each(on_one_thread).run_for(60s, edit runtime, RunOptions { max_messages: 5 })
   expect report.processed_count == 5 and report.waiting == 95 and runtime.state(mailer).sent == 5
   expect not report.was_interrupted
 }
@@ -139,7 +137,7 @@ test "a deadline that passes during the last message is reported, even if no mai
   letters = each(2, 3)
   var runtime = Runtime<Clerk, Int>.new()
   _ = hire(edit runtime, letters)
-  report = each(Runner.run, :crew(1)).run_for(1.5s, edit runtime, RunOptions { max_messages: 2 })
+  report = each(on_one_thread).run_for(1.5s, edit runtime, RunOptions { max_messages: 2 })
   expect report.processed_count == 2 and report.was_interrupted
 }
 
@@ -172,13 +170,10 @@ test "if one worker is stopped, another finishes its turn, and no more" {
 
 test "a cancel stops a run as a deadline does" {
   sim.set_max_delay(0ms)
-  runner = each(Runner.run, :crew(1))
+  runner = each(on_one_thread)
   var runtime = Runtime<Clerk, Int>.new()
   mailer = hire(edit runtime, 100)
-  report = tasks.cancel_when(
-    () => runner.run_mail(edit runtime, RunOptions {}),
-    () => { _ = tasks.sleep(1.5s) },
-  )
+  report = tasks.cancel_when(() => runner.handle_all(edit runtime), () => { _ = tasks.sleep(1.5s) })
 
   expect report.processed_count == 2 and report.waiting == 98 and runtime.state(mailer).sent == 1
   expect report.was_interrupted
@@ -199,24 +194,22 @@ fn hire_for_one_letter(
 
 test "a stop during the last letter is reported, though nothing is left waiting" {
   sim.set_max_delay(0ms)
-  (runner, is_shielded) = (each(Runner.run, :crew(1)), each(false, true))
+  (runner, is_shielded) = (each(on_one_thread), each(false, true))
   var runtime = Runtime<Clerk, Int>.new()
   mailer = hire_for_one_letter(edit runtime, each(false, true), is_shielded)
   first = match each(Stop.all) {
     :deadline => runner.run_for(50ms, edit runtime)
-    :cancel => tasks.cancel_when(
-      () => runner.run_mail(edit runtime, RunOptions {}),
-      () => { _ = tasks.sleep(50ms) },
-    )
+    :cancel =>
+      tasks.cancel_when(() => runner.handle_all(edit runtime), () => { _ = tasks.sleep(50ms) })
   }
 
   expect first.processed_count == 1 and first.waiting == 0 and first.waiting_jobs == 0
   expect first.was_interrupted and runtime.state(mailer).sent == if is_shielded { 1 } else { 0 }
-  expect runner.run_mail(edit runtime, RunOptions {}) == Report<Int> {}
+  expect runner.handle_all(edit runtime) == Report<Int> {}
 }
 
 test "a deadline that comes after the last letter, or finds no mail, isn't an interruption" {
-  runner = each(Runner.run, :crew(1))
+  runner = each(on_one_thread)
   var runtime = Runtime<Clerk, Int>.new()
   _ = hire_for_one_letter(edit runtime, is_job: false, is_shielded: false)
   first = runner.run_for(1s, edit runtime)

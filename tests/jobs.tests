@@ -4,6 +4,7 @@
 import muting { ActorId, Context, Envelope, Limits, Report, RunOptions, Runtime }
 import sim
 import tasks
+import /test/helpers/runners { Runner, on_one_thread, work_and_finish }
 
 // A campaign that's told to `write` sends that many letters. An actor that's told to `plan` offers
 // itself a note with that number.
@@ -27,20 +28,14 @@ fn handle(edit clerk: Clerk, take message: Message, edit context: Context<Messag
 
 locked port Workers = muting.Crew<Clerk, Message>
 
-type Runner = run | crew_of_one
-
 fn Runner.handle_all(
   self,
   edit runtime: Runtime<Clerk, Message>,
   options: RunOptions = RunOptions {},
 ) -> Report<Message> {
-  if self is :run { return runtime.run(handle, options) }
-  with Workers = muting.Crew.new(replace(edit runtime, Runtime.new()), options) {
-    muting.work(Workers, handle)
-    (finished, report) = Workers.finish()
-    runtime = finished
-    report
-  }
+  @drive(edit runtime, handle, options, (take crew, workers) => {
+    with Workers = crew { work_and_finish(Workers, workers, handle) }
+  })
 }
 
 fn messages_of(report: Report<Message>) -> List<Message> {
@@ -64,7 +59,7 @@ test "campaigns that are offered all their work at once keep the queues small" {
     expect runtime.backlog(actor) == 0 and not runtime.is_overloaded(actor)
   }
 
-  report = each(Runner.all).handle_all(edit runtime, RunOptions { keeps_messages: false })
+  report = each(on_one_thread).handle_all(edit runtime, RunOptions { keeps_messages: false })
   expect report == Report<Message> { processed_count: 930_000 }
   expect runtime.peak_backlog(drafter) == 152
   expect others.all(actor => runtime.peak_backlog(actor) < 152)
@@ -74,7 +69,7 @@ test "campaigns that are offered all their work at once keep the queues small" {
 }
 
 test "a helper that is held takes no job, even if it's exempt and handles its mail" {
-  (runner, is_declared) = (each(Runner.all), each(true, false))
+  (runner, is_declared) = (each(on_one_thread), each(true, false))
   var runtime = Runtime<Clerk, Message>.new(turn_size: 1)
   mailer = runtime.spawn(Clerk {}, Limits { overloaded_at: 2, recovered_at: 0 })
   helper = runtime.spawn(Clerk { next: mailer })
@@ -95,7 +90,7 @@ test "a helper that is held takes no job, even if it's exempt and handles its ma
 }
 
 test "an exempt helper that is held takes no job in a turn that has room for one" {
-  runner = each(Runner.all)
+  runner = each(on_one_thread)
   var runtime = Runtime<Clerk, Message>.new(turn_size: 2)
   mailer = runtime.spawn(Clerk {}, Limits { overloaded_at: 2, recovered_at: 0 })
   helper = runtime.spawn(Clerk { next: mailer })
@@ -118,7 +113,7 @@ test "a turn goes on from its mail to its jobs, unless it began overloaded" {
   for number in [1, 2] { runtime.send(first, :note(number)) }
   runtime.send(second, :letter)
 
-  handled = messages_of(each(Runner.all).handle_all(edit runtime))
+  handled = messages_of(each(on_one_thread).handle_all(edit runtime))
   if overloaded_at == 2 {
     expect handled == [:note(1), :note(2), :letter, :note(3)]
   } else {
@@ -133,14 +128,14 @@ test "jobs count toward a turn's length, and the run's limit" {
   for number in 2..=6 { runtime.offer(first, :note(number)) }
   runtime.offer(second, :letter)
 
-  report = each(Runner.all).handle_all(edit runtime, RunOptions { max_messages: 5 })
+  report = each(on_one_thread).handle_all(edit runtime, RunOptions { max_messages: 5 })
   expect messages_of(report) == [:note(1), :note(2), :note(3), :letter, :note(4)]
   expect report.waiting == 0 and report.waiting_jobs == 2 and not report.was_interrupted
 }
 
 test "a deadline stops before a job, and is reported even if only jobs are left" {
   sim.set_max_delay(0ms)
-  runner = each(Runner.all)
+  runner = each(on_one_thread)
   var runtime = Runtime<Clerk, Message>.new()
   mailer = runtime.spawn(Clerk {})
   for number in 1..=4 { runtime.offer(mailer, :slow_note(number)) }
@@ -152,7 +147,7 @@ test "a deadline stops before a job, and is reported even if only jobs are left"
 }
 
 test "mail comes before jobs, and a handler's own job goes behind those that are waiting" {
-  runner = each(Runner.all)
+  runner = each(on_one_thread)
   var runtime = Runtime<Clerk, Message>.new()
   actor = runtime.spawn(Clerk {})
   runtime.offer(actor, :plan(5))

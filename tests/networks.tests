@@ -1,11 +1,11 @@
 // Runs whole networks of actors, and looks only for harm: mail that is lost, repeated or out of
 // order, actors that are stuck, and queues that grow with the size of a campaign.
 
-import cores
-import muting { ActorId, Context, Limits, RunOptions, Runtime, TurnSize }
+import muting { ActorId, Context, Limits, Report, RunOptions, Runtime, TurnSize }
 import random
 import sim
 import tasks
+import /test/helpers/runners { Runner, work_and_finish }
 
 // A sender numbers its messages to each recipient, from 0.
 data Note { number: Int, hops_left: Int }
@@ -97,25 +97,22 @@ test "every message is handled once and in order, and no muter is muted" (seed: 
 
 locked port Workers = muting.Crew<Gossip, Note>
 
-fn run_on_threads(
+fn Runner.handle_all(
+  self,
   edit runtime: Runtime<Gossip, Note>,
-  workers: Int,
   handle: concurrent fn(edit Gossip, take Note, edit Context<Note>),
   options: RunOptions = RunOptions {},
-) -> muting.Report<Note> {
-  with Workers = muting.Crew.new(replace(edit runtime, Runtime.new()), options) {
-    cores.each(workers, _ => muting.work(Workers, handle))
-    (finished, report) = Workers.finish()
-    runtime = finished
-    report
-  }
+) -> Report<Note> {
+  @drive(edit runtime, handle, options, (take crew, workers) => {
+    with Workers = crew { work_and_finish(Workers, workers, handle) }
+  })
 }
 
 // Only the crew's turns take mail out of a mailbox, and put back what they don't reach.
 test "a crew of one handles mail in just the order that `run` does" (seed: u32) {
   var (for_run, _) = gossips(seed, 6, true)
   var (for_crew, _) = gossips(seed, 6, true)
-  expect run_on_threads(edit for_crew, 1, gossip) == for_run.run(gossip)
+  expect Runner.crew(1).handle_all(edit for_crew, gossip) == for_run.run(gossip)
 }
 
 // The sleep lets other workers start and end turns in the middle of this one.
@@ -126,7 +123,7 @@ fn slow_gossip(edit state: Gossip, take note: Note, edit context: Context<Note>)
 
 test "every message is handled once and in order, however the workers interleave" {
   var (runtime, everyone) = gossips(each(1, 2, 3), 2, each(false, true))
-  report = simulate(only: [], () => run_on_threads(edit runtime, 3, slow_gossip))
+  report = simulate(only: [], () => Runner.crew(3).handle_all(edit runtime, slow_gossip))
   expect_all_delivered(runtime, everyone, report.processed.size)
 }
 
@@ -135,7 +132,8 @@ test "several workers stop at exactly the limit, and lose nothing" (seed: u32, p
   var processed = 0
   loop {
     limit = 1 + Int(pause) % 32
-    report = run_on_threads(edit runtime, 3, slow_gossip, RunOptions { max_messages: limit })
+    report =
+      Runner.crew(3).handle_all(edit runtime, slow_gossip, RunOptions { max_messages: limit })
     processed += report.processed.size
     if report.waiting == 0 { break }
     expect report.processed_count == limit
@@ -146,11 +144,13 @@ test "several workers stop at exactly the limit, and lose nothing" (seed: u32, p
 
 test "a deadline ends a run early, and loses nothing" {
   var (runtime, everyone) = gossips(1, 8, each(false, true))
-  first =
-    tasks.limit_waits(1ms * each(0, 1, 5, 12), () => run_on_threads(edit runtime, 3, slow_gossip))
+  first = tasks.limit_waits(
+    1ms * each(0, 1, 5, 12),
+    () => Runner.crew(3).handle_all(edit runtime, slow_gossip),
+  )
   expect first.waiting > 0
 
-  rest = run_on_threads(edit runtime, 3, slow_gossip)
+  rest = Runner.crew(3).handle_all(edit runtime, slow_gossip)
   expect_all_delivered(runtime, everyone, first.processed_count + rest.processed_count)
 }
 
@@ -190,10 +190,9 @@ test "however runs are stopped, no message is given out late, lost, repeated or 
   for attempt in attempts {
     options = RunOptions { max_messages: attempt.limit }
     cut_earlier = handlers_cut_short(runtime, everyone)
-    report = attempt.stop.after(500us * attempt.half_milliseconds, () => if attempt.workers == 0 {
-      runtime.run(timely_gossip, options)
-    } else {
-      run_on_threads(edit runtime, attempt.workers, timely_gossip, options)
+    runner: Runner = if attempt.workers == 0 { :run } else { :crew(attempt.workers) }
+    report = attempt.stop.after(500us * attempt.half_milliseconds, () => {
+      runner.handle_all(edit runtime, timely_gossip, options)
     })
 
     processed += report.processed.size

@@ -1,10 +1,10 @@
 // Checks the order of mail where small random networks don't reach: in long queues, and for mail
 // that is posted from outside to an actor that is muted, overloaded or exempt.
 
-import cores
-import muting { ActorId, Context, Limits, RunOptions, Runtime }
+import muting { ActorId, Context, Limits, Report, RunOptions, Runtime }
 import random
 import tasks
+import /test/helpers/runners { Runner, on_one_thread, work_and_finish }
 
 // Passes each number on, and keeps those that it has had from each sender.
 type Stage { next: ActorId? = none, heard: Map<ActorId?, List<Int>> = Map() }
@@ -17,6 +17,17 @@ fn pass_on(edit stage: Stage, take number: Int, edit context: Context<Int>) {
 fn numbers_below(count: Size) -> List<Int> { List.filled_by(count, number => number) }
 
 locked port Workers = muting.Crew<Stage, Int>
+
+fn Runner.handle_all(
+  self,
+  edit runtime: Runtime<Stage, Int>,
+  handle: concurrent fn(edit Stage, take Int, edit Context<Int>),
+  options: RunOptions = RunOptions {},
+) -> Report<Int> {
+  @drive(edit runtime, handle, options, (take crew, workers) => {
+    with Workers = crew { work_and_finish(Workers, workers, handle) }
+  })
+}
 
 // The last stage is slow, so mail piles up behind it while it has a turn.
 fn pass_on_slowly(edit stage: Stage, take number: Int, edit context: Context<Int>) {
@@ -33,15 +44,12 @@ test "mail keeps its order in a queue of thousands" {
     for sender in senders { runtime.send(sender, number) }
   }
 
-  with Workers = muting.Crew.new(runtime) {
-    cores.each(workers, _ => muting.work(Workers, pass_on_slowly))
-    (finished, report) = Workers.finish()
-    expect finished.peak_backlog(last) > 2000
-    for sender in senders {
-      expect finished.state(last).heard.get(sender) == numbers_below(3000)
-      reported = report.processed.filter(envelope => envelope.sender == sender)
-      expect reported.map(envelope => envelope.message) == numbers_below(3000)
-    }
+  report = Runner.crew(workers).handle_all(edit runtime, pass_on_slowly)
+  expect runtime.peak_backlog(last) > 2000
+  for sender in senders {
+    expect runtime.state(last).heard.get(sender) == numbers_below(3000)
+    reported = report.processed.filter(envelope => envelope.sender == sender)
+    expect reported.map(envelope => envelope.message) == numbers_below(3000)
   }
 }
 
@@ -52,18 +60,7 @@ test "all that a turn of thousands of messages sends arrives, in order" {
   numbers = List.filled_by(4000, at => at + 1)
   for number in numbers { runtime.send(relay, number) }
 
-  uses_crew = each(false, true)
-  report = if uses_crew {
-    with Workers = muting.Crew.new(runtime) {
-      muting.work(Workers, pass_on)
-      (finished, report) = Workers.finish()
-      runtime = finished
-      report
-    }
-  } else {
-    runtime.run(pass_on)
-  }
-
+  report = each(on_one_thread).handle_all(edit runtime, pass_on)
   expect report.processed_count == 8000 and runtime.state(sink).heard.get(relay) == numbers
 }
 

@@ -1,6 +1,7 @@
 // Shows when queues stay small, and when they don't. README.md quotes these limits and numbers.
 
 import muting { ActorId, Context, Limits, RunOptions, Runtime }
+import /test/helpers/runners { Runner, on_one_thread, work_and_finish }
 
 type Few = Int where 1 <= it <= 6
 
@@ -56,7 +57,7 @@ data Firm {
   campaign_limits: Limits = Limits {},
   drafter_needs_campaigns: Bool = false,
   uses_jobs: Bool = false,
-  uses_crew: Bool = false,
+  runner: Runner = :run,
 }
 
 locked port Workers = muting.Crew<Role, Job>
@@ -76,16 +77,9 @@ fn Firm.peaks(self, letters_each: Int) -> (Int, Int) {
   }
 
   options = RunOptions { keeps_messages: false }
-  report = if @uses_crew {
-    with Workers = muting.Crew.new(runtime, options) {
-      muting.work(Workers, work)
-      (finished, report) = Workers.finish()
-      runtime = finished
-      report
-    }
-  } else {
-    runtime.run(work, options)
-  }
+  report = @runner.drive(edit runtime, work, options, (take crew, workers) => {
+    with Workers = crew { work_and_finish(Workers, workers, work) }
+  })
 
   expect report.waiting == 0 and report.waiting_jobs == 0
   receipts = if @sends_receipts { letters_each } else { 0 }
@@ -123,7 +117,7 @@ test "they grow if the campaigns are exempt" {
 
 test "they stay small if the campaigns write for jobs, even with receipts" {
   set_time_limit(120s)
-  firm = Firm { sends_receipts: true, uses_jobs: true, uses_crew: each(false, true) }
+  firm = Firm { sends_receipts: true, uses_jobs: true, runner: each(on_one_thread) }
   expect firm.peaks(each(2000, 20_000, 100_000)) == (600, 600)
 }
 
@@ -132,7 +126,7 @@ test "exempt campaigns that write for jobs make the same queues as those that ca
 }
 
 test "with mail in place of jobs, they grow for a crew of one as they do for `run`" {
-  expect Firm { sends_receipts: true, uses_crew: true }.longest_queue(100_000) == 54_968
+  expect Firm { sends_receipts: true, runner: :crew(1) }.longest_queue(100_000) == 54_968
 }
 
 // 32 sources each send 30 letters through a chain of relays to a sink. A message is the number of

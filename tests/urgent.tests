@@ -1,9 +1,9 @@
 // Shows where urgent messages go, both with `run` and with a crew of one.
 
-import cores
 import muting { ActorId, Context, Envelope, Limits, Report, RunOptions, Runtime }
 import sim
 import tasks
+import /test/helpers/runners { Runner, on_one_thread, work_and_finish }
 
 type Message = note(Int) | letter(Int) | notice(Int)
 
@@ -27,19 +27,10 @@ fn handle(edit clerk: Clerk, take message: Message, edit context: Context<Messag
 
 locked port Workers = muting.Crew<Clerk, Message>
 
-type Runner = run | crew_of_one | crew_of_two
-
-const on_one_thread: List<Runner> = [:run, :crew_of_one]
-
 fn Runner.handle_all(self, edit runtime: Firm, max_messages: Size? = none) -> Report<Message> {
-  options = RunOptions { max_messages }
-  if self is :run { return runtime.run(handle, options) }
-  with Workers = muting.Crew.new(replace(edit runtime, Runtime.new()), options) {
-    cores.each(if self is :crew_of_two { 2 } else { 1 }, _ => muting.work(Workers, handle))
-    (finished, report) = Workers.finish()
-    runtime = finished
-    report
-  }
+  @drive(edit runtime, handle, RunOptions { max_messages }, (take crew, workers) => {
+    with Workers = crew { work_and_finish(Workers, workers, handle) }
+  })
 }
 
 fn messages_of(report: Report<Message>) -> List<Message> {
@@ -132,7 +123,7 @@ test "a turn that has begun is played to its end, and the urgent message is next
   post(edit runtime, mailer, letters(1, 10))
   runtime.send(runtime.spawn(Clerk { to: mailer, sends: [:notice(1)], pause: 1.5s }), :note(1))
 
-  expect messages_to(mailer, Runner.crew_of_two.handle_all(edit runtime))
+  expect messages_to(mailer, Runner.crew(2).handle_all(edit runtime))
     == letters(1, 4) + [Message.notice(1)] + letters(5, 10)
 }
 
@@ -182,7 +173,7 @@ test "it takes along mail that its recipient's open turn leaves" {
 
   runtime.state(desk) = Clerk { to: mailer, sends: [:notice(12)], pause: 500ms }
   runtime.send(desk, :note(2))
-  expect messages_to(mailer, Runner.crew_of_two.handle_all(edit runtime))
+  expect messages_to(mailer, Runner.crew(2).handle_all(edit runtime))
     == [:letter(1), :letter(2), :letter(11), :notice(12), :letter(3), :letter(4)]
 }
 
@@ -195,7 +186,7 @@ test "urgent mail that a turn leaves stays ahead of what arrived during that tur
   _ = Runner.run.handle_all(edit runtime, max_messages: 1)
 
   runtime.send(runtime.spawn(Clerk { to: mailer, sends: [:notice(3)], pause: 500ms }), :note(1))
-  expect messages_to(mailer, Runner.crew_of_two.handle_all(edit runtime))
+  expect messages_to(mailer, Runner.crew(2).handle_all(edit runtime))
     == [:notice(1), :notice(2), :notice(3), :letter(1)]
 }
 
