@@ -4,6 +4,7 @@
 import cores
 import muting { ActorId, Context, Crew, RunOptions, Runtime }
 import tasks
+import ./helpers/countdowns { Countdown }
 
 const workers = 4
 const feeders = 3
@@ -36,14 +37,7 @@ fn feed(campaign: ActorId, feeder: Int, jobs: Int) {
 type Feeders = on_one_thread | on_own_threads
 
 // Counts the feeders that have yet to finish.
-type Countdown { left: Int }
-
-fn Countdown.is_last(edit self) -> Bool {
-  @left -= 1
-  @left == 0
-}
-
-locked port Feeding = Countdown { is_last }
+locked port Feeding = Countdown
 
 fn time(name: Str, place: Feeders, campaign_count: Size, jobs_each: Int) {
   var runtime = Runtime<Role, Letter>.new()
@@ -62,10 +56,11 @@ fn time(name: Str, place: Feeders, campaign_count: Size, jobs_each: Int) {
           Office.close()
         },
       )
-      :on_own_threads => with Feeding = Countdown { left: feeders } {
+      :on_own_threads => with Feeding = Countdown.new(feeders) {
         cores.each(feeders + workers, at => if at < feeders {
           feed(campaigns[at % campaign_count], at, jobs_each)
-          if Feeding.is_last() { Office.close() }
+          Feeding.count()
+          if Feeding.is_done() { Office.close() }
         } else {
           muting.work(Office, handle)
         })

@@ -4,6 +4,7 @@
 import cores
 import muting { ActorId, Context, Crew, RunOptions, Runtime }
 import tasks
+import ./helpers/countdowns { Countdown }
 
 const threads = 4
 
@@ -13,14 +14,8 @@ data Letter { feeder: Int, number: Int }
 // An actor's state is the number of jobs that it has had from each feeder.
 locked port Office = Crew<List<Int>, Message>
 
-// Counts what has yet to happen.
-type Countdown { left: Int }
-
-fn Countdown.count(edit self) { @left -= 1 }
-
-fn Countdown.is_done(self) -> Bool { @left == 0 }
-
-locked port Unhandled = Countdown { count, is_done }
+// Counts the jobs that have yet to be handled.
+locked port Unhandled = Countdown
 
 // The ticks stand for other actors' work, and go on until the last job has been handled.
 fn handle(edit counts: List<Int>, take message: Message, edit context: Context<Message>) {
@@ -64,7 +59,7 @@ fn time_feeding(layout: Layout) {
   for _ in 0..layout.busy_actors { runtime.send(runtime.spawn([]), :tick) }
 
   start = Clock.monotonic()
-  with Unhandled = Countdown { left: feeders * jobs_each } {
+  with Unhandled = Countdown.new(feeders * jobs_each) {
     with Office = Crew.new(runtime, RunOptions { keeps_messages: false }, is_open: true) {
       tasks.limit_waits(5s, () => cores.each(threads, thread => {
         _ = tasks.all(
@@ -90,7 +85,7 @@ fn feed_past_a_stuck_offer() {
   for number in 0..128 { runtime.offer(campaign, :job(Letter { feeder: 0, number })) }
 
   start = Clock.monotonic()
-  with Unhandled = Countdown { left: 128 + jobs } {
+  with Unhandled = Countdown.new(128 + jobs) {
     with Office = Crew.new(runtime, is_open: true) {
       cores.each(3, thread => match thread {
         0 => _ = tasks.all(

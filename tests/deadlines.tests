@@ -3,7 +3,9 @@
 import muting { ActorId, Context, Limits, Report, RunOptions, Runtime }
 import sim
 import tasks
+import /test/helpers/lists { messages_of, numbers_from }
 import /test/helpers/runners { Runner, on_one_thread, work_and_finish }
+import /test/helpers/stops { Stop }
 
 data Clerk {
   is_shielded: Bool = false,
@@ -31,10 +33,6 @@ fn hire(edit runtime: Runtime<Clerk, Int>, letters: Int, take clerk: Clerk = Cle
   actor = runtime.spawn(clerk)
   for letter in 1..=letters { runtime.send(actor, letter) }
   actor
-}
-
-fn letters_from(first: Int, last: Int) -> List<Int> {
-  List.filled_by(last - first + 1, at => first + at)
 }
 
 locked port Workers = muting.Crew<Clerk, Int>
@@ -65,14 +63,14 @@ test "a deadline leaves the letters that weren't reached for the next run" {
   mailer = hire(edit runtime, 100)
 
   first = runner.run_for(1.5s, edit runtime)
-  expect first.processed.map(envelope => envelope.message) == [1, 2]
+  expect messages_of(first) == [1, 2]
   expect first.processed_count == 2 and first.waiting == 98 and runtime.state(mailer).sent == 1
   expect first.was_interrupted
 
   second = runner.handle_all(edit runtime)
-  expect second.processed.map(envelope => envelope.message) == letters_from(3, 100)
+  expect messages_of(second) == numbers_from(3, 100)
   expect second.waiting == 0 and runtime.state(mailer).sent == 99 and not second.was_interrupted
-  expect runtime.state(mailer).given == letters_from(1, 100)
+  expect runtime.state(mailer).given == numbers_from(1, 100)
 }
 
 test "a handler that shields its wait sends every letter that is processed" {
@@ -173,13 +171,10 @@ test "a cancel stops a run as a deadline does" {
   runner = each(on_one_thread)
   var runtime = Runtime<Clerk, Int>.new()
   mailer = hire(edit runtime, 100)
-  report = tasks.cancel_when(() => runner.handle_all(edit runtime), () => { _ = tasks.sleep(1.5s) })
-
+  report = Stop.cancel.after(1.5s, () => runner.handle_all(edit runtime))
   expect report.processed_count == 2 and report.waiting == 98 and runtime.state(mailer).sent == 1
   expect report.was_interrupted
 }
-
-type Stop = deadline | cancel
 
 // Gives a mailer one letter, as mail or as a job.
 fn hire_for_one_letter(
@@ -197,12 +192,7 @@ test "a stop during the last letter is reported, though nothing is left waiting"
   (runner, is_shielded) = (each(on_one_thread), each(false, true))
   var runtime = Runtime<Clerk, Int>.new()
   mailer = hire_for_one_letter(edit runtime, each(false, true), is_shielded)
-  first = match each(Stop.all) {
-    :deadline => runner.run_for(50ms, edit runtime)
-    :cancel =>
-      tasks.cancel_when(() => runner.handle_all(edit runtime), () => { _ = tasks.sleep(50ms) })
-  }
-
+  first = each(Stop.all).after(50ms, () => runner.handle_all(edit runtime))
   expect first.processed_count == 1 and first.waiting == 0 and first.waiting_jobs == 0
   expect first.was_interrupted and runtime.state(mailer).sent == if is_shielded { 1 } else { 0 }
   expect runner.handle_all(edit runtime) == Report<Int> {}

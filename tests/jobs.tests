@@ -4,6 +4,7 @@
 import muting { ActorId, Context, Envelope, Limits, Report, RunOptions, Runtime }
 import sim
 import tasks
+import /test/helpers/lists { messages_of }
 import /test/helpers/runners { Runner, on_one_thread, work_and_finish }
 
 // A campaign that's told to `write` sends that many letters. An actor that's told to `plan` offers
@@ -36,10 +37,6 @@ fn Runner.handle_all(
   @drive(edit runtime, handle, options, (take crew, workers) => {
     with Workers = crew { work_and_finish(Workers, workers, handle) }
   })
-}
-
-fn messages_of(report: Report<Message>) -> List<Message> {
-  report.processed.map(envelope => envelope.message)
 }
 
 test "campaigns that are offered all their work at once keep the queues small" {

@@ -6,6 +6,7 @@ import random
 import sim
 import tasks
 import /test/helpers/runners { Runner, work_and_finish }
+import /test/helpers/stops { Stop }
 
 // A sender numbers its messages to each recipient, from 0.
 data Note { number: Int, hops_left: Int }
@@ -163,15 +164,6 @@ fn timely_gossip(edit state: Gossip, take note: Note, edit context: Context<Note
 
 fn handlers_cut_short(runtime: Runtime<Gossip, Note>, everyone: [ActorId]) -> Int {
   everyone.sum(actor => runtime.state(actor).cut_short)
-}
-
-type Stop = deadline | cancel
-
-fn Stop.after<T>(self, time: Duration, run: fn() -> T) -> T {
-  match self {
-    :deadline => tasks.limit_waits(time, run)
-    :cancel => tasks.cancel_when(run, () => { _ = tasks.sleep(time) })
-  }
 }
 
 type Few = Int where 0 <= it <= 3

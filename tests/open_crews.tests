@@ -4,6 +4,7 @@ import cores
 import muting { ActorId, Answer, Context, Crew, Limits, Report, RunOptions, Runtime }
 import sim
 import tasks
+import /test/helpers/lists { messages_of, numbers_from }
 
 // Takes a second over each message.
 fn handle(edit handled: List<Int>, take number: Int, edit _context: Context<Int>) {
@@ -111,10 +112,6 @@ test "a post is accepted after its task's deadline, but not after `finish`" {
   }
 }
 
-fn numbers_from(first: Int, last: Int) -> List<Int> {
-  List.filled_by(last - first + 1, at => first + at)
-}
-
 // Adds a mailer with an intake limit of 4, and offers it the jobs from 1 to `jobs`.
 fn hire_mailer(edit runtime: Firm, jobs: Int) -> ActorId {
   mailer = runtime.spawn([], Limits { intake_limit: 4 })
@@ -167,7 +164,7 @@ test "a worker's deadline refuses the offers that are waiting" {
     var (finished, report) = Office.finish()
     expect report.processed_count == 3 and report.waiting == 0 and report.waiting_jobs == 7
     expect report.was_interrupted
-    expect finished.run(handle).processed.map(envelope => envelope.message) == numbers_from(4, 10)
+    expect messages_of(finished.run(handle)) == numbers_from(4, 10)
   }
 }
 

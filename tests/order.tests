@@ -4,6 +4,7 @@
 import muting { ActorId, Context, Limits, Report, RunOptions, Runtime }
 import random
 import tasks
+import /test/helpers/lists { numbers_from }
 import /test/helpers/runners { Runner, on_one_thread, work_and_finish }
 
 // Passes each number on, and keeps those that it has had from each sender.
@@ -13,8 +14,6 @@ fn pass_on(edit stage: Stage, take number: Int, edit context: Context<Int>) {
   stage.heard.get_or_insert(context.sender, []).push(number)
   if stage.next is some(next) { context.send(next, number) }
 }
-
-fn numbers_below(count: Size) -> List<Int> { List.filled_by(count, number => number) }
 
 locked port Workers = muting.Crew<Stage, Int>
 
@@ -47,9 +46,9 @@ test "mail keeps its order in a queue of thousands" {
   report = Runner.crew(workers).handle_all(edit runtime, pass_on_slowly)
   expect runtime.peak_backlog(last) > 2000
   for sender in senders {
-    expect runtime.state(last).heard.get(sender) == numbers_below(3000)
+    expect runtime.state(last).heard.get(sender) == numbers_from(0, 2999)
     reported = report.processed.filter(envelope => envelope.sender == sender)
-    expect reported.map(envelope => envelope.message) == numbers_below(3000)
+    expect reported.map(envelope => envelope.message) == numbers_from(0, 2999)
   }
 }
 
@@ -57,7 +56,7 @@ test "all that a turn of thousands of messages sends arrives, in order" {
   var runtime = Runtime<Stage, Int>.new(turn_size: 5000)
   sink = runtime.spawn(Stage {})
   relay = runtime.spawn(Stage { next: sink })
-  numbers = List.filled_by(4000, at => at + 1)
+  numbers = numbers_from(1, 4000)
   for number in numbers { runtime.send(relay, number) }
 
   report = each(on_one_thread).handle_all(edit runtime, pass_on)
@@ -97,6 +96,6 @@ test "mail keeps its order, whenever it's posted" (seed: u32) {
 
   _ = runtime.run(pass_on)
   for at, stage in stages {
-    expect runtime.state(stage).heard.get(none) == numbers_below(posted[at])
+    expect runtime.state(stage).heard.get(none) == numbers_from(0, posted[at] - 1)
   }
 }

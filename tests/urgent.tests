@@ -3,6 +3,7 @@
 import muting { ActorId, Context, Envelope, Limits, Report, RunOptions, Runtime }
 import sim
 import tasks
+import /test/helpers/lists { messages_of, numbers_from }
 import /test/helpers/runners { Runner, on_one_thread, work_and_finish }
 
 type Message = note(Int) | letter(Int) | notice(Int)
@@ -33,16 +34,12 @@ fn Runner.handle_all(self, edit runtime: Firm, max_messages: Size? = none) -> Re
   })
 }
 
-fn messages_of(report: Report<Message>) -> List<Message> {
-  report.processed.map(envelope => envelope.message)
-}
-
 fn messages_to(actor: ActorId, report: Report<Message>) -> List<Message> {
   report.processed.filter(envelope => envelope.to == actor).map(envelope => envelope.message)
 }
 
 fn letters(first: Int, last: Int) -> List<Message> {
-  List.filled_by(last - first + 1, at => Message.letter(first + at))
+  numbers_from(first, last).map(number => Message.letter(number))
 }
 
 fn post(edit runtime: Firm, to: ActorId, messages: [Message]) {
