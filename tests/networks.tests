@@ -1,7 +1,7 @@
 // Runs whole networks of actors, and looks only for harm: mail that is lost, repeated or out of
-// order, actors that are stuck, and queues that grow with the size of a campaign.
+// order, and actors that are stuck.
 
-import muting { ActorId, Context, Limits, Report, RunOptions, Runtime, TurnSize }
+import muting { ActorId, Context, Limits, Report, RunOptions, Runtime }
 import random
 import sim
 import tasks
@@ -225,83 +225,4 @@ test "whichever workers are stopped, a report hides no handler that was cut shor
       expect not report.was_interrupted
     }
   }
-}
-
-type Job = write | letter(ActorId) | chore | receipt
-
-type Role = campaign(Campaign) | stage(ActorId) | mailer(Mailer)
-
-data Campaign { letters_left: Int, first_stage: ActorId }
-data Mailer { sends_receipts: Bool, mailed: Int = 0 }
-
-// The mailer is the slowest, since it sends itself three chores for each letter.
-fn work(edit role: Role, take job: Job, edit context: Context<Job>) {
-  match edit role {
-    :campaign(campaign) => if job is :write and campaign.letters_left > 0 {
-      campaign.letters_left -= 1
-      context.send(campaign.first_stage, :letter(context.me))
-      context.send(context.me, :write)
-    }
-    :stage(next) => context.send(next, job)
-    :mailer(mailer) => if job is :letter(campaign) {
-      mailer.mailed += 1
-      for _ in 0..3 { context.send(context.me, :chore) }
-      if mailer.sends_receipts { context.send(campaign, :receipt) }
-    }
-  }
-}
-
-// Runs 20 campaigns through two stages to one mailer, and returns the longest that any queue got.
-fn longest_queue(
-  letters_each: Int,
-  limits: Limits,
-  turn_size: TurnSize,
-  sends_receipts: Bool,
-) -> Int {
-  var runtime = Runtime<Role, Job>.new(turn_size)
-  mailer = runtime.spawn(:mailer(Mailer { sends_receipts }), limits)
-  checker = runtime.spawn(:stage(mailer), limits)
-  drafter = runtime.spawn(:stage(checker), limits)
-  campaign = Campaign { letters_left: letters_each, first_stage: drafter }
-  campaigns = List.filled_by(20, _ => runtime.spawn(:campaign(campaign), limits))
-  for actor in campaigns { runtime.send(actor, :write) }
-
-  expect runtime.run(work, RunOptions { keeps_messages: false }).waiting == 0
-  expect runtime.state(mailer) is :mailer(done) and done.mailed == 20 * letters_each
-  everyone = campaigns + [drafter, checker, mailer]
-  everyone.map(actor => runtime.peak_backlog(actor)).max() else panic("there are actors")
-}
-
-// There are more campaigns than a mailbox has room for, so each release overloads the first stage.
-test "queues stay small for campaigns that write one letter at a time, even with receipts" {
-  (turn_size, sends_receipts) = (each(1, 4), each(false, true))
-  small = Limits { overloaded_at: 8, recovered_at: 2 }
-  longest = longest_queue(500, small, turn_size, sends_receipts)
-  expect longest == longest_queue(50, small, turn_size, sends_receipts) and longest < 200
-}
-
-test "without muting, the same campaigns bury the pipeline" {
-  expect longest_queue(500, Limits { overloaded_at: 1_000_000 }, 4, false) > 5000
-}
-
-// Posts 200 orders to a source, which makes 20 letters of each. Returns the mailer's longest queue.
-fn mailer_peak_after_bulk_order(source_limits: Limits) -> Int {
-  var runtime = Runtime<ActorId?, Bool>.new()
-  mailer = runtime.spawn(none)
-  source = runtime.spawn(mailer, source_limits)
-  for _ in 0..200 { runtime.send(source, true) }
-  _ = runtime.run((edit next, take is_order, edit context) => {
-    if is_order and next is some(to) {
-      for _ in 0..20 { context.send(to, false) }
-    }
-
-    if not is_order and context.sender != context.me { context.send(context.me, false) }
-  })
-
-  runtime.peak_backlog(mailer)
-}
-
-test "an overloaded source can't be slowed, but one with room for its orders can" {
-  expect mailer_peak_after_bulk_order(Limits {}) > 1000
-  expect mailer_peak_after_bulk_order(Limits { overloaded_at: 1000 }) < 128 + 20
 }

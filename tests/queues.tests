@@ -1,6 +1,6 @@
 // Shows when queues stay small, and when they don't. README.md quotes these limits and numbers.
 
-import muting { ActorId, Context, Limits, RunOptions, Runtime }
+import muting { ActorId, Context, Limits, RunOptions, Runtime, TurnSize }
 import /test/helpers/runners { Runner, on_one_thread, work_and_finish }
 
 type Few = Int where 1 <= it <= 6
@@ -26,51 +26,63 @@ test "senders that can be muted pass a mailbox's limit by at most a turn each" (
   expect runtime.peak_backlog(sink) <= overloaded_at - 1 + senders * longest_turn
 }
 
-type Job = write | letter(ActorId) | receipt
+type Job = write | letter(ActorId) | chore | receipt
 
-type Role = campaign(Campaign) | stage(ActorId) | mailer(Bool)
+type Role = campaign(Campaign) | stage(ActorId) | mailer(Mailer)
 
-data Campaign { letters_left: Int, drafter: ActorId, uses_jobs: Bool, receipts: Int = 0 }
+data Campaign { firm: Firm, drafter: ActorId, letters_left: Int, receipts: Int = 0 }
+data Mailer { firm: Firm, mailed: Int = 0 }
 
-const batch_size = 200
+// Campaigns send their letters through a drafter and a checker to a mailer.
+data Firm {
+  campaigns: Size = 3,
+  // The letters that a campaign writes for each message or job that it gives itself.
+  batch_size: Int = 200,
+  uses_jobs: Bool = false,
+  // The mailer sends itself this many chores for each letter, which slows it down.
+  chores: Int = 0,
+  sends_receipts: Bool = false,
+  drafter_needs_campaigns: Bool = false,
+  campaign_limits: Limits = Limits {},
+  other_limits: Limits = Limits {},
+  turn_size: TurnSize = 16,
+  runner: Runner = :run,
+}
 
 fn work(edit role: Role, take job: Job, edit context: Context<Job>) {
   match edit role {
     :campaign(campaign) => if job is :write {
-      for _ in 0..batch_size { context.send(campaign.drafter, :letter(context.me)) }
-      campaign.letters_left -= batch_size
-      if campaign.letters_left > 0 {
-        if campaign.uses_jobs { context.offer(:write) } else { context.send(context.me, :write) }
-      }
+      campaign.write_batch(edit context)
     } else {
       campaign.receipts += 1
     }
     :stage(next) => context.send(next, job)
-    :mailer(sends_receipts) => if sends_receipts and job is :letter(campaign) {
-      context.send(campaign, :receipt)
+    :mailer(mailer) => if job is :letter(campaign) {
+      mailer.mailed += 1
+      for _ in 0..mailer.firm.chores { context.send(context.me, :chore) }
+      if mailer.firm.sends_receipts { context.send(campaign, :receipt) }
     }
   }
 }
 
-data Firm {
-  sends_receipts: Bool = false,
-  campaign_limits: Limits = Limits {},
-  drafter_needs_campaigns: Bool = false,
-  uses_jobs: Bool = false,
-  runner: Runner = :run,
+fn Campaign.write_batch(edit self, edit context: Context<Job>) {
+  for _ in 0..@firm.batch_size { context.send(@drafter, :letter(context.me)) }
+  @letters_left -= @firm.batch_size
+  if @letters_left > 0 {
+    if @firm.uses_jobs { context.offer(:write) } else { context.send(context.me, :write) }
+  }
 }
 
 locked port Workers = muting.Crew<Role, Job>
 
-// Runs three campaigns through a drafter and a checker to a mailer. Returns the longest that the
-// drafter's queue got, and the longest that any did.
+// Runs the firm. Returns the longest that the drafter's queue got, and the longest that any did.
 fn Firm.peaks(self, letters_each: Int) -> (Int, Int) {
-  var runtime = Runtime<Role, Job>.new()
-  mailer = runtime.spawn(:mailer(@sends_receipts))
-  checker = runtime.spawn(:stage(mailer))
-  drafter = runtime.spawn(:stage(checker))
-  campaign = Campaign { letters_left: letters_each, drafter, uses_jobs: @uses_jobs }
-  campaigns = List.filled_by(3, _ => runtime.spawn(:campaign(campaign), @campaign_limits))
+  var runtime = Runtime<Role, Job>.new(@turn_size)
+  mailer = runtime.spawn(:mailer(Mailer { firm: self }), @other_limits)
+  checker = runtime.spawn(:stage(mailer), @other_limits)
+  drafter = runtime.spawn(:stage(checker), @other_limits)
+  campaign = Campaign { firm: self, drafter, letters_left: letters_each }
+  campaigns = List.filled_by(@campaigns, _ => runtime.spawn(:campaign(campaign), @campaign_limits))
   for actor in campaigns {
     if @uses_jobs { runtime.offer(actor, :write) } else { runtime.send(actor, :write) }
     if @drafter_needs_campaigns { runtime.depend(drafter, on: actor) }
@@ -82,6 +94,7 @@ fn Firm.peaks(self, letters_each: Int) -> (Int, Int) {
   })
 
   expect report.waiting == 0 and report.waiting_jobs == 0
+  expect runtime.state(mailer) is :mailer(done) and done.mailed == @campaigns * letters_each
   receipts = if @sends_receipts { letters_each } else { 0 }
   expect campaigns.all(
     actor => runtime.state(actor) is :campaign(done) and done.receipts == receipts
@@ -127,6 +140,53 @@ test "exempt campaigns that write for jobs make the same queues as those that ca
 
 test "with mail in place of jobs, they grow for a crew of one as they do for `run`" {
   expect Firm { sends_receipts: true, runner: :crew(1) }.longest_queue(100_000) == 54_968
+}
+
+// Twenty campaigns write one letter at a time, and the mailer is the slowest actor.
+fn crowded_firm(limits: Limits, turn_size: TurnSize, sends_receipts: Bool) -> Firm {
+  Firm {
+    campaigns: 20,
+    batch_size: 1,
+    chores: 3,
+    sends_receipts,
+    campaign_limits: limits,
+    other_limits: limits,
+    turn_size,
+  }
+}
+
+// There are more campaigns than a mailbox has room for, so each release overloads the first stage.
+test "queues stay small for campaigns that write one letter at a time, even with receipts" {
+  firm = crowded_firm(Limits { overloaded_at: 8, recovered_at: 2 }, each(1, 4), each(false, true))
+  longest = firm.longest_queue(500)
+  expect longest == firm.longest_queue(50) and longest < 200
+}
+
+test "without muting, the same campaigns bury the pipeline" {
+  firm = crowded_firm(Limits { overloaded_at: 1_000_000 }, turn_size: 4, sends_receipts: false)
+  expect firm.longest_queue(500) > 5000
+}
+
+// Posts 200 orders to a source, which makes 20 letters of each. Returns the mailer's longest queue.
+fn mailer_peak_after_bulk_order(source_limits: Limits) -> Int {
+  var runtime = Runtime<ActorId?, Bool>.new()
+  mailer = runtime.spawn(none)
+  source = runtime.spawn(mailer, source_limits)
+  for _ in 0..200 { runtime.send(source, true) }
+  _ = runtime.run((edit next, take is_order, edit context) => {
+    if is_order and next is some(to) {
+      for _ in 0..20 { context.send(to, false) }
+    }
+
+    if not is_order and context.sender != context.me { context.send(context.me, false) }
+  })
+
+  runtime.peak_backlog(mailer)
+}
+
+test "an overloaded source can't be slowed, but one with room for its orders can" {
+  expect mailer_peak_after_bulk_order(Limits {}) > 1000
+  expect mailer_peak_after_bulk_order(Limits { overloaded_at: 1000 }) < 128 + 20
 }
 
 // 32 sources each send 30 letters through a chain of relays to a sink. A message is the number of
