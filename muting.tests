@@ -54,6 +54,24 @@ test "a run stops at exactly its limit, and the next one carries on" {
   expect runtime.state(last).seen == [0, 1, 2, 3, 4]
 }
 
+test "an actor can send to one that was spawned after its last run" {
+  var runtime = Runtime<Relay, Int>.new()
+  desk = runtime.spawn(Relay {})
+  runtime.send(desk, 0)
+  _ = runtime.run(relay)
+
+  mailer = runtime.spawn(Relay {})
+  runtime.send(desk, 1)
+  report = runtime.run((edit _, take number, edit context) => {
+    if number == 1 { context.send(mailer, 2) }
+  })
+
+  expect report.processed == [
+    Envelope { sender: none, to: desk, message: 1 },
+    Envelope { sender: desk, to: mailer, message: 2 },
+  ]
+}
+
 test "an actor that never runs out of mail doesn't starve another" {
   var runtime = Runtime<Relay, Int>.new()
   (busy, quiet) = (runtime.spawn(Relay {}), runtime.spawn(Relay {}))

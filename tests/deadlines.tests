@@ -10,6 +10,8 @@ import /test/helpers/stops { Stop }
 data Clerk {
   is_shielded: Bool = false,
   pause: Duration = 1s,
+  // A deadline that the clerk puts around its own wait.
+  patience: Duration = forever,
   next: ActorId? = none,
   given: List<Int> = [],
   sent: Int = 0,
@@ -21,7 +23,7 @@ fn mail(edit clerk: Clerk, take letter: Int, edit context: Context<Int>) {
   wait = if clerk.is_shielded {
     tasks.uncanceled(5s, () => tasks.sleep(clerk.pause))
   } else {
-    tasks.sleep(clerk.pause)
+    tasks.limit_waits(clerk.patience, () => tasks.sleep(clerk.pause))
   }
 
   if wait is :woke { clerk.sent += 1 }
@@ -78,6 +80,14 @@ test "a handler that shields its wait sends every letter that is processed" {
   mailer = hire(edit runtime, 100, Clerk { is_shielded: true })
   report = each(on_one_thread).run_for(1.5s, edit runtime)
   expect report.processed_count == 2 and report.waiting == 98 and runtime.state(mailer).sent == 2
+}
+
+test "a handler's own deadline cuts its wait short, but doesn't interrupt the run" {
+  var runtime = Runtime<Clerk, Int>.new()
+  mailer = hire(edit runtime, 3, Clerk { patience: 10ms })
+  report = each(on_one_thread).handle_all(edit runtime)
+  expect report.processed_count == 3 and not report.was_interrupted
+  expect runtime.state(mailer).sent == 0
 }
 
 test "a run that begins after its deadline handles nothing, and costs nobody their place" {

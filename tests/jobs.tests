@@ -175,3 +175,42 @@ test "a handler's own jobs aren't sends, and wait for its next turn" {
   expect messages_of(report)[3..] == [1, 1, 1, 2, 2, 2].map(number => Message.note(number))
   expect runtime.peak_waiting_jobs(first) == 6 and runtime.peak_backlog(first) == 0
 }
+
+// Returns the report of 1,000 messages, for an actor that has one job and keeps some ticks going.
+fn run_with_ticks(runner: Runner, ticks: Int) -> Report<Message> {
+  var runtime = Runtime<Clerk, Message>.new()
+  actor = runtime.spawn(Clerk {})
+  runtime.state(actor).next = actor
+  for _ in 0..ticks { runtime.send(actor, :letter) }
+  runtime.offer(actor, :note(1))
+  runner.handle_all(edit runtime, RunOptions { max_messages: 1000 })
+}
+
+// README.md warns of this.
+test "an actor that keeps a turn's worth of mail going to itself never reaches its jobs" {
+  runner = each(on_one_thread)
+  with_room = run_with_ticks(runner, 15)
+  expect messages_of(with_room).find(:note(1)) == 15
+  expect with_room.waiting == 15 and with_room.waiting_jobs == 0
+
+  full = run_with_ticks(runner, 16)
+  expect not messages_of(full).has(:note(1)) and full.waiting == 16 and full.waiting_jobs == 1
+}
+
+test "a job that a deadline cuts short delivers its sends, and the other jobs still wait" {
+  sim.set_max_delay(0ms)
+  var runtime = Runtime<Clerk, Message>.new()
+  mailer = runtime.spawn(Clerk {})
+  campaign = runtime.spawn(Clerk { next: mailer })
+  for _ in 0..3 { runtime.offer(campaign, :write(300)) }
+  with Workers = muting.Crew.new(runtime) {
+    tasks.limit_waits(50ms, () => muting.work(Workers, (edit clerk, take message, edit context) => {
+      handle(edit clerk, message, edit context)
+      _ = tasks.sleep(200ms)
+    }))
+
+    (_, report) = Workers.finish()
+    expect report.processed_count == 1 and report.waiting == 300 and report.waiting_jobs == 2
+    expect report.muting == Map.of_pairs([(mailer, [campaign].list())]) and report.was_interrupted
+  }
+}

@@ -123,3 +123,13 @@ test "work for an actor that an open crew doesn't have only stops the task that 
     expect report.waiting == 1 and report.waiting_jobs == 0
   }
 }
+
+test "a closed crew refuses such work without looking at its actor" {
+  var runtime = Runtime<Int, Int>.new()
+  _ = runtime.spawn(0)
+  with Workers = muting.Crew.new(runtime, is_open: true) {
+    Workers.close()
+    expect muting.post(Workers, ActorId(1), 7) == :refused(7)
+    expect muting.offer(Workers, ActorId(1), 8) == :refused(8)
+  }
+}

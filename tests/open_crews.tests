@@ -144,6 +144,28 @@ test "offers go in only as fast as their jobs are done" {
   }
 }
 
+test "an offer to an intake that began above its limit waits until it's below that" {
+  sim.set_max_delay(0ms)
+  var runtime = Firm.new(turn_size: 1)
+  mailer = runtime.spawn([], Limits { intake_limit: 2 })
+  for job in 1..=5 { runtime.offer(mailer, job) }
+  with Office = Crew.new(runtime, is_open: true) {
+    _ = tasks.all(
+      () => muting.work(Office, (edit handled, take job, edit _) => {
+        handled.push(job)
+        _ = tasks.sleep(100ms)
+      }),
+      () => {
+        expect timed(() => { expect muting.offer(Office, mailer, 6) is :accepted }) == 400ms
+        Office.close()
+      },
+    )
+
+    (finished, _) = Office.finish()
+    expect finished.state(mailer) == numbers_from(1, 6) and finished.peak_waiting_jobs(mailer) == 5
+  }
+}
+
 test "a worker's deadline refuses the offers that are waiting" {
   sim.set_max_delay(0ms)
   offers = each(1, 3)

@@ -85,6 +85,23 @@ test "it can overload its recipient, and then its sender is muted" {
     == [:notice(1), :letter(1), :letter(2), :letter(3), :note(2), :notice(1)]
 }
 
+// README.md warns of this.
+test "one to an overloaded actor mutes its sender, whose next is then late" {
+  runner = each(on_one_thread)
+  var runtime = Firm.new()
+  mailer = runtime.spawn(Clerk {})
+  desk = runtime.spawn(Clerk { to: mailer, sends: [:notice(1)] })
+  runtime.send(desk, :note(1))
+  post(edit runtime, mailer, letters(1, 200))
+
+  first = runner.handle_all(edit runtime, max_messages: 1)
+  expect first.muting == Map.of_pairs([(mailer, [desk].list())])
+
+  runtime.send(desk, :note(2))
+  expect messages_to(mailer, runner.handle_all(edit runtime))
+    == [Message.notice(1)] + letters(1, 175) + [Message.notice(1)] + letters(176, 200)
+}
+
 test "it doesn't unmute its recipient" {
   runner = each(on_one_thread)
   var runtime = Firm.new(turn_size: 1)
