@@ -17,8 +17,7 @@ pub port type Crew<State: Copy + Owned, Message: Copy + Owned> {
   runtime: Runtime<State, Message>,
   run: Run<Message>,
   open_turns: Size = 0,
-  // Whether it accepts mail and jobs from other tasks.
-  is_open: Bool,
+  stage: Stage,
   // Workers that have nothing to do wait for this. Ringing it wakes one on each thread, since
   // there's no telling which threads are too busy to run theirs.
   bell: tasks.Notify? = none,
@@ -27,18 +26,35 @@ pub port type Crew<State: Copy + Owned, Message: Copy + Owned> {
   may_ring: Bool = false,
   // Only the actors that offers are waiting for have a line.
   lines: Map<ActorId, Line> = Map(),
-  is_over: Bool = false,
-  // Once `finish` has given back the runtime, an empty one stands in for it.
-  is_finished: Bool = false,
 }
-  // A crew that's closed stays closed.
-  claim every method { old @is_open or not @is_open }
+  // A crew never goes back to an earlier stage, so one that's closed stays closed.
+  claim every method { Int(@stage) >= Int(old @stage) }
   // Nothing but these changes the runtime or the run.
   claim every method except [trade, finish, admit_mail, admit_job] {
     identical(@runtime, old @runtime)
       and identical(@run, old @run)
       and @open_turns == old @open_turns
   }
+
+// The stages of a crew's life, in order.
+type Stage =
+  // It accepts mail and jobs from other tasks.
+  | open
+  // It refuses them, and its workers finish what's there.
+  | closed
+  // The run has ended. Workers hand back the turns that they have, and are given no more.
+  | over
+  // `finish` has given back the runtime, and an empty one stands in for it.
+  | finished
+
+fn Crew.is_open(self) -> Bool { @stage is :open }
+
+fn Crew.is_over(self) -> Bool { @stage is :over | :finished }
+
+// A crew that's already at a later stage stays there.
+fn Crew.advance_to(edit self, stage: Stage) {
+  if Int(stage) > Int(@stage) { @stage = stage }
+}
 
 // A turn's buffers stay as large as they have ever had to be, and an isolated worker would copy
 // them at each trade. So they're dropped after a turn with more messages and sends than this.
@@ -55,12 +71,12 @@ pub fn Crew.new(
   is_open: Bool = false,
 ) -> Crew<State, Message> {
   claim if (old runtime).is_at_rest() { result.is_sound() }
+  claim result.is_open() == is_open and not result.is_over()
   claim identical(result.runtime, old runtime)
     and not result.run.is_interrupted
     and not result.run.has_cut_handler_short
-    and result.is_open == is_open
 
-  Crew { runtime, run: Run<Message>.new(options), is_open }
+  Crew { runtime, run: Run<Message>.new(options), stage: if is_open { :open } else { :closed } }
 }
 
 // Returns who is muting whom at this moment, as `Runtime.muting` does.
@@ -68,16 +84,16 @@ pub fn Crew.muting(self) -> Map<ActorId, List<ActorId>> { @runtime.muting() }
 
 // Gives back the runtime, with the run's report. Call it once, when every `work` has returned.
 pub fn Crew.finish(edit self) -> (Runtime<State, Message>, Report<Message>) uses tasks {
-  require @open_turns == 0, not @is_finished
+  require @open_turns == 0, @stage is not :finished
   claim identical(result.0, old @runtime) and identical(result.1.processed, old @run.processed)
   claim if (old self).is_sound() { result.0.is_at_rest() }
   claim result.1.was_interrupted
     == (old @run.has_cut_handler_short
       or (old @run.is_interrupted and (result.1.waiting > 0 or result.1.waiting_jobs > 0)))
-  claim not @is_open
+  claim @stage is :finished
 
   @close()
-  @is_finished = true
+  @advance_to(:finished)
   report = @runtime.report(replace(edit @run, Run<Message>.new(RunOptions {})))
   (replace(edit @runtime, Runtime.new()), report)
 }
@@ -118,49 +134,52 @@ internal fn Crew.trade(edit self, edit turn: Turn<State, Message>, is_canceled: 
   // A run that has no limit, and isn't canceled, only ends when it's closed and all its work is
   // done.
   claim if was_sound
-      and @is_over
-      and not (old @is_over or is_canceled)
+      and @is_over()
+      and not ((old self).is_over() or is_canceled)
       and old @run.allowance is none {
-    not old @is_open and @open_turns == 0 and every slot in @runtime.slots { slot.is_empty() }
+    not (old self).is_open()
+      and @open_turns == 0
+      and every slot in @runtime.slots { slot.is_empty() }
   }
 
   // One worker's cancel ends the run for them all, and no turn starts after that.
-  claim if is_canceled or old @is_over { @is_over }
+  claim if is_canceled or (old self).is_over() { @is_over() }
 
   // A cancel is recorded just when it's what ends the run.
-  claim @run.is_interrupted == (old @run.is_interrupted or (is_canceled and not old @is_over))
+  claim @run.is_interrupted
+    == (old @run.is_interrupted or (is_canceled and not (old self).is_over()))
 
   // A handler that was cut short is always recorded, even if the run was already over.
   claim @run.has_cut_handler_short
     == (old @run.has_cut_handler_short or (had_turn and old turn.has_cut_handler_short))
 
   // The end of the run closes the crew, and a worker never does otherwise.
-  claim @is_open == (old @is_open and not @is_over)
+  claim @is_open() == ((old self).is_open() and not @is_over())
 
   // A worker only rests while another has a turn or more may come, and none is left resting at the
   // end.
   claim if result is :rest(_) {
-    @may_ring and (@open_turns > 0 or (@is_open and @run.allowance != 0))
+    @may_ring and (@open_turns > 0 or (@is_open() and @run.allowance != 0))
   }
 
-  claim (result is :leave) == @is_over and (not @is_over or not @may_ring)
+  claim (result is :leave) == @is_over() and (not @is_over() or not @may_ring)
 
   if turn.state is not none {
     size = turn.max_handled + turn.context.recipients.size + turn.context.offers.size
     @runtime.end_turn(edit @run, edit turn, :mail_that_fits)
     @open_turns -= 1
-    if @is_open { @call_offers(turn.actor) }
+    if @is_open() { @call_offers(turn.actor) }
     if size > largest_turn_to_reuse { turn = Turn<State, Message> {} }
   } else {
     @may_ring = true
   }
 
-  if is_canceled and not @is_over {
+  if is_canceled and not @is_over() {
     @run.is_interrupted = true
-    @is_over = true
+    @advance_to(:over)
   }
 
-  if not @is_over and @runtime.start_turn(edit @run, edit turn, :mail_that_fits) {
+  if not @is_over() and @runtime.start_turn(edit @run, edit turn, :mail_that_fits) {
     @open_turns += 1
 
     // Each worker that's woken wakes more in the same way, for as long as there is work.
@@ -169,8 +188,8 @@ internal fn Crew.trade(edit self, edit turn: Turn<State, Message>, is_canceled: 
 
   // Only the end of a turn can make more work for a closed crew, or give back some of the
   // allowance.
-  if @open_turns == 0 and (not @is_open or @run.allowance == 0) { @is_over = true }
-  if @is_over {
+  if @open_turns == 0 and (not @is_open() or @run.allowance == 0) { @advance_to(:over) }
+  if @is_over() {
     @close()
     return :leave
   }

@@ -20,18 +20,18 @@ pub fn post<State: Copy + Owned, Message: Copy + Owned>(
 internal fn Crew.admit_mail(edit self, to: ActorId, take message: Message) -> Answer<Message>
     fails UnknownActor uses tasks {
   claim if (old self).is_sound() { @is_sound() }
-  claim identical(@run, old @run) and @is_open == old @is_open
-  claim fails == (@is_open and Int(to) >= @runtime.slots.size)
+  claim identical(@run, old @run) and @stage == old @stage
+  claim fails == (@is_open() and Int(to) >= @runtime.slots.size)
 
   // An open crew puts the message in its mailbox, and a closed one only hands it back.
-  claim if succeeds and @is_open {
+  claim if succeeds and @is_open() {
     result is :accepted and @runtime.has_gained_mail(old @runtime, to, old message)
   }
 
-  claim if succeeds and not @is_open { result is :refused(back) and identical(back, old message) }
-  claim if fails or not @is_open { identical(@runtime, old @runtime) }
+  claim if succeeds and not @is_open() { result is :refused(back) and identical(back, old message) }
+  claim if fails or not @is_open() { identical(@runtime, old @runtime) }
 
-  if not @is_open { return :refused(message) }
+  if not @is_open() { return :refused(message) }
   if Int(to) >= @runtime.slots.size { fail UnknownActor {} }
 
   @runtime.send(to, message)
@@ -90,12 +90,13 @@ internal fn Crew.admit_job(
   ticket: Ticket?,
   unit: UnitId,
 ) -> Wait? fails UnknownActor uses tasks {
-  spec may_go_in = (old self).has_room(to) and old @is_open and (old self).lets_in(to, ticket, unit)
+  spec may_go_in =
+    (old self).has_room(to) and (old self).is_open() and (old self).lets_in(to, ticket, unit)
 
   claim if (old self).is_sound() { @is_sound() }
-  claim identical(@run, old @run) and @is_open == old @is_open
-  claim fails == (@is_open and Int(to) >= @runtime.slots.size)
-  claim if succeeds and (old self).is_sound() { (result is none) == (may_go_in or not @is_open) }
+  claim identical(@run, old @run) and @stage == old @stage
+  claim fails == (@is_open() and Int(to) >= @runtime.slots.size)
+  claim if succeeds and (old self).is_sound() { (result is none) == (may_go_in or not @is_open()) }
 
   // Whatever a line's rule is, an offer that has no other waiting before it only waits for room.
   claim if succeeds
@@ -108,7 +109,7 @@ internal fn Crew.admit_job(
   // A new offer never passes one that is still waiting for room, or takes the room that's kept for
   // one.
   claim if succeeds
-      and @is_open
+      and @is_open()
       and ticket is none
       and result is none
       and (old @lines).get(to) is some(line) {
@@ -124,7 +125,7 @@ internal fn Crew.admit_job(
     }
   }
 
-  if not @is_open { return none }
+  if not @is_open() { return none }
   if Int(to) >= @runtime.slots.size { fail UnknownActor {} }
   if @runtime.scheduler.room_for_jobs(to) <= 0 or not @lets_in(to, ticket, unit) {
     return @keep_waiting(to, ticket, unit)
@@ -170,9 +171,10 @@ fn Crew.call_offers(edit self, actor: ActorId) uses tasks {
 // Stops accepting mail and jobs. The workers finish what's there, and return. It's harmless to
 // close a crew that's closed.
 pub fn Crew.close(edit self) uses tasks {
-  claim not @is_open and not @may_ring
+  claim @stage == if (old self).is_open() { :closed } else { old @stage }
+  claim not @may_ring
 
-  @is_open = false
+  @advance_to(:closed)
   @may_ring = false
   if @bell is some(bell) { bell.wake_all() }
   for _, line in replace(edit @lines, Map()) { line.dismiss() }
