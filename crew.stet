@@ -18,12 +18,8 @@ pub port type Crew<State: Copy + Owned, Message: Copy + Owned> {
   run: Run<Message>,
   open_turns: Size = 0,
   stage: Stage,
-  // Workers that have nothing to do wait for this. Ringing it wakes one on each thread, since
-  // there's no telling which threads are too busy to run theirs.
-  bell: tasks.Notify? = none,
-  // This is false from a ring until a worker answers it, when more rings would reach no more
-  // threads.
-  may_ring: Bool = false,
+  // Workers that have nothing to do wait for this.
+  bell: Bell = Bell.new(),
   // Only the actors that offers are waiting for have a line.
   lines: Map<ActorId, Line> = Map(),
 }
@@ -159,10 +155,10 @@ internal fn Crew.trade(edit self, edit turn: Turn<State, Message>, is_canceled: 
   // A worker only rests while another has a turn or more may come, and none is left resting at the
   // end.
   claim if result is :rest(_) {
-    @may_ring and (@open_turns > 0 or (@is_open() and @run.allowance != 0))
+    @bell.may_ring and (@open_turns > 0 or (@is_open() and @run.allowance != 0))
   }
 
-  claim (result is :leave) == @is_over() and (not @is_over() or not @may_ring)
+  claim (result is :leave) == @is_over() and (not @is_over() or not @bell.may_ring)
 
   if turn.state is not none {
     size = turn.max_handled + turn.context.recipients.size + turn.context.offers.size
@@ -171,7 +167,8 @@ internal fn Crew.trade(edit self, edit turn: Turn<State, Message>, is_canceled: 
     if @is_open() { @call_offers(turn.actor) }
     if size > largest_turn_to_reuse { turn = Turn<State, Message> {} }
   } else {
-    @may_ring = true
+    // A worker with no turn has just been woken, unless it's new.
+    @bell.answer()
   }
 
   if is_canceled and not @is_over() {
@@ -183,7 +180,7 @@ internal fn Crew.trade(edit self, edit turn: Turn<State, Message>, is_canceled: 
     @open_turns += 1
 
     // Each worker that's woken wakes more in the same way, for as long as there is work.
-    return :play(@bell_to_ring())
+    return :play(@ring_if_needed())
   }
 
   // Only the end of a turn can make more work for a closed crew, or give back some of the
@@ -194,17 +191,11 @@ internal fn Crew.trade(edit self, edit turn: Turn<State, Message>, is_canceled: 
     return :leave
   }
 
-  bell = @bell else tasks.Notify.new()
-  @bell = bell
-  @may_ring = true
-  :rest(bell)
+  :rest(@bell.listen())
 }
 
-fn Crew.bell_to_ring(edit self) -> tasks.Notify? {
-  if not @may_ring or not @runtime.scheduler.has_queued() { return none }
-
-  @may_ring = false
-  @bell
+fn Crew.ring_if_needed(edit self) -> tasks.Notify? {
+  if @runtime.scheduler.has_queued() { @bell.ring() } else { none }
 }
 
 // Works as one of a crew until it's closed and has no mail or job left, or `max_messages` is

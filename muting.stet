@@ -9,6 +9,7 @@ pub module
 part crew, delivery, open_crew, turns
 
 import tasks { UnitId }
+import ./src/bells { Bell }
 import ./src/lanes { Mail }
 import ./src/lines { Line, Ticket }
 import ./src/mailbox {

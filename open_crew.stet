@@ -35,7 +35,7 @@ internal fn Crew.admit_mail(edit self, to: ActorId, take message: Message) -> An
   if Int(to) >= @runtime.slots.size { fail UnknownActor {} }
 
   @runtime.send(to, message)
-  if @bell_to_ring() is some(bell) { bell.wake_one() }
+  if @ring_if_needed() is some(bell) { bell.wake_one() }
   :accepted
 }
 
@@ -133,7 +133,7 @@ internal fn Crew.admit_job(
 
   @runtime.offer(to, in_hand.take() else panic("a job that has gone in isn't offered again"))
   if ticket is some(used) { @withdraw(to, used) }
-  if @bell_to_ring() is some(bell) { bell.wake_one() }
+  if @ring_if_needed() is some(bell) { bell.wake_one() }
   none
 }
 
@@ -172,10 +172,9 @@ fn Crew.call_offers(edit self, actor: ActorId) uses tasks {
 // close a crew that's closed.
 pub fn Crew.close(edit self) uses tasks {
   claim @stage == if (old self).is_open() { :closed } else { old @stage }
-  claim not @may_ring
+  claim not @bell.may_ring
 
   @advance_to(:closed)
-  @may_ring = false
-  if @bell is some(bell) { bell.wake_all() }
+  @bell.wake_all()
   for _, line in replace(edit @lines, Map()) { line.dismiss() }
 }
