@@ -26,7 +26,7 @@ pub port type Crew<State: Copy + Owned, Message: Copy + Owned> {
   // A crew never goes back to an earlier stage, so one that's closed stays closed.
   claim every method { Int(@stage) >= Int(old @stage) }
   // Nothing but these changes the runtime or the run.
-  claim every method except [trade, finish, admit_mail, admit_job] {
+  claim every method except [trade, take_back, give_turn, finish, admit_mail, admit_job] {
     identical(@runtime, old @runtime)
       and identical(@run, old @run)
       and @open_turns == old @open_turns
@@ -94,7 +94,7 @@ pub fn Crew.finish(edit self) -> (Runtime<State, Message>, Report<Message>) uses
   (replace(edit @runtime, Runtime.new()), report)
 }
 
-// Takes back the worker's turn, if it has one, and gives it the next.
+// Takes back the worker's turn, if it has one, and says what it's to do next.
 internal fn Crew.trade(edit self, edit turn: Turn<State, Message>, is_canceled: Bool) -> Order
     uses tasks {
   spec had_turn = (old turn).state is not none
@@ -160,38 +160,50 @@ internal fn Crew.trade(edit self, edit turn: Turn<State, Message>, is_canceled: 
 
   claim (result is :leave) == @is_over() and (not @is_over() or not @bell.may_ring)
 
-  if turn.state is not none {
-    size = turn.max_handled + turn.context.recipients.size + turn.context.offers.size
-    @runtime.end_turn(edit @run, edit turn, :mail_that_fits)
-    @open_turns -= 1
-    if @is_open() { @call_offers(turn.actor) }
-    if size > largest_turn_to_reuse { turn = Turn<State, Message> {} }
-  } else {
-    // A worker with no turn has just been woken, unless it's new.
-    @bell.answer()
+  // A worker with no turn has just been woken, unless it's new.
+  if turn.state is none { @bell.answer() } else { @take_back(edit turn) }
+
+  if not @is_over() {
+    if is_canceled {
+      @run.is_interrupted = true
+    } else if @give_turn(edit turn) {
+      // Each worker that's woken wakes more in the same way, for as long as there is work.
+      return :play(@ring_if_needed())
+    } else if @may_get_work() {
+      return :rest(@bell.listen())
+    }
   }
 
-  if is_canceled and not @is_over() {
-    @run.is_interrupted = true
-    @advance_to(:over)
-  }
+  @end_run()
+  :leave
+}
 
-  if not @is_over() and @runtime.start_turn(edit @run, edit turn, :mail_that_fits) {
-    @open_turns += 1
+fn Crew.take_back(edit self, edit turn: Turn<State, Message>) uses tasks {
+  size = turn.max_handled + turn.context.recipients.size + turn.context.offers.size
+  @runtime.end_turn(edit @run, edit turn, :mail_that_fits)
+  @open_turns -= 1
 
-    // Each worker that's woken wakes more in the same way, for as long as there is work.
-    return :play(@ring_if_needed())
-  }
+  // The jobs that the turn handled have made room in its actor's intake.
+  if @is_open() { @call_offers(turn.actor) }
+  if size > largest_turn_to_reuse { turn = Turn<State, Message> {} }
+}
 
-  // Only the end of a turn can make more work for a closed crew, or give back some of the
-  // allowance.
-  if @open_turns == 0 and (not @is_open() or @run.allowance == 0) { @advance_to(:over) }
-  if @is_over() {
-    @close()
-    return :leave
-  }
+// Returns false if the run has no turn to give.
+fn Crew.give_turn(edit self, edit turn: Turn<State, Message>) -> Bool {
+  if not @runtime.start_turn(edit @run, edit turn, :mail_that_fits) { return false }
 
-  :rest(@bell.listen())
+  @open_turns += 1
+  true
+}
+
+// The end of a turn can make more work, or give back some of the allowance. Otherwise work only
+// comes from outside.
+fn Crew.may_get_work(self) -> Bool { @open_turns > 0 or (@is_open() and @run.allowance != 0) }
+
+// Closing the crew wakes its sleeping workers, which then leave too.
+fn Crew.end_run(edit self) uses tasks {
+  @close()
+  @advance_to(:over)
 }
 
 fn Crew.ring_if_needed(edit self) -> tasks.Notify? {
