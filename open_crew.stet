@@ -50,91 +50,104 @@ pub fn offer<State: Copy + Owned, Message: Copy + Owned>(
   // Without the yield, a task whose offers always find room would never see its cancel.
   if must_stop() or not tasks.yield_now() { return :refused(job) }
 
-  var in_hand: Message? = job
-  admit_when_room(crew, to, edit in_hand) catch _ {
+  var ticket: Ticket? = none
+  answer = admit_when_room(crew, to, job, edit ticket) catch _ {
     panic("an offer to an actor that the crew doesn't have")
   }
 
-  if take in_hand is some(refused) { :refused(refused) } else { :accepted }
+  if ticket is some(used) { used.discard() }
+  answer
 }
 
-// Leaves the job in hand if the crew is closed, or this task is stopped, before there is room.
+// Tries until the job goes in, the crew is closed or this task is stopped. If the offer has to
+// wait, that sets its `ticket`.
 fn admit_when_room<State: Copy + Owned, Message: Copy + Owned>(
   crew: port Crew<State, Message>,
   to: ActorId,
-  edit in_hand: Message?,
-) fails UnknownActor uses tasks {
+  take job: Message,
+  edit ticket: Ticket?,
+) -> Answer<Message> fails UnknownActor uses tasks {
   unit = tasks.current_unit()
-  var ticket: Ticket? = none
-  while crew.admit_job(to, edit in_hand, ticket, unit) is some(wait) {
-    ticket = wait.ticket
-    if not wait.is_over { wait.ticket.wait() }
-    if must_stop() {
-      crew.withdraw(to, wait.ticket)
-      break
+  loop {
+    match crew.admit_job(to, job, ticket, unit) {
+      :admitted => return :accepted
+      :closed(back) => return :refused(back)
+      :in_line(back, wait) => {
+        job = back
+        ticket = wait.ticket
+        if not wait.is_next { wait.ticket.wait() }
+        if must_stop() {
+          crew.leave_line(to, wait.ticket)
+          return :refused(job)
+        }
+      }
     }
   }
-
-  if ticket is some(used) { used.discard() }
 }
 
-// A wait is over at once if joining the line is what frees room that was kept for a stopped offer.
-internal data Wait { ticket: Ticket, is_over: Bool }
+// What came of one try at putting a job in. A job that didn't go in is handed back.
+internal type Admission<Message: Owned> = admitted | closed(Message) | in_line(Message, Wait)
 
-// Takes the job out of the caller's hand if it may go in now. If it has to wait, it's given a
-// ticket, which the caller brings when it tries again.
+// An offer is next at once, and needn't sleep, if its coming is what frees room that was kept for
+// one whose task has ended.
+internal data Wait { ticket: Ticket, is_next: Bool }
+
+// Puts the job in if it may go in now. If it has to wait, it's given a ticket, which the caller
+// brings when it tries again.
 internal fn Crew.admit_job(
   edit self,
   to: ActorId,
-  edit in_hand: Message?,
+  take job: Message,
   ticket: Ticket?,
   unit: UnitId,
-) -> Wait? fails UnknownActor uses tasks {
+) -> Admission<Message> fails UnknownActor uses tasks {
   spec may_go_in =
     (old self).has_room(to) and (old self).is_open() and (old self).lets_in(to, ticket, unit)
 
   claim if (old self).is_sound() { @is_sound() }
   claim identical(@run, old @run) and @stage == old @stage
   claim fails == (@is_open() and Int(to) >= @runtime.slots.size)
-  claim if succeeds and (old self).is_sound() { (result is none) == (may_go_in or not @is_open()) }
+  claim if succeeds { (result is :closed(_)) == not @is_open() }
+  claim if succeeds and (old self).is_sound() { (result is :admitted) == may_go_in }
 
   // Whatever a line's rule is, an offer that has no other waiting before it only waits for room.
   claim if succeeds
       and (old self).is_sound()
       and (old self).has_room(to)
       and not (old @lines).has(to) {
-    result is none
+    result is not :in_line(_, _)
   }
 
   // A new offer never passes one that is still waiting for room, or takes the room that's kept for
   // one.
   claim if succeeds
-      and @is_open()
       and ticket is none
-      and result is none
+      and result is :admitted
       and (old @lines).get(to) is some(line) {
     line.leaves_room((old @runtime).scheduler.room_for_jobs(to))
   }
 
-  // The job ends up either in the intake or in the caller's hand, and never in both.
-  claim if (old self).is_sound() and old in_hand is some(job) {
+  // The job either goes into the intake or is handed back, and never both.
+  claim if (old self).is_sound() {
     if may_go_in {
-      in_hand is none and @runtime.has_gained_job(old @runtime, to, job)
+      @runtime.has_gained_job(old @runtime, to, old job)
     } else {
-      identical(in_hand, old in_hand) and identical(@runtime, old @runtime)
+      identical(@runtime, old @runtime)
     }
   }
 
-  if not @is_open() { return none }
+  claim if succeeds and result is :closed(back) | :in_line(back, _) { identical(back, old job) }
+
+  if not @is_open() { return :closed(job) }
   if Int(to) >= @runtime.slots.size { fail UnknownActor {} }
   if @runtime.scheduler.room_for_jobs(to) <= 0 or not @lets_in(to, ticket, unit) {
-    return @keep_waiting(to, ticket, unit)
+    return :in_line(job, @keep_waiting(to, ticket, unit))
   }
 
-  @runtime.offer(to, in_hand.take() else panic("a job that has gone in isn't offered again"))
-  if ticket is some(used) { @withdraw(to, used) }
+  @runtime.offer(to, job)
+  if ticket is some(used) { @leave_line(to, used) }
   if @ring_if_needed() is some(bell) { bell.wake_one() }
-  none
+  :admitted
 }
 
 // Returns whether the other offers that are waiting let this one go in.
@@ -154,10 +167,11 @@ fn Crew.keep_waiting(edit self, to: ActorId, ticket: Ticket?, unit: UnitId) -> W
   // The actor's own jobs have taken the room that was kept for it.
   if line.is_next(held) { line.step_back(held) }
   @call_offers(to)
-  Wait { ticket: held, is_over: @lets_in(to, held, unit) }
+  Wait { ticket: held, is_next: @lets_in(to, held, unit) }
 }
 
-internal fn Crew.withdraw(edit self, to: ActorId, ticket: Ticket) uses tasks {
+// An offer leaves its line when its job has gone in, or when it gives up.
+internal fn Crew.leave_line(edit self, to: ActorId, ticket: Ticket) uses tasks {
   if edit @lines.get(to) is some(line) { line.leave(ticket) }
   @call_offers(to)
 }
