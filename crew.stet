@@ -180,7 +180,7 @@ internal fn Crew.trade(edit self, edit turn: Turn<State, Message>, is_canceled: 
 
 fn Crew.take_back(edit self, edit turn: Turn<State, Message>) uses tasks {
   size = turn.max_handled + turn.context.recipients.size + turn.context.offers.size
-  @runtime.end_turn(edit @run, edit turn, :mail_that_fits)
+  @runtime.end_turn(edit @run, edit turn)
   @open_turns -= 1
 
   // The jobs that the turn handled have made room in its actor's intake.

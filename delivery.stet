@@ -122,17 +122,55 @@ spec fn Turn.is_spare(self) -> Bool {
     and @processed.size == 0
 }
 
+spec fn Runtime.is_lent_to(self, turn: Turn<State, Message>) -> Bool {
+  @has_turn(Int(turn.actor)) and @slots[Int(turn.actor)].is_lent_to(turn)
+}
+
 // The turn has the mail and then the jobs that it was lent, less what it has handled from the
 // front.
-spec fn Runtime.is_lent_to(self, turn: Turn<State, Message>) -> Bool {
-  if not @has_turn(Int(turn.actor)) { return false }
-
-  lent = @slots[Int(turn.actor)].all_lent()
+spec fn Slot.is_lent_to(self, turn: Turn<State, Message>) -> Bool {
+  lent = @all_lent()
   turn.state is not none
-    and turn.job_count == @slots[Int(turn.actor)].lent_jobs.size
+    and turn.job_count == @lent_jobs.size
     and turn.handled <= lent.size
     and identical(turn.inbox.items(), lent[turn.handled..])
     and turn.lists(turn.processed, lent[..turn.handled])
+}
+
+// The first `count` of the mail and then the jobs have moved to the back of the inbox.
+spec fn Slot.has_lent_next(
+  self,
+  before: Slot<State, Message>,
+  inbox: Mailbox<Message>,
+  inbox_before: Mailbox<Message>,
+  count: Int,
+) -> Bool {
+  (mail, jobs) = (before.mailbox.items(), before.intake.items())
+  mail_count = min(count, mail.size)
+  job_count = count - mail_count
+  0 <= count <= mail.size + jobs.size
+    and identical(self, Slot { ..before, mailbox: @mailbox, intake: @intake })
+    and identical(inbox.items(), inbox_before.items() + mail[..mail_count] + jobs[..job_count])
+    and identical(@mailbox.items(), mail[mail_count..])
+    and identical(@intake.items(), jobs[job_count..])
+}
+
+// What the turn reached is now handled, and the rest is at the front of its queue again.
+spec fn Slot.has_taken_back(
+  self,
+  before: Slot<State, Message>,
+  turn: Turn<State, Message>,
+  jobs_handled: Int,
+) -> Bool {
+  mail_handled = min(turn.handled, before.lent.size)
+  jobs_handled == turn.handled - mail_handled
+    and jobs_handled <= before.lent_jobs.size
+    and identical(@state, turn.state)
+    and @all_lent().size == 0
+    and identical(@handled, before.handled + before.lent[..mail_handled])
+    and identical(@mailbox.items(), before.lent[mail_handled..] + before.mailbox.items())
+    and identical(@handled_jobs, before.handled_jobs + before.lent_jobs[..jobs_handled])
+    and identical(@intake.items(), before.lent_jobs[jobs_handled..] + before.intake.items())
 }
 
 // The turn has taken some mail from the front of its inbox, and has listed just that.
@@ -378,33 +416,19 @@ spec fn Crew.has_room(self, to: ActorId) -> Bool {
 
 spec fn Crew.is_sound(self) -> Bool { @runtime.is_sound() and @open_turns == @runtime.turn_count() }
 
-// The turn has handled `done` of its jobs, and the rest are in the intake again, with its own
-// behind.
-spec fn Runtime.has_settled_jobs(
+// The jobs that the turn offered are at the back of its actor's intake, and no slot has any other
+// change.
+spec fn Runtime.has_gained_own_jobs(
   self,
   before: Runtime<State, Message>,
   turn: Turn<State, Message>,
-  done: Int,
 ) -> Bool {
   @slots.size == before.slots.size and every at, slot in before.slots {
-    now = @slots[at]
-    if at != Int(turn.actor) {
-      identical(now, slot)
+    if at == Int(turn.actor) {
+      identical(@slots[at], Slot { ..slot, intake: @slots[at].intake })
+        and identical(@slots[at].intake.items(), slot.intake.items() + turn.own_jobs())
     } else {
-      done == max(turn.handled - slot.lent.size, 0)
-        and done <= slot.lent_jobs.size
-        and identical(now, Slot {
-          ..slot,
-          intake: now.intake,
-          handled_jobs: now.handled_jobs,
-          lent_jobs: now.lent_jobs,
-        })
-        and now.lent_jobs.size == 0
-        and identical(now.handled_jobs, slot.handled_jobs + slot.lent_jobs[..done])
-        and identical(
-          now.intake.items(),
-          slot.lent_jobs[done..] + slot.intake.items() + turn.own_jobs(),
-        )
+      identical(@slots[at], slot)
     }
   }
 }

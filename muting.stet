@@ -6,7 +6,7 @@
 
 pub module
 
-part crew, delivery, open_crew, turns
+part crew, delivery, loans, open_crew, turns
 
 import tasks { UnitId }
 import ./src/bells { Bell }
@@ -222,7 +222,7 @@ pub fn Runtime.run(
   claim if was_at_rest and options.keeps_messages { @has_handled(old self, result.processed) }
 
   // A turn ends with all that its handler sent.
-  claim before Runtime<State, Message>.end_turn(_, _, ending_turn, _) {
+  claim before Runtime<State, Message>.end_turn(_, _, ending_turn) {
     ending_turn.has_played_sends()
   } except [handle]
 
@@ -244,7 +244,7 @@ pub fn Runtime.run(
 
     turn.play(handle)
     spec (played, earlier, before) = (turn, run.processed, self)
-    @end_turn(edit run, edit turn, :whole_mailbox)
+    @end_turn(edit run, edit turn)
     proof if was_at_rest {
       mail_is_still_kept(old self, at_rest, before)
       mail_is_still_kept(old self, before, self)

@@ -4,7 +4,7 @@
 part of muting
 
 // During a turn, the state is none, and the mailbox and the intake lack what the turn was lent.
-type Slot<State: Owned, Message: Owned> {
+type Slot<State: Copy + Owned, Message: Copy + Owned> {
   state: State?,
   mailbox: Mailbox<Message> = Mailbox.new(),
   intake: Deque<Mail<Message>> = Deque(),
@@ -37,6 +37,8 @@ type Turn<State: Copy + Owned, Message: Copy + Owned> {
   // This starts with the actor's mail, and behind that `job_count` of its jobs.
   inbox: Mailbox<Message> = Mailbox.new(),
   job_count: Size = 0,
+  // How the mail was lent, and so how it has to go back.
+  loan: Loan = :whole_mailbox,
   context: Context<Message> = Context {},
   max_handled: Size = 0,
   max_sent: Size = 0,
@@ -47,10 +49,6 @@ type Turn<State: Copy + Owned, Message: Copy + Owned> {
   // turn.
   has_cut_handler_short: Bool = false,
 }
-
-// What a turn is lent of its actor's mail. It's quickest to lend the mailbox itself. But a crew's
-// turn passes through a lock, which copies it, spare room and all, if its worker is isolated.
-type Loan = whole_mailbox | mail_that_fits
 
 fn Run.new(options: RunOptions) -> Run<Message> {
   Run { allowance: options.max_messages, keeps_messages: options.keeps_messages }
@@ -122,7 +120,6 @@ fn Runtime.start_turn(
 
   edit slot = @slots[Int(actor)]
   turn.actor = actor
-  turn.state = slot.state.take()
 
   // Urgent mail only moves ahead here, since only now are the mail that the last turn left and the
   // mail that arrived during it all in one mailbox.
@@ -141,54 +138,8 @@ fn Runtime.start_turn(
     allowance -= turn.max_handled
   }
 
-  match loan {
-    :whole_mailbox => {
-      slot.lent = proof_only(slot.mailbox.items())
-      swap(edit turn.inbox, edit slot.mailbox)
-    }
-    :mail_that_fits => slot.lend_mail(edit turn.inbox, min(slot.mailbox.size, turn.max_handled))
-  }
-
-  turn.job_count = max(turn.max_handled - turn.inbox.size, 0)
-  if turn.job_count > 0 { slot.lend_jobs(edit turn.inbox, turn.job_count) }
+  slot.lend(edit turn, loan)
   true
-}
-
-fn Slot.lend_mail(edit self, edit inbox: Mailbox<Message>, count: Size) {
-  require count <= @mailbox.size
-
-  spec mail = (old @mailbox).items()
-
-  claim identical(self, Slot { ..old self, mailbox: @mailbox, lent: @lent })
-  claim identical(@lent, mail[..count]) and identical(@mailbox.items(), mail[count..])
-  claim identical(inbox.items(), (old inbox).items() + mail[..count])
-
-  @lent = proof_only(@mailbox.items()[..count])
-  for done in 0..count {
-    invariant identical(@mailbox.items(), mail[done..])
-      and identical(inbox.items(), (old inbox).items() + mail[..done])
-
-    inbox.push_back(@mailbox.pop_front() else panic("the mailbox has that many"))
-  }
-}
-
-fn Slot.lend_jobs(edit self, edit inbox: Mailbox<Message>, count: Size) {
-  require count <= @intake.size
-
-  spec jobs = (old @intake).items()
-
-  claim identical(self, Slot { ..old self, intake: @intake, lent_jobs: @lent_jobs })
-  claim identical(@lent_jobs, jobs[..count]) and identical(@intake.items(), jobs[count..])
-  claim identical(inbox.items(), (old inbox).items() + jobs[..count])
-
-  @lent_jobs = proof_only(@intake.items()[..count])
-  for done in 0..count {
-    // Each job is in just one of the two.
-    invariant identical(@intake.items(), jobs[done..])
-      and identical(inbox.items(), (old inbox).items() + jobs[..done])
-
-    inbox.push_back(@intake.pop_front() else panic("the intake has that many"))
-  }
 }
 
 fn Turn.play(edit self, handle: fn(edit State, take Message, edit Context<Message>)) {
@@ -257,12 +208,7 @@ fn call_handler<State, Message: Owned>(
 }
 
 // Moves the actor back, and delivers what it sent and offered.
-fn Runtime.end_turn(
-  edit self,
-  edit run: Run<Message>,
-  edit turn: Turn<State, Message>,
-  loan: Loan,
-) {
+fn Runtime.end_turn(edit self, edit run: Run<Message>, edit turn: Turn<State, Message>) {
   spec was_sound = (old self).is_sound() and (old self).is_lent_to(old turn)
 
   claim if was_sound { @is_sound() and @has_taken_back(old self, old turn) }
@@ -288,17 +234,13 @@ fn Runtime.end_turn(
   claim run.has_cut_handler_short
     == (old run.has_cut_handler_short or old turn.has_cut_handler_short)
 
-  // A turn that has nothing to do with jobs doesn't pay for them.
-  has_jobs = turn.job_count > 0 or not turn.context.offers.is_empty()
-  mail_handled = turn.handled - if has_jobs { @settle_jobs(edit turn) } else { 0 }
-
   actor = turn.actor
-  edit slot = @slots[Int(actor)]
-  slot.state = turn.state.take()
-  slot.handled = proof_only(slot.handled + slot.lent[..min(turn.handled, slot.lent.size)])
-  slot.lent = proof_only([])
+  jobs_handled = @slots[Int(actor)].take_back(edit turn)
 
-  slot.take_back_mail(edit turn.inbox, loan)
+  // A turn that has nothing to do with jobs doesn't pay for them.
+  if jobs_handled > 0 or not turn.context.offers.is_empty() {
+    @settle_jobs(edit turn, jobs_handled)
+  }
 
   spec returned = @slots
   for done, to in turn.context.recipients {
@@ -316,7 +258,7 @@ fn Runtime.end_turn(
     @slots[Int(to)].mailbox.push_back(Mail { sender: actor, message, is_urgent })
   }
 
-  @scheduler.end_turn(actor, mail_handled, turn.context.recipients)
+  @scheduler.end_turn(actor, turn.handled - jobs_handled, turn.context.recipients)
   turn.context.recipients.clear()
 
   if edit run.allowance is some(allowance) { allowance += turn.max_handled - turn.handled }
@@ -325,76 +267,31 @@ fn Runtime.end_turn(
   if turn.keeps_messages { run.processed.append(replace(edit turn.processed, [])) }
 }
 
-// Puts the mail that a turn didn't reach ahead of the rest.
-fn Slot.take_back_mail(edit self, edit inbox: Mailbox<Message>, loan: Loan) {
-  spec unhandled = (old inbox).items() + (old @mailbox).items()
-
-  claim identical(self, Slot { ..old self, mailbox: @mailbox })
-  claim identical(@mailbox.items(), unhandled) and inbox.size == 0
-
-  if loan is :mail_that_fits {
-    while inbox.size > 0 {
-      invariant identical(inbox.items() + @mailbox.items(), unhandled)
-
-      @mailbox.push_front(inbox.pop_back() else panic("an inbox isn't sorted"))
-    }
-  } else {
-    while @mailbox.pop_front() is some(mail) { inbox.push_back(mail) }
-
-    swap(edit inbox, edit @mailbox)
-  }
-}
-
-// Puts the jobs that a turn didn't reach back at the front of the intake, and those that it offered
-// at the back. Returns how many it handled.
-fn Runtime.settle_jobs(edit self, edit turn: Turn<State, Message>) -> Size {
-  spec was_sound = (old self).is_sound() and (old self).is_lent_to(old turn)
-
-  claim identical(turn, Turn { ..old turn, inbox: turn.inbox, context: turn.context })
+// Counts the jobs that a turn handled, and puts those that it offered at the back of the intake.
+fn Runtime.settle_jobs(edit self, edit turn: Turn<State, Message>, jobs_handled: Size) {
+  claim identical(turn, Turn { ..old turn, context: turn.context })
   claim turn.context.recipients == old turn.context.recipients
     and identical(turn.context.outbox, old turn.context.outbox)
     and turn.context.offers.size == 0
   claim @scheduler.has_counted_jobs(
     old @scheduler,
     turn.actor,
-    old turn.context.offers.size - result,
+    old turn.context.offers.size - jobs_handled,
   )
-  claim if was_sound {
-    @is_sound() and @has_settled_jobs(old self, old turn, result)
-  }
-
-  claim if was_sound {
-    identical(turn.inbox.items(), @slots[Int(turn.actor)].lent[turn.handled - result..])
-  }
+  claim if (old @scheduler).is_sound() { @scheduler.is_sound() }
+  claim @has_gained_own_jobs(old self, old turn)
 
   actor = turn.actor
-  unreached = min(turn.job_count, turn.inbox.size)
-  done = turn.job_count - unreached
-  @scheduler.remove_jobs(actor, done)
+  @scheduler.remove_jobs(actor, jobs_handled)
   @scheduler.add_jobs(actor, turn.context.offers.size)
 
-  edit slot = @slots[Int(actor)]
-  slot.handled_jobs =
-    proof_only(slot.handled_jobs + slot.lent_jobs[..min(done, slot.lent_jobs.size)])
-  slot.lent_jobs = proof_only([])
-
-  spec inbox = turn.inbox.items()
-  spec intake = slot.intake.items()
-  for moved in 0..unreached {
-    invariant identical(turn.inbox.items(), inbox[..inbox.size - moved])
-    invariant identical(slot.intake.items(), inbox[inbox.size - moved..] + intake)
-
-    slot.intake.push_front(turn.inbox.pop_back() else panic("the inbox has that many"))
-  }
-
-  spec earlier = slot.intake.items()
+  edit intake = @slots[Int(actor)].intake
+  spec earlier = intake.items()
   while turn.context.offers.pop_front() is some(job) {
-    invariant identical(slot.intake.items() + turn.own_jobs(), earlier + (old turn).own_jobs())
+    invariant identical(intake.items() + turn.own_jobs(), earlier + (old turn).own_jobs())
 
-    slot.intake.push_back(Mail { sender: actor, message: job })
+    intake.push_back(Mail { sender: actor, message: job })
   }
-
-  done
 }
 
 fn Runtime.report(self, take run: Run<Message>) -> Report<Message> {
