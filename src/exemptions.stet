@@ -26,13 +26,13 @@ spec fn Dependencies.reaches(self, id: ActorId, links: Int) -> Bool {
 // Unlike a plain Int in an `any`, this has no limit.
 spec data Chain { links: Int }
 
-spec fn Dependencies.is_pressed(self, id: ActorId) -> Bool {
+spec fn Dependencies.is_reached_by_overload(self, id: ActorId) -> Bool {
   any chain: Chain { @reaches(id, chain.links) }
 }
 
 // Says whether an overloaded actor depends on this one, directly or through others.
 pub spec fn Dependencies.is_depended_on(self, id: ActorId) -> Bool {
-  any needer: ActorId { @has_helper(needer, id) and @is_pressed(needer) }
+  any needer: ActorId { @has_helper(needer, id) and @is_reached_by_overload(needer) }
 }
 
 pub proof fn exemptions_are_exact(dependencies: Dependencies, id: ActorId) {
@@ -41,32 +41,32 @@ pub proof fn exemptions_are_exact(dependencies: Dependencies, id: ActorId) {
 
   prove every needer: ActorId {
     every chain: Chain {
-      if dependencies.reaches(needer, chain.links) { dependencies.is_urgent(needer) }
+      if dependencies.reaches(needer, chain.links) { dependencies.is_needy(needer) }
     }
   } by {
-    reached_actors_are_urgent(dependencies, needer, chain.links)
+    reached_actors_are_needy(dependencies, needer, chain.links)
   }
 }
 
 pub spec fn Dependencies.is_sound(self) -> Bool { @is_sound_but([]) }
 
-// Each actor that should be urgent is, apart from some that are about to be. Each that is urgent
+// Each actor that should be needy is, apart from some that are about to be. Each that is needy
 // owes that to an overload, so a circle of helpers can't keep itself exempt.
 spec fn Dependencies.is_sound_but(self, pending: [ActorId]) -> Bool {
   @are_needs_sound()
     and (every id: ActorId {
-      if @overloaded.has(id) or @exempts(id) { @is_urgent(id) or pending.has(id) }
+      if @overloaded.has(id) or @exempts(id) { @is_needy(id) or pending.has(id) }
     })
     and every id: ActorId {
-      if @is_urgent(id) { @is_pressed(id) }
+      if @is_needy(id) { @is_reached_by_overload(id) }
     }
 }
 
-// All that is recorded is one need for each dependency of an urgent actor.
+// All that is recorded is one need for each dependency of a needy actor.
 spec fn Dependencies.are_needs_sound(self) -> Bool {
   @helpers.size == @nodes.size and every id: ActorId {
     every helper: ActorId {
-      @needs(id, helper) == (@is_urgent(id) and @has_helper(id, helper))
+      @needs(id, helper) == (@is_needy(id) and @has_helper(id, helper))
     }
   }
 }
@@ -85,8 +85,8 @@ spec fn Dependencies.needs(self, id: ActorId, helper: ActorId) -> Bool {
   Int(helper) < @nodes.size and @nodes[Int(helper)].needed_by.has(id)
 }
 
-spec fn Dependencies.is_urgent(self, id: ActorId) -> Bool {
-  Int(id) < @nodes.size and @nodes[Int(id)].is_urgent
+spec fn Dependencies.is_needy(self, id: ActorId) -> Bool {
+  Int(id) < @nodes.size and @nodes[Int(id)].is_needy
 }
 
 spec fn Dependencies.is_near_overload(self, id: ActorId) -> Bool {
@@ -123,8 +123,8 @@ pub spec fn Dependencies.keeps_exemptions(self, before: Dependencies) -> Bool {
   }
 }
 
-// Each actor that has lost its urgency is in the list, and so are its helpers. Of the first `done`
-// in the list, those that are still urgent are overloaded, or help an actor that is.
+// Each actor that is no longer needy is in the list, and so are its helpers. Of the first `done`
+// in the list, those that are still needy are overloaded, or help an actor that is.
 spec fn Dependencies.has_withdrawn(
   self,
   before: Dependencies,
@@ -132,63 +132,63 @@ spec fn Dependencies.has_withdrawn(
   done: Int,
 ) -> Bool {
   (every id: ActorId {
-    if @is_urgent(id) { before.is_urgent(id) }
+    if @is_needy(id) { before.is_needy(id) }
   })
     and (every id: ActorId {
-      if before.is_urgent(id) and not @is_urgent(id) {
+      if before.is_needy(id) and not @is_needy(id) {
         touched.has(id) and every helper: ActorId {
           if @has_helper(id, helper) { touched.has(helper) }
         }
       }
     })
     and every at, id in touched {
-      if at < done and @is_urgent(id) { @is_near_overload(id) }
+      if at < done and @is_needy(id) { @is_near_overload(id) }
     }
 }
 
-proof fn reached_actors_are_urgent(dependencies: Dependencies, id: ActorId, links: Int) {
+proof fn reached_actors_are_needy(dependencies: Dependencies, id: ActorId, links: Int) {
   require dependencies.is_sound(), dependencies.reaches(id, links)
   decreases links
-  claim dependencies.is_urgent(id)
+  claim dependencies.is_needy(id)
 
   if links > 0 {
     prove every needer: ActorId {
-      if dependencies.reaches(needer, links - 1) { dependencies.is_urgent(needer) }
+      if dependencies.reaches(needer, links - 1) { dependencies.is_needy(needer) }
     } by {
-      reached_actors_are_urgent(dependencies, needer, links - 1)
+      reached_actors_are_needy(dependencies, needer, links - 1)
     }
   }
 }
 
-proof fn helpers_are_pressed(dependencies: Dependencies, id: ActorId, helper: ActorId) {
-  require dependencies.is_pressed(id), dependencies.has_helper(id, helper)
-  claim dependencies.is_pressed(helper)
+proof fn helpers_are_reached(dependencies: Dependencies, id: ActorId, helper: ActorId) {
+  require dependencies.is_reached_by_overload(id), dependencies.has_helper(id, helper)
+  claim dependencies.is_reached_by_overload(helper)
 
   prove every chain: Chain {
-    if dependencies.reaches(id, chain.links) { dependencies.is_pressed(helper) }
+    if dependencies.reaches(id, chain.links) { dependencies.is_reached_by_overload(helper) }
   } by {
-    reached_actors_are_pressed(dependencies, helper, Chain { links: max(chain.links, 0) + 1 })
+    any_chain_is_enough(dependencies, helper, Chain { links: max(chain.links, 0) + 1 })
   }
 }
 
-proof fn reached_actors_are_pressed(dependencies: Dependencies, id: ActorId, chain: Chain) {
+proof fn any_chain_is_enough(dependencies: Dependencies, id: ActorId, chain: Chain) {
   require dependencies.reaches(id, chain.links)
-  claim dependencies.is_pressed(id)
+  claim dependencies.is_reached_by_overload(id)
 }
 
-proof fn needed_actors_are_pressed(dependencies: Dependencies, id: ActorId) {
+proof fn needed_actors_are_reached(dependencies: Dependencies, id: ActorId) {
   require dependencies.are_needs_sound(),
     dependencies.overloaded.has(id) or dependencies.exempts(id)
   require every other: ActorId {
-    if dependencies.is_urgent(other) { dependencies.is_pressed(other) }
+    if dependencies.is_needy(other) { dependencies.is_reached_by_overload(other) }
   }
 
-  claim dependencies.is_pressed(id)
+  claim dependencies.is_reached_by_overload(id)
 
   prove every needer: ActorId {
-    if dependencies.needs(needer, id) { dependencies.is_pressed(id) }
+    if dependencies.needs(needer, id) { dependencies.is_reached_by_overload(id) }
   } by {
-    helpers_are_pressed(dependencies, needer, id)
+    helpers_are_reached(dependencies, needer, id)
   }
 }
 
@@ -200,10 +200,10 @@ spec fn Dependencies.has_grown(self, before: Dependencies) -> Bool {
   }
 }
 
-proof fn pressure_only_grows(after: Dependencies, before: Dependencies) {
+proof fn reach_only_grows(after: Dependencies, before: Dependencies) {
   require after.has_grown(before)
   claim every id: ActorId {
-    if before.is_pressed(id) { after.is_pressed(id) }
+    if before.is_reached_by_overload(id) { after.is_reached_by_overload(id) }
   }
 
   prove every id: ActorId {
@@ -238,15 +238,19 @@ spec fn Dependencies.has_recovered(self, before: Dependencies, touched: [ActorId
     }
 }
 
-proof fn what_is_left_is_pressed(after: Dependencies, before: Dependencies, touched: [ActorId]) {
+proof fn what_is_left_is_reached_by_overload(
+  after: Dependencies,
+  before: Dependencies,
+  touched: [ActorId],
+) {
   require after.has_recovered(before, touched)
   claim every id: ActorId {
-    if after.is_urgent(id) { after.is_pressed(id) }
+    if after.is_needy(id) { after.is_reached_by_overload(id) }
   }
 
   prove every id: ActorId {
     every chain: Chain {
-      if after.is_urgent(id) and before.reaches(id, chain.links) { after.is_pressed(id) }
+      if after.is_needy(id) and before.reaches(id, chain.links) { after.is_reached_by_overload(id) }
     }
   } by {
     a_chain_is_left(after, before, touched, id, chain.links)
@@ -262,19 +266,19 @@ proof fn a_chain_is_left(
   id: ActorId,
   links: Int,
 ) {
-  require after.has_recovered(before, touched), after.is_urgent(id), before.reaches(id, links)
+  require after.has_recovered(before, touched), after.is_needy(id), before.reaches(id, links)
   decreases links
-  claim after.is_pressed(id)
+  claim after.is_reached_by_overload(id)
 
   if links > 0 and not after.is_near_overload(id) {
     prove every needer: ActorId {
       if before.reaches(needer, links - 1) and before.has_helper(needer, id) {
-        after.is_pressed(id)
+        after.is_reached_by_overload(id)
       }
     } by {
-      reached_actors_are_urgent(before, needer, links - 1)
+      reached_actors_are_needy(before, needer, links - 1)
       a_chain_is_left(after, before, touched, needer, links - 1)
-      helpers_are_pressed(after, needer, id)
+      helpers_are_reached(after, needer, id)
     }
   }
 }
