@@ -69,7 +69,7 @@ pub fn Crew.new(
   claim if (old runtime).is_at_rest() { result.is_sound() }
   claim result.is_open() == is_open and not result.is_over()
   claim identical(result.runtime, old runtime)
-    and not result.run.is_interrupted
+    and not result.run.is_stopped
     and not result.run.has_cut_handler_short
 
   Crew { runtime, run: Run<Message>.new(options), stage: if is_open { :open } else { :closed } }
@@ -85,7 +85,7 @@ pub fn Crew.finish(edit self) -> (Runtime<State, Message>, Report<Message>) uses
   claim if (old self).is_sound() { result.0.is_at_rest() }
   claim result.1.was_interrupted
     == (old @run.has_cut_handler_short
-      or (old @run.is_interrupted and (result.1.waiting > 0 or result.1.waiting_jobs > 0)))
+      or (old @run.is_stopped and (result.1.waiting > 0 or result.1.waiting_jobs > 0)))
   claim @stage is :finished
 
   @close()
@@ -95,7 +95,7 @@ pub fn Crew.finish(edit self) -> (Runtime<State, Message>, Report<Message>) uses
 }
 
 // Takes back the worker's turn, if it has one, and says what it's to do next.
-internal fn Crew.trade(edit self, edit turn: Turn<State, Message>, is_canceled: Bool) -> Order
+internal fn Crew.trade(edit self, edit turn: Turn<State, Message>, is_stopped: Bool) -> Order
     uses tasks {
   spec had_turn = (old turn).state is not none
   spec was_sound = (old self).is_sound()
@@ -127,23 +127,22 @@ internal fn Crew.trade(edit self, edit turn: Turn<State, Message>, is_canceled: 
     }
   }
 
-  // A run that has no limit, and isn't canceled, only ends when it's closed and all its work is
+  // A run that has no limit, and isn't stopped, only ends when it's closed and all its work is
   // done.
   claim if was_sound
       and @is_over()
-      and not ((old self).is_over() or is_canceled)
+      and not ((old self).is_over() or is_stopped)
       and old @run.allowance is none {
     not (old self).is_open()
       and @open_turns == 0
       and every slot in @runtime.slots { slot.is_empty() }
   }
 
-  // One worker's cancel ends the run for them all, and no turn starts after that.
-  claim if is_canceled or (old self).is_over() { @is_over() }
+  // One worker's stop ends the run for them all, and no turn starts after that.
+  claim if is_stopped or (old self).is_over() { @is_over() }
 
-  // A cancel is recorded just when it's what ends the run.
-  claim @run.is_interrupted
-    == (old @run.is_interrupted or (is_canceled and not (old self).is_over()))
+  // A stop is recorded just when it's what ends the run.
+  claim @run.is_stopped == (old @run.is_stopped or (is_stopped and not (old self).is_over()))
 
   // A handler that was cut short is always recorded, even if the run was already over.
   claim @run.has_cut_handler_short
@@ -164,8 +163,8 @@ internal fn Crew.trade(edit self, edit turn: Turn<State, Message>, is_canceled: 
   if turn.state is none { @bell.answer() } else { @take_back(edit turn) }
 
   if not @is_over() {
-    if is_canceled {
-      @run.is_interrupted = true
+    if is_stopped {
+      @run.is_stopped = true
     } else if @give_turn(edit turn) {
       // Each worker that's woken wakes more in the same way, for as long as there is work.
       return :play(@ring_if_needed())
@@ -226,13 +225,13 @@ pub fn work<State: Copy + Owned, Message: Copy + Owned>(
   loop {
     invariant if last call_trade<State, Message> returned :play(_) { turn.has_played_sends() }
 
-    is_canceled = not tasks.yield_now()
-    match call_trade(crew, edit turn, is_canceled) {
+    is_stopped = not tasks.yield_now()
+    match call_trade(crew, edit turn, is_stopped) {
       :play(to_ring) => {
         if to_ring is some(bell) { bell.wake_one() }
         turn.play(handle)
       }
-      // If a cancel ends this wait, the next pass sees it.
+      // If a stop ends this wait, the next pass sees it.
       :rest(bell) => rest(bell)
       :leave => return
     }
@@ -240,7 +239,7 @@ pub fn work<State: Copy + Owned, Message: Copy + Owned>(
 }
 
 fn rest(bell: tasks.Notify) uses tasks {
-  // If a panic stops this worker before it answers a ring, another answers in its place.
+  // If a panic ends this worker before it answers a ring, another answers in its place.
   stand_in = bell.wake_one_at_end()
   _ = bell.wait()
   stand_in.cancel()
@@ -250,7 +249,7 @@ fn rest(bell: tasks.Notify) uses tasks {
 fn call_trade<State: Copy + Owned, Message: Copy + Owned>(
   crew: port Crew<State, Message>,
   edit turn: Turn<State, Message>,
-  is_canceled: Bool,
+  is_stopped: Bool,
 ) -> Order {
-  crew.trade(edit turn, is_canceled)
+  crew.trade(edit turn, is_stopped)
 }

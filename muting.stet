@@ -213,7 +213,7 @@ pub fn Runtime.run(
   spec has_left_work = result.waiting > 0 or result.waiting_jobs > 0
   claim result.was_interrupted
     == (has_cut_any_handler_short<State, Message>()
-      or (last must_stop returned true and has_left_work)) except [handle]
+      or (last is_task_stopped returned true and has_left_work)) except [handle]
 
   claim if was_at_rest { result.waiting == @slots.sum(slot => slot.mailbox.size) }
   claim if was_at_rest { result.waiting_jobs == @slots.sum(slot => slot.intake.size) }
@@ -238,9 +238,9 @@ pub fn Runtime.run(
     invariant run.has_cut_handler_short == has_cut_any_handler_short<State, Message>()
 
     // `play` would stop by itself, but the turn's actor would have lost its place.
-    run.is_interrupted = must_stop()
+    run.is_stopped = is_task_stopped()
     spec at_rest = self
-    if run.is_interrupted or not @start_turn(edit run, edit turn, :whole_mailbox) { break }
+    if run.is_stopped or not @start_turn(edit run, edit turn, :whole_mailbox) { break }
 
     turn.play(handle)
     spec (played, earlier, before) = (turn, run.processed, self)

@@ -48,7 +48,7 @@ pub fn offer<State: Copy + Owned, Message: Copy + Owned>(
   take job: Message,
 ) -> Answer<Message> uses tasks {
   // Without the yield, a task whose offers always find room would never see its cancel.
-  if must_stop() or not tasks.yield_now() { return :refused(job) }
+  if is_task_stopped() or not tasks.yield_now() { return :refused(job) }
 
   var ticket: Ticket? = none
   answer = admit_when_room(crew, to, job, edit ticket) catch _ {
@@ -76,7 +76,7 @@ fn admit_when_room<State: Copy + Owned, Message: Copy + Owned>(
         job = back
         ticket = wait.ticket
         if not wait.is_next { wait.ticket.wait() }
-        if must_stop() {
+        if is_task_stopped() {
           crew.leave_line(to, wait.ticket)
           return :refused(job)
         }

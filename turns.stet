@@ -23,9 +23,10 @@ type Run<Message: Owned> {
   keeps_messages: Bool,
   processed: List<Envelope<Message>> = [],
   processed_count: Size = 0,
-  // A cancel or a deadline was noticed before the run was over.
-  is_interrupted: Bool = false,
-  // One came before a handler had returned, even if that was after the run was over.
+  // A stop was noticed before the run was over. That's only an interruption if it left work
+  // waiting.
+  is_stopped: Bool = false,
+  // A stop came before a handler had returned, even if that was after the run was over.
   has_cut_handler_short: Bool = false,
 }
 
@@ -158,14 +159,15 @@ fn Turn.play(edit self, handle: fn(edit State, take Message, edit Context<Messag
 
   // It looks for a cancel or a deadline before each message, and only goes on if there is none.
   claim before call_handler(_, _, _, _) {
-    last must_stop returned false and must_stop.calls.size == call_handler.calls.size + 1
+    last is_task_stopped returned false
+      and is_task_stopped.calls.size == call_handler.calls.size + 1
   } except [handle]
 
   // It looks again after the last, and records it if that finds one.
-  claim must_stop.calls.size == call_handler.calls.size + 1 except [handle]
+  claim is_task_stopped.calls.size == call_handler.calls.size + 1 except [handle]
   claim @has_cut_handler_short
     == (old @has_cut_handler_short
-      or (call_handler called and last must_stop returned true)) except [handle]
+      or (call_handler called and last is_task_stopped returned true)) except [handle]
 
   // Only the handler changes what the turn has sent and offered, so none of that is lost.
   claim before call_handler<State, Message>(_, _, _, context) {
@@ -175,11 +177,11 @@ fn Turn.play(edit self, handle: fn(edit State, take Message, edit Context<Messag
   claim is_as_handler_left_it<State, Message>(@context, old @context) except [handle]
 
   edit state = @state else panic("a turn that has started has its actor's state")
-  var is_stopped = must_stop()
+  var is_stopped = is_task_stopped()
   while @handled < @max_handled and @context.recipients.size < @max_sent and not is_stopped {
     invariant @has_played(old self) and call_handler.calls.size == @handled - old @handled
-    invariant must_stop.calls.size == call_handler.calls.size + 1
-      and last must_stop returned found
+    invariant is_task_stopped.calls.size == call_handler.calls.size + 1
+      and last is_task_stopped returned found
       and found == is_stopped
     invariant is_as_handler_left_it<State, Message>(@context, old @context)
 
@@ -189,13 +191,13 @@ fn Turn.play(edit self, handle: fn(edit State, take Message, edit Context<Messag
     @context.sender = sender
     @handled += 1
     call_handler(handle, edit state, message, edit @context)
-    is_stopped = must_stop()
+    is_stopped = is_task_stopped()
     if is_stopped { @has_cut_handler_short = true }
   }
 }
 
-// Returns whether this task is canceled or past its deadline. A claim can't name std's function.
-fn must_stop() -> Bool { tasks.is_canceled() }
+// A task is *stopped* once it's canceled or past its deadline. A claim can't name std's function.
+fn is_task_stopped() -> Bool { tasks.is_canceled() }
 
 // A claim can't ask about the calls of a parameter, so the handler is only ever called from here.
 fn call_handler<State, Message: Owned>(
@@ -310,6 +312,6 @@ fn Runtime.report(self, take run: Run<Message>) -> Report<Message> {
     muting: @scheduler.muting(),
     waiting: @scheduler.waiting,
     waiting_jobs: @scheduler.waiting_jobs,
-    was_interrupted: run.has_cut_handler_short or (run.is_interrupted and has_left_work),
+    was_interrupted: run.has_cut_handler_short or (run.is_stopped and has_left_work),
   }
 }

@@ -17,7 +17,7 @@ pub type Ticket {
   unit: UnitId,
   bell: Notify,
   alarm: Notify,
-  alarm_at_stop: tasks.EndWake,
+  alarm_at_end: tasks.EndWake,
 }
 
 // An offer can leave from anywhere in a line, which mustn't cost as much as the line is long.
@@ -29,9 +29,11 @@ pub type Line {
   // How many offers have room kept for them.
   called_count: Size = 0,
   next_number: Number = 0,
-  // This wakes offers that aren't next, if the line is dismissed or a panic has stopped one in it.
+  // This wakes offers that aren't next, if the line is dismissed or a panic has ended one in it.
   alarm: Notify,
-  ends_seen: Int = 0,
+  // What `tasks.end_wake_count` was when the line last looked for such offers. It changes before
+  // any ticket's `alarm_at_end` goes off, so while it's the same, the line needn't look again.
+  end_wakes_at_last_look: Int = 0,
 }
 
 pub fn Line.new() -> Line { Line { alarm: Notify.new() } }
@@ -61,7 +63,7 @@ pub fn Line.join(edit self, unit: UnitId) -> Ticket {
     unit,
     bell: Notify.new(),
     alarm: @alarm,
-    alarm_at_stop: @alarm.wake_one_at_end(),
+    alarm_at_end: @alarm.wake_one_at_end(),
   }
 
   @next_number += 1
@@ -90,7 +92,7 @@ pub fn Line.step_back(edit self, ticket: Ticket) {
 
 // Calls as many more offers as there is room for.
 pub fn Line.call(edit self, room: Int) {
-  @forget_stopped_offers()
+  @forget_ended_offers()
   while @called_count < room and @uncalled.pop_first() is some(first) {
     ticket = first.value
     if ticket.unit.has_ended() { continue }
@@ -101,10 +103,10 @@ pub fn Line.call(edit self, room: Int) {
   }
 }
 
-// An offer that a panic has stopped will never come for its room.
-fn Line.forget_stopped_offers(edit self) {
-  ends = tasks.end_wake_count()
-  if replace(edit @ends_seen, ends) == ends { return }
+// An offer whose task a panic has ended will never come for its room.
+fn Line.forget_ended_offers(edit self) {
+  end_wakes = tasks.end_wake_count()
+  if replace(edit @end_wakes_at_last_look, end_wakes) == end_wakes { return }
 
   @called.retain((unit, _) => not unit.has_ended())
   @called_count = @called.map((_, own) => own.size).sum()
@@ -117,4 +119,4 @@ pub fn Line.dismiss(self) { @alarm.wake_all() }
 pub fn Ticket.wait(self) { _ = tasks.cancel_on_wake(@alarm, () => @bell.wait()) }
 
 // Call this once the offer has left its line, in the task that joined it.
-pub fn Ticket.discard(self) { @alarm_at_stop.cancel() }
+pub fn Ticket.discard(self) { @alarm_at_end.cancel() }
