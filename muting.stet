@@ -6,7 +6,8 @@
 
 pub module
 
-part crew, delivery, loans, open_crew, turns
+part crew, loans, open_crew, turns
+part specs/contexts, specs/crews, specs/loans, specs/mail, specs/reports, specs/turns
 
 import tasks { UnitId }
 import ./src/bells { Bell }
