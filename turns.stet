@@ -280,7 +280,10 @@ fn Runtime.settle_jobs(edit self, edit turn: Turn<State, Message>, jobs_handled:
     turn.actor,
     old turn.context.offers.size - jobs_handled,
   )
-  claim if (old @scheduler).is_sound() { @scheduler.is_sound() }
+  claim if (old @scheduler).is_sound() {
+    @scheduler.is_sound() and @scheduler.has_same_turns(old @scheduler)
+  }
+
   claim @has_gained_own_jobs(old self, old turn)
 
   actor = turn.actor

@@ -170,7 +170,7 @@ spec fn Scheduler.has_same_holders_but(self, before: Scheduler, changed: Int) ->
   }
 }
 
-spec fn Scheduler.has_same_turns(self, before: Scheduler) -> Bool {
+pub spec fn Scheduler.has_same_turns(self, before: Scheduler) -> Bool {
   @has_same_turns_but(before, -1)
 }
 
