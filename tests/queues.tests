@@ -1,6 +1,7 @@
 // Shows when queues stay small, and when they don't. README.md quotes these limits and numbers.
 
 import muting { ActorId, Context, Limits, RunOptions, Runtime, TurnSize }
+import tasks
 import /test/helpers/runners { Runner, on_one_thread, work_and_finish }
 
 type Few = Int where 1 <= it <= 6
@@ -212,6 +213,38 @@ test "queues stay small along a chain, but only if its senders are muted" {
   relays = each(3, 300)
   expect longest_queue_in_chain(relays, Limits {}) == 143
   expect longest_queue_in_chain(relays, Limits { overloaded_at: 1_000_000_000 }) == 496
+}
+
+locked port FunnelWorkers = muting.Crew<ActorId?, Int>
+
+// Each source sends ten letters through one relay to a sink, on four threads. Returns the longest
+// that the sink's queue got.
+fn sink_peak(sources: Size, relay_pause: Duration, sink_pause: Duration) -> Int {
+  var runtime = Runtime<ActorId?, Int>.new()
+  sink = runtime.spawn(none)
+  relay = runtime.spawn(sink)
+  for _ in 0..sources { runtime.send(runtime.spawn(relay), 10) }
+
+  with FunnelWorkers = muting.Crew.new(runtime, RunOptions { keeps_messages: false }) {
+    (finished, _) = work_and_finish(
+      FunnelWorkers,
+      4,
+      (edit next, take letters_left, edit context) => {
+        if context.me == relay { _ = tasks.sleep(relay_pause) }
+        if next is some(to) { context.send(to, 0) } else { _ = tasks.sleep(sink_pause) }
+        if letters_left > 1 { context.send(context.me, letters_left - 1) }
+      },
+    )
+
+    finished.peak_backlog(sink)
+  }
+}
+
+// test/load.stet has this limit for a million sources.
+test "a slow sink behind an overloaded relay gets two letters from each source, but no more" {
+  sources = each(200, 1000)
+  peak = sink_peak(sources, relay_pause: each(1us, 1ms), sink_pause: 10s)
+  expect 2 * sources <= peak <= 2 * (127 + sources)
 }
 
 // An actor has some retries that it keeps sending to itself, and 100 letters. Another actor has 100
