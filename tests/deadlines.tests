@@ -1,4 +1,4 @@
-// Shows what a cancel or a deadline does to a handler that waits. README.md quotes these numbers.
+// Shows what a cancel or a deadline does to a handler that waits.
 
 import muting { ActorId, Context, Limits, Report, RunOptions, Runtime }
 import sim

@@ -1,5 +1,4 @@
-// Shows when an actor takes its jobs, both with `run` and with a crew of one. README.md quotes the
-// firm's numbers.
+// Shows when an actor takes its jobs, both with `run` and with a crew of one.
 
 import muting { ActorId, Context, Envelope, Limits, Report, RunOptions, Runtime }
 import sim

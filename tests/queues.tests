@@ -1,4 +1,4 @@
-// Shows when queues stay small, and when they don't. README.md quotes these limits and numbers.
+// Shows when queues stay small, and when they don't. README.md quotes some of these numbers.
 
 import muting { ActorId, Context, Limits, RunOptions, Runtime, TurnSize }
 import tasks
