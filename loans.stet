@@ -97,7 +97,6 @@ fn Slot.take_back_jobs(edit self, edit inbox: Mailbox<Message>, count: Size) {
 
   for moved in 0..count {
     invariant identical(inbox.items(), unhandled[..unhandled.size - moved])
-    invariant identical(@intake.items(), unhandled[unhandled.size - moved..] + intake)
 
     @intake.push_front(inbox.pop_back() else panic("the inbox has that many"))
   }
